@@ -1,0 +1,38 @@
+// The stored data, and the rules that every change to it has to pass.
+import server/saved_state { Tx }
+import server/store
+import ./position { Position }
+
+pub const admin_role = 1
+
+pub data Seat { name: Text, position: Position }
+
+pub data SeatIndexes { position: store.Index<Text> }
+
+pub SeatIndexes is store.Indexes<Text, Seat> {
+  // There may be many controllers, but one person speaks for each other position.
+  fn add_keys(edit self, _member_id: Text, seat: Seat) {
+    if seat.position is not :controller { @position.add_unique(seat.position.name) }
+  }
+}
+
+pub type State {
+  pub crew: store.Table<Text, Seat, store.InMemory, SeatIndexes> = store.Table(),  // by member id
+}
+
+pub State is store.Tables
+
+pub const database = saved_state.Database<State>.new()
+
+pub State is saved_state.Stored {
+  keeps_members = true
+
+  // This runs after every change, whichever route made it. If a rule is broken, nothing is saved.
+  fn rules(before: State, after: State, edit tx: Tx) {
+    // A new table won't compile until it's listed here.
+    State { crew } = after
+
+    by_admin = crew.all_changes(before.crew, (_, _, _) => tx.role >= admin_role)
+    tx.guard_rule("only an admin assigns positions", by_admin)
+  }
+}

@@ -37,3 +37,20 @@ test "an admin assigns positions, and only controllers share one" with scenarios
     for person in [ann, bo] { expect assign(admin, person, "controller").status() == 200 }
   })
 }
+
+test "the crew is listed for its members and the admin, until a member is relieved" with scenarios {
+  with_server(() => {
+    (admin, ann, bo) = (log_in("admin"), join("ann"), join("bo"))
+    expect assign(admin, ann, "thermal").status() == 200
+    expect admin.get("/crew").text_at("crew.0.position") == "thermal"
+    expect ann.client.get("/crew").text_at("crew.0.name") == "ann"
+    expect refusal(bo.client.get("/crew")) == "403 no_position"
+    expect anonymous().get("/crew").status() == 401
+
+    expect bo.client.delete("/crew/{ann.id}").status() == 403
+    expect admin.delete("/crew/{ann.id}").status() == 204
+    expect admin.delete("/crew/{ann.id}").status() == 404
+    expect refusal(ann.client.get("/crew")) == "403 no_position"
+    expect assign(admin, bo, "thermal").status() == 200
+  })
+}

@@ -54,3 +54,90 @@ test "the crew is listed for its members and the admin, until a member is reliev
     expect assign(admin, bo, "thermal").status() == 200
   })
 }
+
+data Crew {
+  admin: TestClient,
+  controller: TestClient,
+  director: TestClient,
+  power: TestClient,
+  thermal: TestClient,
+  guidance: TestClient,
+  payload: TestClient,
+}
+
+fn seat(admin: TestClient, name: Str, position: Str) -> TestClient {
+  person = join(name)
+  expect assign(admin, person, position).status() == 200
+  person.client
+}
+
+fn with_crew(scene: fn(Crew)) {
+  with_server(() => {
+    admin = log_in("admin")
+    scene(Crew {
+      admin,
+      controller: seat(admin, "cora", "controller"),
+      director: seat(admin, "dina", "director"),
+      power: seat(admin, "pia", "power"),
+      thermal: seat(admin, "theo", "thermal"),
+      guidance: seat(admin, "gus", "guidance"),
+      payload: seat(admin, "paul", "payload"),
+    })
+  })
+}
+
+// The camera comes on 600 seconds before it's warm, and the heater is left on.
+const early_camera = `
+  [{"at":0,"action":"heater_on"},{"at":1,"action":"point_target"},
+   {"at":400,"action":"camera_on"},{"at":1100,"action":"camera_off"}]
+  `
+
+fn create(by: TestClient, commands: Str, duration: Int = 1_200) -> Reply {
+  by.post("/plans", "\{\"title\":\"Survey\",\"duration\":{duration},\"commands\":{commands}}")
+}
+
+test "a plan is checked from where the preceding one ends" with scenarios {
+  with_crew(crew => {
+    first = create(crew.controller, early_camera)
+    expect first.status() == 201 and first.int_at("violations.size") == 1
+    expect first.text_at("violations.0.rule") == "cold_camera"
+    expect first.text_at("violations.0.owner") == "thermal"
+    expect first.json_at("affected") == `["power","thermal","guidance","payload"]`
+
+    second = create(crew.controller, early_camera)
+    expect second.json_at("start") == first.json_at("end")
+    expect second.int_at("start.mission_time") == 1_200 and second.int_at("violations.size") == 0
+    expect crew.power.get("/plans/2").body == second.body
+  })
+}
+
+test "only a controller writes a plan, and only the crew reads one" with scenarios {
+  with_crew(crew => {
+    expect refusal(create(crew.director, "[]")) == "403 wrong_position"
+    expect refusal(create(crew.admin, "[]")) == "403 no_position"
+    expect create(crew.controller, "[]").status() == 201
+    expect refusal(join("stranger").client.get("/plans/1")) == "403 no_position"
+    expect crew.director.get("/plans/2").status() == 404
+  })
+}
+
+test "commands have to be known, in order and inside the plan" with scenarios {
+  with_crew(crew => {
+    for commands in [
+      `[{"at":0,"action":"self_destruct"}]`,
+      `[{"at":-1,"action":"radio_on"}]`,
+      `[{"at":1200,"action":"radio_on"}]`,
+      `[{"at":5,"action":"radio_on"},{"at":5,"action":"radio_off"}]`,
+      `[{"at":5,"action":"radio_on"},{"at":4,"action":"radio_off"}]`,
+    ] {
+      reply = create(crew.controller, commands)
+      expect reply.status() == 400 and reply.text_at("field").starts_with("commands")
+    }
+
+    for duration in [0, 2_592_001] {
+      expect create(crew.controller, "[]", duration).status() == 400
+    }
+
+    expect create(crew.controller, `[{"at":1199,"action":"radio_on"}]`).int_at("number") == 1
+  })
+}

@@ -5,3 +5,7 @@ import json { Json }
 // specialists, who own the operating rules.
 pub type Position = controller | director | power | thermal | guidance | payload | comms
 pub Position is Json
+
+// Who did something, the position that they held, and when.
+pub data Signature { member_id: Text, name: Text, position: Position, at: Moment }
+pub Signature is Json

@@ -1,6 +1,7 @@
 // The stored data, and the rules that every change to it has to pass.
 import server/saved_state { Tx }
 import server/store
+import ./plan { Plan, Snapshot }
 import ./position { Position }
 
 pub const admin_role = 1
@@ -18,11 +19,20 @@ pub SeatIndexes is store.Indexes<Text, Seat> {
 
 pub type State {
   pub crew: store.Table<Text, Seat, store.InMemory, SeatIndexes> = store.Table(),  // by member id
+  // by number, which is the order they're flown in
+  pub plans: store.Table<Int, Plan> = store.Table(),
+  pub last_number: Int = 0,
 }
 
 pub State is store.Tables
 
 pub const database = saved_state.Database<State>.new()
+
+// Where the preceding plan ends, or where the mission begins if there's none.
+pub fn State.start_of(self, number: Int) -> Snapshot {
+  @plans.all().before(number).reversed().limit(1).map(row => row.value().end()).first()
+    else Snapshot {}
+}
 
 pub State is saved_state.Stored {
   keeps_members = true
@@ -30,9 +40,16 @@ pub State is saved_state.Stored {
   // This runs after every change, whichever route made it. If a rule is broken, nothing is saved.
   fn rules(before: State, after: State, edit tx: Tx) {
     // A new table won't compile until it's listed here.
-    State { crew } = after
+    State { crew, plans, last_number: _ } = after
 
     by_admin = crew.all_changes(before.crew, (_, _, _) => tx.role >= admin_role)
     tx.guard_rule("only an admin assigns positions", by_admin)
+
+    // A change to one plan can break this for that plan, or for the one that follows it.
+    is_chained = plans.all_changes(before.plans, (number, _, _) => {
+      plans.all().from(number).limit(2).all(row => row.value().start == after.start_of(row.key()))
+    })
+
+    tx.guard_rule("a plan starts where the preceding one ends", is_chained)
   }
 }

@@ -1,5 +1,7 @@
 // These tests break each rule in `State.rules` on purpose. The routes never do, so nothing else
 // would notice if a rule were weakened or removed.
+import ./fixtures { signed }
+import ./script { Script }
 
 // Returns the name of the rule that stops this member from making this edit, if one does.
 fn broken_rule(before: State, member_id: Str, make_edit: fn(edit State), role: Int = 0) -> Text? {
@@ -14,4 +16,35 @@ test "only an admin assigns positions" {
   expect broken_rule(State {}, "root", state => state.crew.put("ann", seat), admin_role) is none
   expect broken_rule(State {}, "ann", state => state.crew.put("ann", seat))
     == "only an admin assigns positions"
+}
+
+fn idle_plan(start: Snapshot, duration: Int = 60) -> Plan {
+  Plan("idle", Script { duration, commands: [] }, start, signed(:controller))
+}
+
+// Each position is held by a member whose id is its name, and there are two plans of a minute.
+fn mission() -> State {
+  var state = State { last_number: 2 }
+  for position in Position.all {
+    state.crew.put(position.name, Seat { name: position.name, position })
+  }
+
+  for number in 1..=2 { state.plans.put(number, idle_plan(state.start_of(number))) }
+  state
+}
+
+test "a plan starts where the preceding one ends" {
+  rule = "a plan starts where the preceding one ends"
+  expect broken_rule(mission(), "controller", state => state.plans.put(3, idle_plan(Snapshot {
+    mission_time: 120,
+  }))) is none
+
+  expect broken_rule(mission(), "controller", state => state.plans.put(3, idle_plan(Snapshot {})))
+    == rule
+  expect broken_rule(
+    mission(),
+    "controller",
+    state => state.plans.put(1, idle_plan(Snapshot {}, 61)),
+  ) == rule
+  expect broken_rule(mission(), "controller", state => state.plans.remove(1)) == rule
 }

@@ -1,0 +1,45 @@
+// The routes that write and show plans.
+import error
+import json { Json }
+import server/http { Request, Response, SignedIn }
+import server/verbs { Verbs }
+import ./access
+import ./plan { Plan, Title }
+import ./refusals
+import ./script { Commands, Length, Script }
+import ./state { database }
+import ./views { PlanView }
+
+pub fn add_routes(edit router: http.Router<Text>) {
+  router.read("GET /plans/:number", show)
+  router.with(http.Options { max_body: 1 << 20 }, group => { group.write("POST /plans", create) })
+}
+
+fn show(caller: SignedIn<Text>, request: Request, number: Int) -> PlanView {
+  database.read(request, state => views.of_plan(number, access.plan(state, caller.id, number)))
+}
+
+fn script_of(duration: Length, commands: Commands) -> Script {
+  if commands.any(command => command.at >= duration) {
+    fail error.with_field(error.bad_request("must all come before the plan ends"), "commands")
+  }
+
+  Script { duration, commands }
+}
+
+data NewPlan is Json { title: Title, duration: Length, commands: Commands }
+
+fn create(caller: SignedIn<Text>, request: Request, body: NewPlan) -> Response {
+  script = script_of(body.duration, body.commands)
+  database.write(request, caller, (state, tx) => {
+    by = access.signature(state, tx)
+    number = state.last_number + 1
+    plan = Plan(body.title, script, state.start_of(number), by) catch e {
+      fail refusals.to_error(e)
+    }
+
+    state.plans.insert(number, plan)
+    state.last_number = number
+    http.json_of(201, views.of_plan(number, plan))
+  })
+}

@@ -1,0 +1,60 @@
+// What clients are shown of a plan.
+import json { Json }
+import ./flight_rules { Rule }
+import ./plan { Plan, Snapshot }
+import ./position { Position, Signature }
+import ./script { Command }
+
+pub data ViolationView is Json {
+  id: Int,
+  rule: Rule,
+  wording: Text,
+  owner: Position,
+  from: Int,
+  until: Int,
+}
+
+pub data PlanView is Json {
+  number: Int,
+  title: Text,
+  revision: Int,
+  written: Signature,
+  duration: Int,
+  commands: List<Command>,
+  start: Snapshot,
+  end: Snapshot,
+  violations: List<ViolationView>,
+  affected: List<Position>,
+}
+
+pub fn of_plan(number: Int, plan: Plan) -> PlanView {
+  PlanView {
+    number,
+    title: plan.title,
+    revision: plan.revision,
+    written: plan.written,
+    duration: plan.script.duration,
+    commands: plan.script.commands,
+    start: plan.start,
+    end: plan.end(),
+    violations: of_violations(plan),
+    affected: plan.findings.affected,
+  }
+}
+
+fn of_violations(plan: Plan) -> List<ViolationView> {
+  var views = List<ViolationView>()
+  for id, violation in plan.findings.violations {
+    rule = violation.rule
+    views.push(ViolationView {
+      id,
+      rule,
+      wording: rule.wording,
+      owner: rule.owner,
+      from: violation.from,
+      until: violation.until,
+    })
+  }
+
+  views
+}

@@ -1,4 +1,5 @@
 // These tests run the real server on a simulated network, disk and clock.
+import tasks
 import server/scenarios { Reply, TestClient, anonymous, as_user, kill, start }
 
 const admin_settings: List<Text> = ["ADMIN_NAME=admin", "ADMIN_PASSWORD=admin password"]
@@ -139,5 +140,73 @@ test "commands have to be known, in order and inside the plan" with scenarios {
     }
 
     expect create(crew.controller, `[{"at":1199,"action":"radio_on"}]`).int_at("number") == 1
+  })
+}
+
+// The same as `early_camera`, but it waits for the heater.
+fn warm_camera() -> Text { early_camera.replace("400", "1000") }
+
+fn revise(
+  by: TestClient,
+  number: Int,
+  revision: Int,
+  commands: Str,
+  duration: Int = 1_200,
+) -> Reply {
+  by.put(
+    "/plans/{number}",
+    "\{\"revision\":{revision},\"duration\":{duration},\"commands\":{commands}}",
+  )
+}
+
+test "a rule's owner may correct a plan, and other specialists may not" with scenarios {
+  with_crew(crew => {
+    _ = create(crew.controller, early_camera)
+    for other in [crew.power, crew.director] {
+      expect refusal(revise(other, 1, 1, warm_camera())) == "403 wrong_position"
+    }
+
+    corrected = revise(crew.thermal, 1, 1, warm_camera())
+    expect corrected.int_at("revision") == 2 and corrected.int_at("violations.size") == 0
+    expect corrected.text_at("written.name") == "theo"
+    expect refusal(revise(crew.controller, 1, 1, "[]")) == "409 stale_revision"
+    expect revise(crew.controller, 1, 2, warm_camera()).body == corrected.body
+    expect revise(crew.controller, 2, 1, "[]").status() == 404
+  })
+}
+
+test "later plans are checked again when their start changes, and only then" with scenarios {
+  with_crew(crew => {
+    _ = create(crew.controller, "[]", 9_000)
+    for _ in 0..2 { _ = create(crew.controller, "[]", 9_000) }
+
+    // The heater is off again in time for the camera to cool and the battery to fill.
+    _ = revise(
+      crew.controller,
+      1,
+      1,
+      `[{"at":0,"action":"heater_on"},{"at":60,"action":"heater_off"}]`,
+      9_000,
+    )
+    expect crew.power.get("/plans/2").int_at("revision") == 1
+
+    _ = revise(crew.controller, 1, 2, `[{"at":8999,"action":"heater_on"}]`, 9_000)
+    for number in [2, 3] {
+      later = crew.power.get("/plans/{number}")
+      expect later.int_at("revision") == 2 and later.text_at("cause") == "rechecked"
+      expect later.text_at("violations.0.rule") == "hot_camera"
+    }
+  })
+}
+
+test "when two people revise the same revision, only one succeeds" with scenarios {
+  with_crew(crew => {
+    _ = create(crew.controller, early_camera)
+    authors = [crew.controller, crew.thermal]
+    statuses = simulate(
+      only: [],
+      () => tasks.map_index(2, i => revise(authors[i], 1, 1, "[]", 60 + i).status()),
+    )
+    expect statuses.sorted() == [200, 409]
   })
 }

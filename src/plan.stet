@@ -3,7 +3,7 @@ import json { Json }
 import server/store
 import ./craft { Craft }
 import ./findings { examine, Findings }
-import ./position { Signature }
+import ./position { Position, Signature }
 import ./script { Script }
 
 pub type Title = Text where 1 <= it.size <= 200
@@ -12,11 +12,18 @@ pub type Title = Text where 1 <= it.size <= 200
 pub data Snapshot { mission_time: Int = 0, craft: Craft = Craft {} }
 pub Snapshot is Json
 
-pub type Refusal = wrong_position
+pub type Refusal = wrong_position | stale_revision
 
+// Why the current revision was made: someone wrote its script, or the state it starts from changed.
+pub type Cause = written | rechecked
+pub Cause is Json
+
+// A revision is one exact plan: one script, from one starting state. Each request to change a plan
+// names the revision that its sender saw, and is refused if there's a newer one.
 pub type Plan {
   pub readonly title: Title,
   pub readonly revision: Int = 1,
+  pub readonly cause: Cause = :written,
   pub readonly script: Script,
   pub readonly written: Signature,
   pub readonly start: Snapshot,
@@ -34,4 +41,41 @@ pub fn Plan.new(title: Title, script: Script, start: Snapshot, by: Signature) ->
 // Where the next plan starts.
 pub fn Plan.end(self) -> Snapshot {
   Snapshot { mission_time: @start.mission_time + @script.duration, craft: @findings.end }
+}
+
+fn Plan.check_current(self, revision: Int) {
+  if revision != @revision { fail Refusal.stale_revision }
+}
+
+fn Plan.breaks_rule_of(self, position: Position) -> Bool {
+  @findings.violations.any(violation => violation.rule.owner == position)
+}
+
+// A controller may revise a plan, and a specialist may correct one that breaks a rule of theirs.
+// Sending the same script again changes nothing.
+pub fn Plan.revise(edit self, revision: Int, take script: Script, by: Signature) {
+  @check_current(revision)
+  if by.position is not :controller and not @breaks_rule_of(by.position) {
+    fail Refusal.wrong_position
+  }
+
+  if script != @script { self = @next_revision(:written, script, by, @start) }
+}
+
+// Checks the plan again, unless this is where it already starts.
+pub fn Plan.start_from(edit self, start: Snapshot) {
+  if start != @start { self = @next_revision(:rechecked, @script, @written, start) }
+}
+
+// This copies nothing but the title, so that whatever was agreed about the old revision is left
+// behind.
+fn Plan.next_revision(
+  self,
+  cause: Cause,
+  take script: Script,
+  written: Signature,
+  start: Snapshot,
+) -> Plan {
+  findings = examine(script, start.craft)
+  Plan { title: @title, revision: @revision + 1, cause, script, written, start, findings }
 }

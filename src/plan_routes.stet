@@ -4,6 +4,7 @@ import json { Json }
 import server/http { Request, Response, SignedIn }
 import server/verbs { Verbs }
 import ./access
+import ./changes { change_plan }
 import ./plan { Plan, Title }
 import ./refusals
 import ./script { Commands, Length, Script }
@@ -12,7 +13,10 @@ import ./views { PlanView }
 
 pub fn add_routes(edit router: http.Router<Text>) {
   router.read("GET /plans/:number", show)
-  router.with(http.Options { max_body: 1 << 20 }, group => { group.write("POST /plans", create) })
+  router.with(http.Options { max_body: 1 << 20 }, group => {
+    group.write("POST /plans", create)
+    group.write("PUT /plans/:number", revise)
+  })
 }
 
 fn show(caller: SignedIn<Text>, request: Request, number: Int) -> PlanView {
@@ -41,5 +45,14 @@ fn create(caller: SignedIn<Text>, request: Request, body: NewPlan) -> Response {
     state.plans.insert(number, plan)
     state.last_number = number
     http.json_of(201, views.of_plan(number, plan))
+  })
+}
+
+data Revised is Json { revision: Int, duration: Length, commands: Commands }
+
+fn revise(caller: SignedIn<Text>, request: Request, number: Int, body: Revised) -> Response {
+  script = script_of(body.duration, body.commands)
+  database.write(request, caller, (state, tx) => {
+    change_plan(edit state, tx, number, (plan, by) => plan.revise(body.revision, script, by))
   })
 }

@@ -3,7 +3,10 @@ import error
 import ./plan { Refusal }
 
 pub fn to_error(refusal: Refusal) -> error.Error {
-  match refusal {
-    :wrong_position => error.forbidden("Your position can't do that.", code: "{refusal}")
-  }
+  error.new(if refusal is :wrong_position { 403 } else { 409 }, message(refusal), code: "{refusal}")
+}
+
+table message(refusal: Refusal) -> error.Sentence {
+  :wrong_position => "Your position can't do that."
+  :stale_revision => "That isn't the plan's current revision. Read it again."
 }

@@ -34,6 +34,15 @@ pub fn State.start_of(self, number: Int) -> Snapshot {
     else Snapshot {}
 }
 
+// Call this after changing a plan. It stops at the first later plan whose start hasn't changed.
+pub fn State.recheck_after(edit self, number: Int) {
+  for later in @plans.all().after(number).keys() {
+    start = @start_of(later)
+    if @plans.read(later, plan => plan.start) == start { return }
+    _ = @plans.update(later, plan => plan.start_from(start))
+  }
+}
+
 pub State is saved_state.Stored {
   keeps_members = true
 

@@ -1,7 +1,7 @@
 // What clients are shown of a plan.
 import json { Json }
 import ./flight_rules { Rule }
-import ./plan { Plan, Snapshot }
+import ./plan { Cause, Plan, Snapshot }
 import ./position { Position, Signature }
 import ./script { Command }
 
@@ -18,6 +18,7 @@ pub data PlanView is Json {
   number: Int,
   title: Text,
   revision: Int,
+  cause: Cause,
   written: Signature,
   duration: Int,
   commands: List<Command>,
@@ -32,6 +33,7 @@ pub fn of_plan(number: Int, plan: Plan) -> PlanView {
     number,
     title: plan.title,
     revision: plan.revision,
+    cause: plan.cause,
     written: plan.written,
     duration: plan.script.duration,
     commands: plan.script.commands,

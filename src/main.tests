@@ -210,3 +210,34 @@ test "when two people revise the same revision, only one succeeds" with scenario
     expect statuses.sorted() == [200, 409]
   })
 }
+
+test "when a plan is discarded, the next one takes its place and is checked again" with scenarios {
+  with_crew(crew => {
+    for _ in 0..2 { _ = create(crew.controller, early_camera) }
+    expect refusal(crew.thermal.delete("/plans/1?revision=1")) == "403 wrong_position"
+    expect refusal(crew.controller.delete("/plans/1?revision=2")) == "409 stale_revision"
+    expect crew.controller.delete("/plans/1?revision=1").status() == 204
+    expect crew.controller.get("/plans/1").status() == 404
+
+    moved = crew.controller.get("/plans/2")
+    expect moved.int_at("start.mission_time") == 0
+      and moved.text_at("violations.0.rule") == "cold_camera"
+    expect crew.director.delete("/plans/2?revision=2").status() == 204
+    expect create(crew.controller, "[]").int_at("number") == 3
+  })
+}
+
+test "plans are listed in pages, and each can be stepped through" with scenarios {
+  with_crew(crew => {
+    for _ in 0..3 { _ = create(crew.controller, early_camera) }
+    page = crew.power.get("/plans?limit=2")
+    expect page.int_at("plans.size") == 2 and page.int_at("plans.0.number") == 3
+    rest = crew.power.get("/plans?from={page.text_at("next")}")
+    expect rest.int_at("plans.size") == 1 and rest.int_at("plans.0.violations") == 1
+
+    steps = crew.power.get("/plans/1/steps")
+    expect steps.int_at("steps.size") == 4 and steps.text_at("steps.2.action") == "camera_on"
+    expect steps.int_at("steps.2.craft.camera_millicelsius") == -12_000
+    for path in ["/plans", "/plans/1/steps"] { expect crew.admin.get(path).status() == 403 }
+  })
+}

@@ -62,9 +62,16 @@ pub fn Plan.revise(edit self, revision: Int, take script: Script, by: Signature)
   if script != @script { self = @next_revision(:written, script, by, @start) }
 }
 
+pub fn Plan.check_discard(self, revision: Int, by: Signature) {
+  @check_current(revision)
+  if by.position is not :controller | :director { fail Refusal.wrong_position }
+}
+
 // Checks the plan again, unless this is where it already starts.
 pub fn Plan.start_from(edit self, start: Snapshot) {
-  if start != @start { self = @next_revision(:rechecked, @script, @written, start) }
+  if start != @start {
+    self = @next_revision(:rechecked, copy @script, @written, start)
+  }
 }
 
 // This copies nothing but the title, so that whatever was agreed about the old revision is left

@@ -9,18 +9,44 @@ import ./plan { Plan, Title }
 import ./refusals
 import ./script { Commands, Length, Script }
 import ./state { database }
-import ./views { PlanView }
+import ./views { PlanSummary, PlanView, StepView }
 
 pub fn add_routes(edit router: http.Router<Text>) {
+  router.read("GET /plans", list)
   router.read("GET /plans/:number", show)
+  router.read("GET /plans/:number/steps", show_steps)
+  router.write("DELETE /plans/:number", discard)
   router.with(http.Options { max_body: 1 << 20 }, group => {
     group.write("POST /plans", create)
     group.write("PUT /plans/:number", revise)
   })
 }
 
+type PageSize = Int where 1 <= it <= 200
+data Wanted is http.Query { from: Text = "", limit: PageSize = 50 }
+data PlanList is Json { plans: List<PlanSummary>, next: Text? }
+
+// The last plan comes first.
+fn list(caller: SignedIn<Text>, request: Request, wanted: Wanted) -> PlanList {
+  database.read(request, state => {
+    _ = access.seat_of(state, caller.id)
+    page = state.plans.all()
+      .reversed()
+      .page(wanted.from, wanted.limit, (number, plan) => views.summary(number, plan))
+    PlanList { plans: page.items, next: page.next }
+  })
+}
+
 fn show(caller: SignedIn<Text>, request: Request, number: Int) -> PlanView {
   database.read(request, state => views.of_plan(number, access.plan(state, caller.id, number)))
+}
+
+data StepList is Json { steps: List<StepView> }
+
+fn show_steps(caller: SignedIn<Text>, request: Request, number: Int) -> StepList {
+  database.read(request, state => StepList {
+    steps: views.of_steps(access.plan(state, caller.id, number)),
+  })
 }
 
 fn script_of(duration: Length, commands: Commands) -> Script {
@@ -54,5 +80,18 @@ fn revise(caller: SignedIn<Text>, request: Request, number: Int, body: Revised) 
   script = script_of(body.duration, body.commands)
   database.write(request, caller, (state, tx) => {
     change_plan(edit state, tx, number, (plan, by) => plan.revise(body.revision, script, by))
+  })
+}
+
+data Seen is http.Query { revision: Int }
+
+fn discard(caller: SignedIn<Text>, request: Request, number: Int, seen: Seen) -> Response {
+  database.write(request, caller, (state, tx) => {
+    by = access.signature(state, tx)
+    plan = error.found(state.plans.get(number))
+    plan.check_discard(seen.revision, by) catch e { fail refusals.to_error(e) }
+    state.plans.remove(number)
+    state.recheck_after(number)
+    http.empty(204)
   })
 }

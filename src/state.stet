@@ -21,7 +21,7 @@ pub type State {
   pub crew: store.Table<Text, Seat, store.InMemory, SeatIndexes> = store.Table(),  // by member id
   // by number, which is the order they're flown in
   pub plans: store.Table<Int, Plan> = store.Table(),
-  pub last_number: Int = 0,
+  pub last_number: Int = 0,  // A discarded plan's number isn't used again.
 }
 
 pub State is store.Tables
@@ -34,7 +34,8 @@ pub fn State.start_of(self, number: Int) -> Snapshot {
     else Snapshot {}
 }
 
-// Call this after changing a plan. It stops at the first later plan whose start hasn't changed.
+// Call this after changing or removing a plan. It stops at the first later plan whose start hasn't
+// changed.
 pub fn State.recheck_after(edit self, number: Int) {
   for later in @plans.all().after(number).keys() {
     start = @start_of(later)

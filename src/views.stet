@@ -1,5 +1,6 @@
 // What clients are shown of a plan.
 import json { Json }
+import ./craft { Action, Craft }
 import ./flight_rules { Rule }
 import ./plan { Cause, Plan, Snapshot }
 import ./position { Position, Signature }
@@ -59,4 +60,25 @@ fn of_violations(plan: Plan) -> List<ViolationView> {
   }
 
   views
+}
+
+pub data PlanSummary is Json { number: Int, title: Text, revision: Int, violations: Int }
+
+pub fn summary(number: Int, plan: Plan) -> PlanSummary {
+  PlanSummary {
+    number,
+    title: plan.title,
+    revision: plan.revision,
+    violations: plan.findings.violations.size,
+  }
+}
+
+// A command, and the craft just after it has obeyed.
+pub data StepView is Json { at: Int, action: Action, craft: Craft }
+
+pub fn of_steps(plan: Plan) -> List<StepView> {
+  plan.script.step_through(plan.start.craft).steps.filter_map(step => {
+    action = try step.action
+    StepView { at: step.from, action, craft: step.before.obey(action) }
+  })
 }

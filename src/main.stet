@@ -9,6 +9,7 @@ import server/http
 import server/members
 import server/saved_state
 import ./accounts
+import ./clearance_routes
 import ./crew_routes
 import ./plan_routes
 import ./state { admin_role, database }
@@ -17,6 +18,7 @@ fn add_routes(edit router: http.Router<Text>) {
   accounts.add_routes(edit router)
   crew_routes.add_routes(edit router)
   plan_routes.add_routes(edit router)
+  clearance_routes.add_routes(edit router)
   router.health("/healthz", () => true)
 }
 

@@ -1,4 +1,5 @@
 // These tests run the real server on a simulated network, disk and clock.
+import json
 import tasks
 import server/scenarios { Reply, TestClient, anonymous, as_user, kill, start }
 
@@ -239,5 +240,64 @@ test "plans are listed in pages, and each can be stepped through" with scenarios
     expect steps.int_at("steps.size") == 4 and steps.text_at("steps.2.action") == "camera_on"
     expect steps.int_at("steps.2.craft.camera_millicelsius") == -12_000
     for path in ["/plans", "/plans/1/steps"] { expect crew.admin.get(path).status() == 403 }
+  })
+}
+
+fn waive(
+  by: TestClient,
+  number: Int,
+  revision: Int,
+  violation: Int,
+  reason: Str = "Within margins.",
+) -> Reply {
+  body = json.object().put("revision", revision).put("violation", violation).put("reason", reason)
+  by.post("/plans/{number}/waivers", body.finish())
+}
+
+fn waived(by: TestClient) -> List<Int> {
+  plans = by.get("/plans")
+  List.filled_by(plans.int_at("plans.size"), i => plans.int_at("plans.{i}.waived")).reversed()
+}
+
+test "only a rule's owner waives its violation, or withdraws the waiver" with scenarios {
+  with_crew(crew => {
+    _ = create(crew.controller, early_camera)
+    for other in [crew.controller, crew.director, crew.payload] {
+      expect refusal(waive(other, 1, 1, 0)) == "403 wrong_position"
+    }
+
+    expect waive(crew.thermal, 1, 1, 0, " ").status() == 400
+    for id in [-1, 1] {
+      expect refusal(waive(crew.thermal, 1, 1, id)) == "404 no_such_violation"
+    }
+
+    expect waive(crew.thermal, 1, 1, 0).text_at("violations.0.waiver.signed.name") == "theo"
+    expect refusal(waive(crew.thermal, 1, 1, 0)) == "409 already_waived"
+
+    path = "/plans/1/waivers/0?revision=1"
+    expect refusal(crew.director.delete(path)) == "403 wrong_position"
+    expect crew.thermal.delete(path).status() == 200 and waived(crew.power) == [0]
+    expect refusal(crew.thermal.delete(path)) == "409 not_waived"
+  })
+}
+
+test "a waiver covers one violation in one exact plan" with scenarios {
+  with_crew(crew => {
+    images = `[{"at":0,"action":"take_image"},{"at":1,"action":"take_image"}]`
+    _ = create(crew.controller, "[]")
+    for _ in 0..2 { _ = create(crew.controller, images) }
+    expect waive(crew.guidance, 2, 1, 0).status() == 200 and waived(crew.power) == [0, 1, 0]
+
+    // The same script is still the same plan, but one that's changed and changed back isn't.
+    expect revise(crew.controller, 2, 1, images).status() == 200 and waived(crew.power) == [0, 1, 0]
+    _ = revise(crew.controller, 2, 1, "[]")
+    expect revise(crew.controller, 2, 2, images).status() == 200 and waived(crew.power) == [0, 0, 0]
+    expect refusal(waive(crew.guidance, 2, 1, 0)) == "409 stale_revision"
+
+    // Nor is one that starts from another state, even with the same violations.
+    expect waive(crew.guidance, 2, 3, 0).status() == 200
+    _ = revise(crew.controller, 1, 1, `[{"at":0,"action":"point_earth"}]`)
+    expect waived(crew.power) == [0, 0, 0]
+    expect refusal(waive(crew.guidance, 2, 3, 0)) == "409 stale_revision"
   })
 }

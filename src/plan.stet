@@ -8,15 +8,21 @@ import ./script { Script }
 
 pub type Title = Text where 1 <= it.size <= 200
 
+pub type Reason = Text
+  where it.size <= 2_000 and not it.is_blank(), "must have 1 to 2,000 bytes, and not be blank"
+
 // The spacecraft at one time, in seconds since the mission began.
 pub data Snapshot { mission_time: Int = 0, craft: Craft = Craft {} }
 pub Snapshot is Json
 
-pub type Refusal = wrong_position | stale_revision
+pub type Refusal = wrong_position | stale_revision | no_such_violation | already_waived | not_waived
 
 // Why the current revision was made: someone wrote its script, or the state it starts from changed.
 pub type Cause = written | rechecked
 pub Cause is Json
+
+pub data Waiver { reason: Reason, signed: Signature }
+pub Waiver is Json
 
 // A revision is one exact plan: one script, from one starting state. Each request to change a plan
 // names the revision that its sender saw, and is refused if there's a newer one.
@@ -28,6 +34,8 @@ pub type Plan {
   pub readonly written: Signature,
   pub readonly start: Snapshot,
   pub readonly findings: Findings,
+  // By the violation's id, which is its index in `findings`.
+  pub readonly waivers: Map<Int, Waiver> = Map(),
 }
 
 pub Plan is store.Row
@@ -85,4 +93,23 @@ fn Plan.next_revision(
 ) -> Plan {
   findings = examine(script, start.craft)
   Plan { title: @title, revision: @revision + 1, cause, script, written, start, findings }
+}
+
+fn Plan.check_owner(self, violation_id: Int, by: Signature) {
+  violation = @findings.violations.get(violation_id) else fail Refusal.no_such_violation
+  if violation.rule.owner != by.position { fail Refusal.wrong_position }
+}
+
+pub fn Plan.waive(edit self, revision: Int, violation_id: Int, reason: Reason, by: Signature) {
+  @check_current(revision)
+  @check_owner(violation_id, by)
+  if @waivers.has(violation_id) { fail Refusal.already_waived }
+  @waivers[violation_id] = Waiver { reason, signed: by }
+}
+
+pub fn Plan.withdraw_waiver(edit self, revision: Int, violation_id: Int, by: Signature) {
+  @check_current(revision)
+  @check_owner(violation_id, by)
+  if not @waivers.has(violation_id) { fail Refusal.not_waived }
+  _ = @waivers.swap_remove(violation_id)
 }

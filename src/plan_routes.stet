@@ -83,7 +83,9 @@ fn revise(caller: SignedIn<Text>, request: Request, number: Int, body: Revised) 
   })
 }
 
-data Seen is http.Query { revision: Int }
+// The revision that the sender of a DELETE saw.
+pub data Seen { revision: Int }
+pub Seen is http.Query
 
 fn discard(caller: SignedIn<Text>, request: Request, number: Int, seen: Seen) -> Response {
   database.write(request, caller, (state, tx) => {

@@ -2,7 +2,7 @@
 import server/saved_state { Tx }
 import server/store
 import ./plan { Plan, Snapshot }
-import ./position { Position }
+import ./position { Position, Signature }
 
 pub const admin_role = 1
 
@@ -61,5 +61,27 @@ pub State is saved_state.Stored {
     })
 
     tx.guard_rule("a plan starts where the preceding one ends", is_chained)
+
+    is_own_signature = plans.all_changes(before.plans, (_, old_plan, new_plan) => {
+      new_signatures(old_plan, new_plan).all(signed => {
+        signed.member_id == tx.user_id and crew.get(tx.user_id)?.position == signed.position
+      })
+    })
+
+    tx.guard_rule("people sign only for themselves, in a position that they hold", is_own_signature)
   }
+}
+
+// The signatures that a change has added to a plan, or moved to another revision.
+fn new_signatures(old_plan: Plan?, new_plan: Plan?) -> List<Signature> {
+  plan = new_plan else return []
+  var added = List<Signature>()
+  if old_plan?.written != plan.written { added.push(plan.written) }
+  for id, waiver in plan.waivers {
+    is_kept =
+      old_plan is some(was) and was.revision == plan.revision and was.waivers.get(id) == waiver
+    if not is_kept { added.push(waiver.signed) }
+  }
+
+  added
 }

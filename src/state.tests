@@ -1,7 +1,8 @@
 // These tests break each rule in `State.rules` on purpose. The routes never do, so nothing else
 // would notice if a rule were weakened or removed.
 import ./fixtures { signed }
-import ./script { Script }
+import ./plan { Refusal }
+import ./script { Command, Script }
 
 // Returns the name of the rule that stops this member from making this edit, if one does.
 fn broken_rule(before: State, member_id: Str, make_edit: fn(edit State), role: Int = 0) -> Text? {
@@ -47,4 +48,33 @@ test "a plan starts where the preceding one ends" {
     state => state.plans.put(1, idle_plan(Snapshot {}, 61)),
   ) == rule
   expect broken_rule(mission(), "controller", state => state.plans.remove(1)) == rule
+}
+
+const own_signature = "people sign only for themselves, in a position that they hold"
+
+fn edit_plan(edit state: State, number: Int, change: fn(edit Plan) fails Refusal) {
+  expect state.plans.update(number, change)
+  state.recheck_after(number)
+}
+
+test "people sign only for themselves, in a position that they hold" {
+  var state = mission()
+  radio = Script { duration: 60, commands: [Command { at: 0, action: :radio_on }] }
+  edit_plan(edit state, 1, plan => plan.revise(1, radio, signed(:controller)))
+
+  for (member_id, signer, expected) in [
+    ("comms", "comms", none),
+    ("power", "comms", some(own_signature)),
+    ("power", "power", some(own_signature)),
+  ] {
+    signature = Signature { ..signed(:comms), member_id: signer }
+    expect broken_rule(
+      state,
+      member_id,
+      after => edit_plan(edit after, 1, plan => plan.waive(2, 0, "brief", signature)),
+    ) == expected
+  }
+
+  expect broken_rule(state, "power", after => after.plans.put(3, idle_plan(after.start_of(3))))
+    == own_signature
 }

@@ -2,7 +2,7 @@
 import json { Json }
 import ./craft { Action, Craft }
 import ./flight_rules { Rule }
-import ./plan { Cause, Plan, Snapshot }
+import ./plan { Cause, Plan, Snapshot, Waiver }
 import ./position { Position, Signature }
 import ./script { Command }
 
@@ -13,6 +13,7 @@ pub data ViolationView is Json {
   owner: Position,
   from: Int,
   until: Int,
+  waiver: Waiver?,
 }
 
 pub data PlanView is Json {
@@ -56,13 +57,20 @@ fn of_violations(plan: Plan) -> List<ViolationView> {
       owner: rule.owner,
       from: violation.from,
       until: violation.until,
+      waiver: plan.waivers.get(id),
     })
   }
 
   views
 }
 
-pub data PlanSummary is Json { number: Int, title: Text, revision: Int, violations: Int }
+pub data PlanSummary is Json {
+  number: Int,
+  title: Text,
+  revision: Int,
+  violations: Int,
+  waived: Int,
+}
 
 pub fn summary(number: Int, plan: Plan) -> PlanSummary {
   PlanSummary {
@@ -70,6 +78,7 @@ pub fn summary(number: Int, plan: Plan) -> PlanSummary {
     title: plan.title,
     revision: plan.revision,
     violations: plan.findings.violations.size,
+    waived: plan.waivers.size,
   }
 }
 

@@ -1,0 +1,40 @@
+// The routes that clear a plan for release.
+import json { Json }
+import server/http { Request, Response, SignedIn }
+import server/verbs { Verbs }
+import ./changes { change_plan }
+import ./plan { Reason }
+import ./plan_routes { Seen }
+import ./state { database }
+
+pub fn add_routes(edit router: http.Router<Text>) {
+  router.write("POST /plans/:number/waivers", waive)
+  router.write("DELETE /plans/:number/waivers/:violation", withdraw_waiver)
+}
+
+data NewWaiver is Json { revision: Int, violation: Int, reason: Reason }
+
+fn waive(caller: SignedIn<Text>, request: Request, number: Int, body: NewWaiver) -> Response {
+  database.write(request, caller, (state, tx) => {
+    change_plan(edit state, tx, number, (plan, by) => {
+      plan.waive(body.revision, body.violation, body.reason, by)
+    })
+  })
+}
+
+fn withdraw_waiver(
+  caller: SignedIn<Text>,
+  request: Request,
+  number: Int,
+  violation: Int,
+  seen: Seen,
+) -> Response {
+  database.write(request, caller, (state, tx) => {
+    change_plan(
+      edit state,
+      tx,
+      number,
+      (plan, by) => plan.withdraw_waiver(seen.revision, violation, by),
+    )
+  })
+}

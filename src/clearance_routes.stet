@@ -3,13 +3,15 @@ import json { Json }
 import server/http { Request, Response, SignedIn }
 import server/verbs { Verbs }
 import ./changes { change_plan }
-import ./plan { Reason }
+import ./plan { Reason, Vote }
 import ./plan_routes { Seen }
 import ./state { database }
 
 pub fn add_routes(edit router: http.Router<Text>) {
   router.write("POST /plans/:number/waivers", waive)
   router.write("DELETE /plans/:number/waivers/:violation", withdraw_waiver)
+  router.write("POST /plans/:number/poll", open_poll)
+  router.write("POST /plans/:number/answers", answer)
 }
 
 data NewWaiver is Json { revision: Int, violation: Int, reason: Reason }
@@ -35,6 +37,27 @@ fn withdraw_waiver(
       tx,
       number,
       (plan, by) => plan.withdraw_waiver(seen.revision, violation, by),
+    )
+  })
+}
+
+data Named is Json { revision: Int }
+
+fn open_poll(caller: SignedIn<Text>, request: Request, number: Int, body: Named) -> Response {
+  database.write(request, caller, (state, tx) => {
+    change_plan(edit state, tx, number, (plan, by) => plan.open_poll(body.revision, by))
+  })
+}
+
+data NewAnswer is Json { revision: Int, vote: Vote, note: Reason? }
+
+fn answer(caller: SignedIn<Text>, request: Request, number: Int, body: NewAnswer) -> Response {
+  database.write(request, caller, (state, tx) => {
+    change_plan(
+      edit state,
+      tx,
+      number,
+      (plan, by) => plan.answer(body.revision, body.vote, body.note, by),
     )
   })
 }

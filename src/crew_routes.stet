@@ -35,6 +35,7 @@ fn assign(admin: Staff<Text>, request: Request, id: Str, body: Assignment) -> Re
       fail error.conflict("Someone else holds that position.", code: "position_taken")
     }
 
+    if state.crew.get(id) != seat { state.vacate(id) }
     state.crew.put(id, seat)
     http.json_of(200, SeatView { id, name: seat.name, position: seat.position })
   })
@@ -43,7 +44,7 @@ fn assign(admin: Staff<Text>, request: Request, id: Str, body: Assignment) -> Re
 fn relieve(admin: Staff<Text>, request: Request, id: Str) -> Response {
   database.write(request, admin, (state, _) => {
     if not state.crew.has(id) { fail error.not_found() }
-    state.crew.remove(id)
+    state.vacate(id)
     http.empty(204)
   })
 }

@@ -301,3 +301,80 @@ test "a waiver covers one violation in one exact plan" with scenarios {
     expect refusal(waive(crew.guidance, 2, 3, 0)) == "409 stale_revision"
   })
 }
+
+fn open_poll(by: TestClient, number: Int, revision: Int) -> Reply {
+  by.post("/plans/{number}/poll", json.object().put("revision", revision).finish())
+}
+
+fn answer(by: TestClient, number: Int, revision: Int, vote: Str = "yes") -> Reply {
+  by.post(
+    "/plans/{number}/answers",
+    json.object().put("revision", revision).put("vote", vote).finish(),
+  )
+}
+
+test "the director polls the affected positions once every violation is waived" with scenarios {
+  with_crew(crew => {
+    _ = create(crew.controller, early_camera)
+    expect refusal(open_poll(crew.director, 1, 1)) == "409 open_violations"
+    _ = waive(crew.thermal, 1, 1, 0)
+    expect refusal(answer(crew.power, 1, 1)) == "409 no_poll"
+    expect refusal(open_poll(crew.controller, 1, 1)) == "403 wrong_position"
+    expect open_poll(crew.director, 1, 1).int_at("poll.positions.size") == 4
+    expect refusal(open_poll(crew.director, 1, 1)) == "409 poll_open"
+
+    for other in [crew.director, crew.controller, seat(crew.admin, "cleo", "comms")] {
+      expect refusal(answer(other, 1, 1)) == "403 not_polled"
+    }
+
+    expect crew.power.post("/plans/1/answers", `{"revision":1}`).status() == 400
+    expect refusal(answer(crew.power, 1, 2)) == "409 stale_revision"
+    for vote in ["yes", "no"] {
+      expect answer(crew.power, 1, 1, vote).text_at("poll.positions.0.answer.vote") == vote
+    }
+  })
+}
+
+test "a poll ends when a waiver is withdrawn, or the plan or its start changes" with scenarios {
+  with_crew(crew => {
+    _ = create(crew.controller, "[]")
+    _ = create(crew.controller, early_camera)
+    _ = waive(crew.thermal, 2, 1, 0)
+    _ = open_poll(crew.director, 2, 1)
+    expect answer(crew.power, 2, 1).contains(`"vote"`)
+
+    _ = match each("withdraw", "revise", "recheck") {
+      "withdraw" => crew.thermal.delete("/plans/2/waivers/0?revision=1")
+      "revise" => revise(crew.controller, 2, 1, early_camera, 1_201)
+      else => revise(crew.controller, 1, 1, "[]", 1_201)
+    }
+
+    plan = crew.power.get("/plans/2")
+    revision = plan.int_at("revision")
+    expect not plan.contains(`"poll"`) and refusal(answer(crew.power, 2, revision)) == "409 no_poll"
+    _ = waive(crew.thermal, 2, revision, 0)
+    reopened = open_poll(crew.director, 2, revision)
+    expect reopened.status() == 200 and not reopened.contains(`"vote"`)
+  })
+}
+
+test "an answer lapses when its giver leaves the position, and a waiver doesn't" with scenarios {
+  with_crew(crew => {
+    _ = create(crew.controller, early_camera)
+    _ = waive(crew.thermal, 1, 1, 0)
+    _ = open_poll(crew.director, 1, 1)
+    theo = enter("/login", "theo")
+    _ = answer(theo.client, 1, 1)
+    expect assign(crew.admin, theo, "thermal").status() == 200
+    expect crew.power.get("/plans/1").contains(`"vote"`)
+
+    _ = if each(true, false) {
+      assign(crew.admin, theo, "comms")
+    } else {
+      crew.admin.delete("/crew/{theo.id}")
+    }
+
+    expect not crew.power.get("/plans/1").contains(`"vote"`) and waived(crew.power) == [1]
+    expect answer(theo.client, 1, 1).status() == 403
+  })
+}

@@ -15,7 +15,16 @@ pub type Reason = Text
 pub data Snapshot { mission_time: Int = 0, craft: Craft = Craft {} }
 pub Snapshot is Json
 
-pub type Refusal = wrong_position | stale_revision | no_such_violation | already_waived | not_waived
+pub type Refusal =
+  | wrong_position
+  | stale_revision
+  | no_such_violation
+  | already_waived
+  | not_waived
+  | open_violations
+  | poll_open
+  | no_poll
+  | not_polled
 
 // Why the current revision was made: someone wrote its script, or the state it starts from changed.
 pub type Cause = written | rechecked
@@ -23,6 +32,14 @@ pub Cause is Json
 
 pub data Waiver { reason: Reason, signed: Signature }
 pub Waiver is Json
+
+pub type Vote = yes | no
+pub Vote is Json
+
+pub data Answer { vote: Vote, note: Reason?, signed: Signature }
+pub Answer is Json
+
+pub data Poll { opened: Signature, answers: Map<Position, Answer> = Map() }
 
 // A revision is one exact plan: one script, from one starting state. Each request to change a plan
 // names the revision that its sender saw, and is refused if there's a newer one.
@@ -36,6 +53,7 @@ pub type Plan {
   pub readonly findings: Findings,
   // By the violation's id, which is its index in `findings`.
   pub readonly waivers: Map<Int, Waiver> = Map(),
+  pub readonly poll: Poll? = none,
 }
 
 pub Plan is store.Row
@@ -107,9 +125,38 @@ pub fn Plan.waive(edit self, revision: Int, violation_id: Int, reason: Reason, b
   @waivers[violation_id] = Waiver { reason, signed: by }
 }
 
+// This ends any poll, since its answers relied on the waiver.
 pub fn Plan.withdraw_waiver(edit self, revision: Int, violation_id: Int, by: Signature) {
   @check_current(revision)
   @check_owner(violation_id, by)
   if not @waivers.has(violation_id) { fail Refusal.not_waived }
   _ = @waivers.swap_remove(violation_id)
+  @poll = none
+}
+
+pub fn Plan.is_all_waived(self) -> Bool {
+  every id in 0..@findings.violations.size { @waivers.has(id) }
+}
+
+pub fn Plan.open_poll(edit self, revision: Int, by: Signature) {
+  @check_current(revision)
+  if by.position is not :director { fail Refusal.wrong_position }
+  if @poll is not none { fail Refusal.poll_open }
+  if not @is_all_waived() { fail Refusal.open_violations }
+  @poll = Poll { opened: by }
+}
+
+// This replaces any answer that the position has already given.
+pub fn Plan.answer(edit self, revision: Int, vote: Vote, note: Reason?, by: Signature) {
+  @check_current(revision)
+  if not @findings.affected.has(by.position) { fail Refusal.not_polled }
+  edit poll = @poll else fail Refusal.no_poll
+  poll.answers[by.position] = Answer { vote, note, signed: by }
+}
+
+pub fn Plan.answer_of(self, position: Position) -> Answer? { (try @poll).answers.get(position) }
+
+// When a position changes hands, it's silent until its new holder answers.
+pub fn Plan.strike_answer(edit self, position: Position) {
+  if edit @poll is some(poll) { _ = poll.answers.swap_remove(position) }
 }

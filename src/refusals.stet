@@ -13,4 +13,8 @@ table answer_to(refusal: Refusal) -> (u16, error.Sentence) {
   :no_such_violation => (404, "This revision has no such violation.")
   :already_waived    => (409, "That violation is already waived.")
   :not_waived        => (409, "That violation has no waiver.")
+  :open_violations   => (409, "Each violation has to be corrected or waived first.")
+  :poll_open         => (409, "This revision is already being polled.")
+  :no_poll           => (409, "The flight director hasn't opened a poll on this revision.")
+  :not_polled        => (403, "This plan doesn't affect your position.")
 }

@@ -44,6 +44,18 @@ pub fn State.recheck_after(edit self, number: Int) {
   }
 }
 
+// Takes a member out of their position, along with the answers that they gave in it. Their waivers
+// stand, and the next holder may withdraw them.
+pub fn State.vacate(edit self, member_id: Str) {
+  position = (@crew.get(member_id) else return).position
+  @crew.remove(member_id)
+  for number in @plans.all().keys() {
+    if @plans.read(number, plan => plan.answer_of(position) is not none) == true {
+      _ = @plans.update(number, plan => plan.strike_answer(position))
+    }
+  }
+}
+
 pub State is saved_state.Stored {
   keeps_members = true
 
@@ -75,12 +87,18 @@ pub State is saved_state.Stored {
 // The signatures that a change has added to a plan, or moved to another revision.
 fn new_signatures(old_plan: Plan?, new_plan: Plan?) -> List<Signature> {
   plan = new_plan else return []
+  same_revision = if old_plan?.revision == plan.revision { old_plan } else { none }
   var added = List<Signature>()
   if old_plan?.written != plan.written { added.push(plan.written) }
   for id, waiver in plan.waivers {
-    is_kept =
-      old_plan is some(was) and was.revision == plan.revision and was.waivers.get(id) == waiver
-    if not is_kept { added.push(waiver.signed) }
+    if same_revision?.waivers.get(id) != waiver { added.push(waiver.signed) }
+  }
+
+  if plan.poll is some(poll) {
+    if same_revision?.poll?.opened != poll.opened { added.push(poll.opened) }
+    for position, answer in poll.answers {
+      if same_revision?.answer_of(position) != answer { added.push(answer.signed) }
+    }
   }
 
   added

@@ -78,3 +78,21 @@ test "people sign only for themselves, in a position that they hold" {
   expect broken_rule(state, "power", after => after.plans.put(3, idle_plan(after.start_of(3))))
     == own_signature
 }
+
+test "nobody opens a poll or answers one in another's name" {
+  var state = mission()
+  expect broken_rule(
+    state,
+    "power",
+    after => edit_plan(edit after, 1, plan => plan.open_poll(1, signed(:director))),
+  ) == own_signature
+
+  edit_plan(edit state, 1, plan => plan.open_poll(1, signed(:director)))
+  for (member_id, expected) in [("power", none), ("director", some(own_signature))] {
+    expect broken_rule(
+      state,
+      member_id,
+      after => edit_plan(edit after, 1, plan => plan.answer(1, :yes, none, signed(:power))),
+    ) == expected
+  }
+}

@@ -2,7 +2,7 @@
 import json { Json }
 import ./craft { Action, Craft }
 import ./flight_rules { Rule }
-import ./plan { Cause, Plan, Snapshot, Waiver }
+import ./plan { Answer, Cause, Plan, Snapshot, Waiver }
 import ./position { Position, Signature }
 import ./script { Command }
 
@@ -16,6 +16,10 @@ pub data ViolationView is Json {
   waiver: Waiver?,
 }
 
+// A position that's silent has no answer.
+pub data PolledView is Json { position: Position, answer: Answer? }
+pub data PollView is Json { opened: Signature, positions: List<PolledView> }
+
 pub data PlanView is Json {
   number: Int,
   title: Text,
@@ -28,6 +32,7 @@ pub data PlanView is Json {
   end: Snapshot,
   violations: List<ViolationView>,
   affected: List<Position>,
+  poll: PollView?,
 }
 
 pub fn of_plan(number: Int, plan: Plan) -> PlanView {
@@ -43,7 +48,18 @@ pub fn of_plan(number: Int, plan: Plan) -> PlanView {
     end: plan.end(),
     violations: of_violations(plan),
     affected: plan.findings.affected,
+    poll: of_poll(plan),
   }
+}
+
+fn of_poll(plan: Plan) -> PollView? {
+  opened = (try plan.poll).opened
+  positions = plan.findings.affected.map(position => PolledView {
+    position,
+    answer: plan.answer_of(position),
+  })
+
+  PollView { opened, positions }
 }
 
 fn of_violations(plan: Plan) -> List<ViolationView> {

@@ -1,17 +1,22 @@
 // The routes that clear a plan for release.
+import error
 import json { Json }
 import server/http { Request, Response, SignedIn }
 import server/verbs { Verbs }
+import ./access
 import ./changes { change_plan }
 import ./plan { Reason, Vote }
 import ./plan_routes { Seen }
 import ./state { database }
+import ./views { CommandList }
 
 pub fn add_routes(edit router: http.Router<Text>) {
   router.write("POST /plans/:number/waivers", waive)
   router.write("DELETE /plans/:number/waivers/:violation", withdraw_waiver)
   router.write("POST /plans/:number/poll", open_poll)
   router.write("POST /plans/:number/answers", answer)
+  router.write("POST /plans/:number/release", release)
+  router.read("GET /plans/:number/release", show_release)
 }
 
 data NewWaiver is Json { revision: Int, violation: Int, reason: Reason }
@@ -59,5 +64,24 @@ fn answer(caller: SignedIn<Text>, request: Request, number: Int, body: NewAnswer
       number,
       (plan, by) => plan.answer(body.revision, body.vote, body.note, by),
     )
+  })
+}
+
+fn release(caller: SignedIn<Text>, request: Request, number: Int, body: Named) -> Response {
+  database.write(request, caller, (state, tx) => {
+    is_preceding_released = state.unreleased().all(other => other >= number)
+    change_plan(
+      edit state,
+      tx,
+      number,
+      (plan, by) => plan.release(body.revision, is_preceding_released, by),
+    )
+  })
+}
+
+fn show_release(caller: SignedIn<Text>, request: Request, number: Int) -> CommandList {
+  database.read(request, state => {
+    views.command_list(number, access.plan(state, caller.id, number))
+      else fail error.conflict("This plan hasn't been released.", code: "not_released")
   })
 }

@@ -1,7 +1,7 @@
 // These tests run the real server on a simulated network, disk and clock.
 import json
 import tasks
-import server/scenarios { Reply, TestClient, anonymous, as_user, kill, start }
+import server/scenarios { Reply, TestClient, anonymous, as_user, kill, start, wait }
 
 const admin_settings: List<Text> = ["ADMIN_NAME=admin", "ADMIN_PASSWORD=admin password"]
 
@@ -376,5 +376,77 @@ test "an answer lapses when its giver leaves the position, and a waiver doesn't"
 
     expect not crew.power.get("/plans/1").contains(`"vote"`) and waived(crew.power) == [1]
     expect answer(theo.client, 1, 1).status() == 403
+  })
+}
+
+fn release(by: TestClient, number: Int, revision: Int) -> Reply {
+  by.post("/plans/{number}/release", json.object().put("revision", revision).finish())
+}
+
+// Gets a plan that affects only power to where the director could release it.
+fn clear_idle(crew: Crew, number: Int, revision: Int = 1) {
+  expect open_poll(crew.director, number, revision).status() == 200
+  expect answer(crew.power, number, revision).status() == 200
+}
+
+test "release needs a yes from every affected position, and silence is a no" with scenarios {
+  with_crew(crew => {
+    _ = create(crew.controller, early_camera)
+    _ = waive(crew.thermal, 1, 1, 0)
+    expect refusal(release(crew.director, 1, 1)) == "409 no_poll"
+    _ = open_poll(crew.director, 1, 1)
+    for specialist in [crew.power, crew.guidance, crew.payload] { _ = answer(specialist, 1, 1) }
+
+    // Neither a waiver nor the passing of time is a yes.
+    wait(7 * 24h)
+    expect crew.director.get("/plans/1").json_at("poll.holdouts") == `["thermal"]`
+    expect refusal(release(crew.director, 1, 1)) == "409 not_ready"
+    for vote in ["yes", "no"] { _ = answer(crew.thermal, 1, 1, vote) }
+    expect refusal(release(crew.director, 1, 1)) == "409 not_ready"
+    expect refusal(crew.director.get("/plans/1/release")) == "409 not_released"
+
+    _ = answer(crew.thermal, 1, 1)
+    expect refusal(release(crew.controller, 1, 1)) == "403 wrong_position"
+    expect refusal(release(crew.director, 1, 2)) == "409 stale_revision"
+    expect release(crew.director, 1, 1).text_at("status") == "released"
+  })
+}
+
+test "plans are released in order, as command lists that never change" with scenarios {
+  with_crew(crew => {
+    _ = create(crew.controller, "[]", 500)
+    _ = create(crew.controller, `[{"at":7,"action":"point_earth"}]`)
+    for number in 1..=2 { clear_idle(crew, number) }
+    _ = answer(crew.guidance, 2, 1)
+    expect refusal(release(crew.director, 2, 1)) == "409 out_of_order"
+    for number in 1..=2 { expect release(crew.director, number, 1).status() == 200 }
+
+    (list, plan) = (crew.payload.get("/plans/2/release"), crew.payload.get("/plans/2"))
+    expect list.json_at("commands") == `[{"mission_time":507,"action":"point_earth"}]`
+    expect crew.admin.get("/plans/2/release").status() == 403
+    for number in 1..=2 {
+      for reply in [
+        revise(crew.controller, number, 1, "[]", 9),
+        crew.director.delete("/plans/{number}?revision=1"),
+        answer(crew.power, number, 1, "no"),
+        release(crew.director, number, 1),
+      ] {
+        expect refusal(reply) == "409 released"
+      }
+    }
+
+    expect crew.admin.delete("/crew/{enter("/login", "pia").id}").status() == 204
+    expect crew.payload.get("/plans/2/release").body == list.body
+    expect crew.payload.get("/plans/2").body == plan.body
+  })
+}
+
+test "at most 100 plans wait for release" with scenarios {
+  with_crew(crew => {
+    for _ in 0..100 { expect create(crew.controller, "[]").status() == 201 }
+    expect refusal(create(crew.controller, "[]")) == "409 too_many_plans"
+    clear_idle(crew, 1)
+    _ = release(crew.director, 1, 1)
+    expect create(crew.controller, "[]").status() == 201
   })
 }

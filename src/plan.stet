@@ -25,6 +25,9 @@ pub type Refusal =
   | poll_open
   | no_poll
   | not_polled
+  | not_ready
+  | out_of_order
+  | released
 
 // Why the current revision was made: someone wrote its script, or the state it starts from changed.
 pub type Cause = written | rechecked
@@ -54,6 +57,7 @@ pub type Plan {
   // By the violation's id, which is its index in `findings`.
   pub readonly waivers: Map<Int, Waiver> = Map(),
   pub readonly poll: Poll? = none,
+  pub readonly released: Signature? = none,
 }
 
 pub Plan is store.Row
@@ -69,7 +73,10 @@ pub fn Plan.end(self) -> Snapshot {
   Snapshot { mission_time: @start.mission_time + @script.duration, craft: @findings.end }
 }
 
+pub fn Plan.is_released(self) -> Bool { @released is not none }
+
 fn Plan.check_current(self, revision: Int) {
+  if @is_released() { fail Refusal.released }
   if revision != @revision { fail Refusal.stale_revision }
 }
 
@@ -95,6 +102,8 @@ pub fn Plan.check_discard(self, revision: Int, by: Signature) {
 
 // Checks the plan again, unless this is where it already starts.
 pub fn Plan.start_from(edit self, start: Snapshot) {
+  require not @is_released()
+
   if start != @start {
     self = @next_revision(:rechecked, copy @script, @written, start)
   }
@@ -158,5 +167,29 @@ pub fn Plan.answer_of(self, position: Position) -> Answer? { (try @poll).answers
 
 // When a position changes hands, it's silent until its new holder answers.
 pub fn Plan.strike_answer(edit self, position: Position) {
+  require not @is_released()
+
   if edit @poll is some(poll) { _ = poll.answers.swap_remove(position) }
+}
+
+// The affected positions that have said no, or nothing.
+pub fn Plan.holdouts(self) -> List<Position> {
+  @findings.affected.filter(position => @answer_of(position)?.vote != :yes)
+}
+
+// Until the preceding plan is released, the state that this one starts from could still change.
+pub fn Plan.release(edit self, revision: Int, is_preceding_released: Bool, by: Signature) {
+  @check_current(revision)
+  if by.position is not :director { fail Refusal.wrong_position }
+  if @poll is none { fail Refusal.no_poll }
+  if not @holdouts().is_empty() { fail Refusal.not_ready }
+  if not is_preceding_released { fail Refusal.out_of_order }
+  @released = by
+}
+
+pub type Status = in_review | polling | released
+pub Status is Json
+
+pub fn Plan.status(self) -> Status {
+  if @is_released() { :released } else if @poll is not none { :polling } else { :in_review }
 }

@@ -11,6 +11,9 @@ import ./script { Commands, Length, Script }
 import ./state { database }
 import ./views { PlanSummary, PlanView, StepView }
 
+// One change may have to recheck all of them.
+const max_unreleased = 100
+
 pub fn add_routes(edit router: http.Router<Text>) {
   router.read("GET /plans", list)
   router.read("GET /plans/:number", show)
@@ -63,6 +66,13 @@ fn create(caller: SignedIn<Text>, request: Request, body: NewPlan) -> Response {
   script = script_of(body.duration, body.commands)
   database.write(request, caller, (state, tx) => {
     by = access.signature(state, tx)
+    if state.unreleased().size >= max_unreleased {
+      fail error.conflict(
+        "{max_unreleased} plans are already waiting for release.",
+        code: "too_many_plans",
+      )
+    }
+
     number = state.last_number + 1
     plan = Plan(body.title, script, state.start_of(number), by) catch e {
       fail refusals.to_error(e)

@@ -17,4 +17,7 @@ table answer_to(refusal: Refusal) -> (u16, error.Sentence) {
   :poll_open         => (409, "This revision is already being polled.")
   :no_poll           => (409, "The flight director hasn't opened a poll on this revision.")
   :not_polled        => (403, "This plan doesn't affect your position.")
+  :not_ready         => (409, "An affected position hasn't said yes.")
+  :out_of_order      => (409, "The preceding plan has to be released first.")
+  :released          => (409, "This plan has been released, and can't change.")
 }

@@ -17,16 +17,27 @@ pub SeatIndexes is store.Indexes<Text, Seat> {
   }
 }
 
+pub data PlanIndexes { unreleased: store.Index<Int> }
+
+pub PlanIndexes is store.Indexes<Int, Plan> {
+  fn add_keys(edit self, number: Int, plan: Plan) {
+    if not plan.is_released() { @unreleased.add(number) }
+  }
+}
+
 pub type State {
   pub crew: store.Table<Text, Seat, store.InMemory, SeatIndexes> = store.Table(),  // by member id
   // by number, which is the order they're flown in
-  pub plans: store.Table<Int, Plan> = store.Table(),
+  pub plans: store.Table<Int, Plan, store.InMemory, PlanIndexes> = store.Table(),
   pub last_number: Int = 0,  // A discarded plan's number isn't used again.
 }
 
 pub State is store.Tables
 
 pub const database = saved_state.Database<State>.new()
+
+// The numbers of the plans that may still change, in order.
+pub fn State.unreleased(self) -> List<Int> { @plans.all_by(it => it.unreleased).keys() }
 
 // Where the preceding plan ends, or where the mission begins if there's none.
 pub fn State.start_of(self, number: Int) -> Snapshot {
@@ -49,7 +60,7 @@ pub fn State.recheck_after(edit self, number: Int) {
 pub fn State.vacate(edit self, member_id: Str) {
   position = (@crew.get(member_id) else return).position
   @crew.remove(member_id)
-  for number in @plans.all().keys() {
+  for number in @unreleased() {
     if @plans.read(number, plan => plan.answer_of(position) is not none) == true {
       _ = @plans.update(number, plan => plan.strike_answer(position))
     }
@@ -81,6 +92,29 @@ pub State is saved_state.Stored {
     })
 
     tx.guard_rule("people sign only for themselves, in a position that they hold", is_own_signature)
+
+    is_fixed = plans.all_old_rows(before.plans, plan => not plan.is_released())
+    tx.guard_rule("a released plan never changes", is_fixed)
+
+    is_in_order = plans.all_changes(before.plans, (number, _, plan) => {
+      plan?.released is none or after.unreleased().all(other => other > number)
+    })
+
+    tx.guard_rule("plans are released in order", is_in_order)
+
+    is_crew_agreed = plans.all_changes(before.plans, (_, _, new_plan) => {
+      plan = new_plan else return true
+      not plan.is_released() or plan.findings.affected.all(position => {
+        plan.answer_of(position) is some(answer)
+          and answer.vote is :yes
+          and crew.get(answer.signed.member_id)?.position == position
+      })
+    })
+
+    tx.guard_rule(
+      "a release has a yes from whoever now holds each affected position",
+      is_crew_agreed,
+    )
   }
 }
 
@@ -101,5 +135,6 @@ fn new_signatures(old_plan: Plan?, new_plan: Plan?) -> List<Signature> {
     }
   }
 
+  if plan.released is some(signed) and old_plan?.released != signed { added.push(signed) }
   added
 }

@@ -96,3 +96,41 @@ test "nobody opens a poll or answers one in another's name" {
     ) == expected
   }
 }
+
+// A mission in which both plans have been polled, and power has said yes.
+fn polled_mission() -> State {
+  var state = mission()
+  for number in 1..=2 {
+    edit_plan(edit state, number, plan => {
+      plan.open_poll(1, signed(:director))
+      plan.answer(1, :yes, none, signed(:power))
+    })
+  }
+
+  state
+}
+
+fn release(edit state: State, number: Int) {
+  edit_plan(edit state, number, plan => plan.release(1, true, signed(:director)))
+}
+
+test "plans are released in order, by the director, and then never change" {
+  var state = polled_mission()
+  expect broken_rule(state, "director", after => release(edit after, 1)) is none
+  expect broken_rule(state, "power", after => release(edit after, 1)) == own_signature
+  expect broken_rule(state, "director", after => release(edit after, 2))
+    == "plans are released in order"
+
+  for number in 1..=2 { release(edit state, number) }
+  rule = "a released plan never changes"
+  expect broken_rule(state, "director", after => after.plans.remove(2)) == rule
+  expect broken_rule(state, "controller", after => after.plans.put(2, idle_plan(after.start_of(2))))
+    == rule
+}
+
+test "a yes from someone who has left the position releases nothing" {
+  var state = polled_mission()
+  state.crew.remove("power")
+  expect broken_rule(state, "director", after => release(edit after, 1))
+    == "a release has a yes from whoever now holds each affected position"
+}

@@ -2,7 +2,7 @@
 import json { Json }
 import ./craft { Action, Craft }
 import ./flight_rules { Rule }
-import ./plan { Answer, Cause, Plan, Snapshot, Waiver }
+import ./plan { Answer, Cause, Plan, Snapshot, Status, Waiver }
 import ./position { Position, Signature }
 import ./script { Command }
 
@@ -18,12 +18,18 @@ pub data ViolationView is Json {
 
 // A position that's silent has no answer.
 pub data PolledView is Json { position: Position, answer: Answer? }
-pub data PollView is Json { opened: Signature, positions: List<PolledView> }
+
+pub data PollView is Json {
+  opened: Signature,
+  positions: List<PolledView>,
+  holdouts: List<Position>,
+}
 
 pub data PlanView is Json {
   number: Int,
   title: Text,
   revision: Int,
+  status: Status,
   cause: Cause,
   written: Signature,
   duration: Int,
@@ -40,6 +46,7 @@ pub fn of_plan(number: Int, plan: Plan) -> PlanView {
     number,
     title: plan.title,
     revision: plan.revision,
+    status: plan.status(),
     cause: plan.cause,
     written: plan.written,
     duration: plan.script.duration,
@@ -59,7 +66,7 @@ fn of_poll(plan: Plan) -> PollView? {
     answer: plan.answer_of(position),
   })
 
-  PollView { opened, positions }
+  PollView { opened, positions, holdouts: plan.holdouts() }
 }
 
 fn of_violations(plan: Plan) -> List<ViolationView> {
@@ -84,6 +91,7 @@ pub data PlanSummary is Json {
   number: Int,
   title: Text,
   revision: Int,
+  status: Status,
   violations: Int,
   waived: Int,
 }
@@ -93,6 +101,7 @@ pub fn summary(number: Int, plan: Plan) -> PlanSummary {
     number,
     title: plan.title,
     revision: plan.revision,
+    status: plan.status(),
     violations: plan.findings.violations.size,
     waived: plan.waivers.size,
   }
@@ -106,4 +115,23 @@ pub fn of_steps(plan: Plan) -> List<StepView> {
     action = try step.action
     StepView { at: step.from, action, craft: step.before.obey(action) }
   })
+}
+
+pub data TimedAction is Json { mission_time: Int, action: Action }
+
+// What's sent to the spacecraft.
+pub data CommandList is Json {
+  number: Int,
+  revision: Int,
+  released: Signature,
+  commands: List<TimedAction>,
+}
+
+pub fn command_list(number: Int, plan: Plan) -> CommandList? {
+  released = try plan.released
+  commands = plan.script.commands.map(command => {
+    TimedAction { mission_time: plan.start.mission_time + command.at, action: command.action }
+  })
+
+  CommandList { number, revision: plan.revision, released, commands }
 }

@@ -6,17 +6,33 @@ import server/verbs { Verbs }
 import ./access
 import ./changes { change_plan }
 import ./plan { Reason, Vote }
-import ./plan_routes { Seen }
+import ./queries { Seen, Wanted }
 import ./state { database }
-import ./views { CommandList }
+import ./views { CommandList, Task }
 
 pub fn add_routes(edit router: http.Router<Text>) {
+  router.read("GET /inbox", inbox)
   router.write("POST /plans/:number/waivers", waive)
   router.write("DELETE /plans/:number/waivers/:violation", withdraw_waiver)
   router.write("POST /plans/:number/poll", open_poll)
   router.write("POST /plans/:number/answers", answer)
   router.write("POST /plans/:number/release", release)
   router.read("GET /plans/:number/release", show_release)
+}
+
+data Inbox is Json { plans: List<Task>, next: Text? }
+
+fn inbox(caller: SignedIn<Text>, request: Request, wanted: Wanted) -> Inbox {
+  database.read(request, state => {
+    position = access.seat_of(state, caller.id).position
+    unreleased = state.plans.all_by(it => it.unreleased)
+    page = unreleased.page(
+      wanted.from,
+      wanted.limit,
+      (number, plan) => views.task(number, plan, position),
+    )
+    Inbox { plans: page.items, next: page.next }
+  })
 }
 
 data NewWaiver is Json { revision: Int, violation: Int, reason: Reason }

@@ -450,3 +450,29 @@ test "at most 100 plans wait for release" with scenarios {
     expect create(crew.controller, "[]").status() == 201
   })
 }
+
+test "a specialist's inbox has their open violations, and the polls that wait for them"
+    with scenarios {
+  with_crew(crew => {
+    _ = create(crew.controller, "[]")
+    _ = create(crew.controller, `[{"at":5,"action":"camera_on"}]`)
+    for (owner, id, rule) in [
+      (crew.thermal, 0, "cold_camera"),
+      (crew.payload, 1, "sun_in_camera"),
+    ] {
+      inbox = owner.get("/inbox")
+      expect inbox.int_at("plans.size") == 1 and inbox.int_at("plans.0.number") == 2
+      expect inbox.int_at("plans.0.violations.size") == 1
+      expect inbox.int_at("plans.0.violations.0.id") == id
+        and inbox.text_at("plans.0.violations.0.rule") == rule
+      _ = waive(owner, 2, 1, id)
+      expect owner.get("/inbox").int_at("plans.size") == 0
+    }
+
+    _ = open_poll(crew.director, 2, 1)
+    expect crew.power.get("/inbox").json_at("plans.0.needs_answer") == "true"
+    _ = answer(crew.power, 2, 1)
+    for done in [crew.power, crew.guidance] { expect done.get("/inbox").int_at("plans.size") == 0 }
+    expect crew.admin.get("/inbox").status() == 403
+  })
+}

@@ -6,6 +6,7 @@ import server/verbs { Verbs }
 import ./access
 import ./changes { change_plan }
 import ./plan { Plan, Title }
+import ./queries { Seen, Wanted }
 import ./refusals
 import ./script { Commands, Length, Script }
 import ./state { database }
@@ -25,8 +26,6 @@ pub fn add_routes(edit router: http.Router<Text>) {
   })
 }
 
-type PageSize = Int where 1 <= it <= 200
-data Wanted is http.Query { from: Text = "", limit: PageSize = 50 }
 data PlanList is Json { plans: List<PlanSummary>, next: Text? }
 
 // The last plan comes first.
@@ -92,10 +91,6 @@ fn revise(caller: SignedIn<Text>, request: Request, number: Int, body: Revised) 
     change_plan(edit state, tx, number, (plan, by) => plan.revise(body.revision, script, by))
   })
 }
-
-// The revision that the sender of a DELETE saw.
-pub data Seen { revision: Int }
-pub Seen is http.Query
 
 fn discard(caller: SignedIn<Text>, request: Request, number: Int, seen: Seen) -> Response {
   database.write(request, caller, (state, tx) => {

@@ -135,3 +135,21 @@ pub fn command_list(number: Int, plan: Plan) -> CommandList? {
 
   CommandList { number, revision: plan.revision, released, commands }
 }
+
+// What one plan needs from one specialist.
+pub data Task is Json {
+  number: Int,
+  title: Text,
+  revision: Int,
+  violations: List<ViolationView>,
+  needs_answer: Bool,
+}
+
+pub fn task(number: Int, plan: Plan, position: Position) -> Task? {
+  violations = of_violations(plan).filter(it => it.owner == position and it.waiver is none)
+  needs_answer = plan.poll is not none
+    and plan.findings.affected.has(position)
+    and plan.answer_of(position) is none
+  if violations.is_empty() and not needs_answer { return none }
+  Task { number, title: plan.title, revision: plan.revision, violations, needs_answer }
+}

@@ -1,6 +1,8 @@
 // These tests run the real server on a simulated network, disk and clock.
 import json
 import tasks
+import server/access_test { Customer }
+import server/request_search
 import server/scenarios { Reply, TestClient, anonymous, as_user, kill, start, wait }
 
 const admin_settings: List<Text> = ["ADMIN_NAME=admin", "ADMIN_PASSWORD=admin password"]
@@ -475,4 +477,105 @@ test "a specialist's inbox has their open violations, and the polls that wait fo
     for done in [crew.power, crew.guidance] { expect done.get("/inbox").int_at("plans.size") == 0 }
     expect crew.admin.get("/inbox").status() == 403
   })
+}
+
+// `simulate` runs these many times. With `only: []`, just the order of the server's tasks changes.
+test "when a release races with a no or a revision, exactly one of them happens" with scenarios {
+  with_crew(crew => {
+    _ = create(crew.controller, "[]")
+    clear_idle(crew, 1)
+    is_vote = each(true, false)
+    statuses = simulate(only: [], () => tasks.map_index(2, i => {
+      if i == 0 { return release(crew.director, 1, 1).status() }
+      if is_vote { return answer(crew.power, 1, 1, "no").status() }
+      revise(crew.controller, 1, 1, early_camera).status()
+    }))
+
+    expect statuses.sorted() == [200, 409]
+    expect (crew.director.get("/plans/1/release").status() == 200) == (statuses[0] == 200)
+  })
+}
+
+test "a waiver that races with a change to the preceding plan never outlasts it" with scenarios {
+  with_crew(crew => {
+    _ = create(crew.controller, "[]")
+    _ = create(crew.controller, early_camera)
+    _ = simulate(only: [], () => tasks.map_index(2, i => {
+      if i == 0 { waive(crew.thermal, 2, 1, 0) } else { revise(crew.controller, 1, 1, "[]", 9) }
+    }))
+
+    expect crew.power.get("/plans/2").int_at("revision") == 2 and waived(crew.power) == [0, 0]
+  })
+}
+
+// This tries a crash, a power loss, a full disk and a failed sync at each write in turn.
+test "whatever fails, a release is kept, and a revision is saved together with its rechecks"
+    with scenarios {
+  with_crew(crew => {
+    for _ in 0..3 { _ = create(crew.controller, "[]") }
+    for number in 1..=3 { clear_idle(crew, number) }
+    send = [
+      crew.director.with_header("idempotency-key", "a"),
+      crew.controller.with_header("idempotency-key", "b"),
+    ]
+    (released, revised) =
+      simulate(() => (release(send[0], 1, 1), revise(send[1], 2, 1, early_camera)))
+
+    if released.end is :status(200) { expect crew.power.get("/plans/1/release").status() == 200 }
+    (second, third) = (crew.power.get("/plans/2"), crew.power.get("/plans/3"))
+    if revised.end is :status(200) { expect second.int_at("revision") == 2 }
+    expect third.json_at("start") == second.json_at("end")
+    expect third.contains(`"vote"`) == (second.int_at("revision") == 1)
+
+    // A client that got no reply tries again.
+    expect release(send[0], 1, 1).status() == 200
+    expect revise(send[1], 2, 1, early_camera).int_at("revision") == 2
+  })
+}
+
+// The whole crew shares everything, so a "customer" here is a controller with the rest of the crew.
+// The set-up takes one plan through every stage, and discards another.
+fn set_up_customer(name: Str) -> Customer {
+  admin = log_in("admin")
+  controller = seat(admin, name, "controller")
+  (stranger, leaver) = (join("{name}_stranger"), join("{name}_leaver"))
+  _ = assign(admin, leaver, "controller")
+  _ = admin.delete("/crew/{leaver.id}")
+
+  (director, power, guidance, payload) =
+    (log_in("dina"), log_in("pia"), log_in("gus"), log_in("paul"))
+  image = `[{"at":0,"action":"take_image"}]`
+  number = create(controller, "[]").int_at("number")
+  _ = revise(controller, number, 1, image)
+  _ = waive(guidance, number, 2, 0)
+  _ = guidance.delete("/plans/{number}/waivers/0?revision=2")
+  _ = waive(guidance, number, 2, 0)
+  _ = waive(payload, number, 2, 1)
+  _ = open_poll(director, number, 2)
+  for specialist in [power, guidance, payload] {
+    expect answer(specialist, number, 2).status() == 200
+  }
+
+  // This is rightly refused if the access test has added a plan of its own ahead of this one.
+  _ = release(director, number, 2)
+  _ = controller.delete("/plans/{create(controller, image).int_at("number")}?revision=1")
+
+  Customer {
+    people: [controller, director, power, guidance, payload, admin],
+    refused: [stranger, leaver].map(it => (it.client, "/* except /join /login /logout /healthz")),
+  }
+}
+
+fn with_seated_crew(scene: fn()) { with_crew(_ => scene()) }
+
+test "every route refuses someone who has no position" with scenarios {
+  set_time_limit(5m)
+  access_test.run(with_seated_crew, set_up_customer, [:shared("/*")])
+}
+
+// This sends thousands of generated requests, and fails if one breaks a rule in state.stet, causes
+// a panic or gets a 500.
+test "no sequence of requests breaks a rule" (seed: request_search.Seed) with scenarios {
+  set_time_limit(5m)
+  request_search.run(with_seated_crew, seed, set_up_customer)
 }

@@ -1,27 +1,23 @@
 // The one way in which routes change a plan that already exists.
 import error
-import server/http { Response }
 import server/saved_state { Tx }
 import ./access
 import ./plan { Plan, Refusal }
 import ./position { Signature }
 import ./refusals
 import ./state { State }
-import ./views
 
-// Makes the change in the caller's name, rechecks the plans that follow, and responds with the
-// plan.
+// Makes the change in the caller's name, rechecks the plans that follow, and returns the plan.
 pub fn change_plan(
   edit state: State,
   tx: Tx,
   number: Int,
   change: fn(edit Plan, Signature) fails Refusal,
-) -> Response {
+) -> Plan {
   by = access.signature(state, tx)
   var plan = error.found(state.plans.get(number))
   change(edit plan, by) catch e { fail refusals.to_error(e) }
-  response = http.json_of(200, views.of_plan(number, plan))
   state.plans.put(number, plan)
   state.recheck_after(number)
-  response
+  plan
 }

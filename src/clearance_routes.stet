@@ -29,7 +29,7 @@ fn inbox(caller: SignedIn<Text>, request: Request, wanted: Wanted) -> Inbox {
     page = unreleased.page(
       wanted.from,
       wanted.limit,
-      (number, plan) => views.task(number, plan, position),
+      (number, plan) => views.task(state, number, plan, position),
     )
     Inbox { plans: page.items, next: page.next }
   })
@@ -39,9 +39,12 @@ data NewWaiver is Json { revision: Int, violation: Int, reason: Reason }
 
 fn waive(caller: SignedIn<Text>, request: Request, number: Int, body: NewWaiver) -> Response {
   database.write(request, caller, (state, tx) => {
-    change_plan(edit state, tx, number, (plan, by) => {
-      plan.waive(body.revision, body.violation, body.reason, by)
+    waived = change_plan(edit state, tx, number, (plan, by) => {
+      plan.waive(body.revision, body.violation, by)
     })
+
+    state.reasons.insert((number, body.revision, body.violation), body.reason)
+    http.json_of(200, views.of_violation(state, number, waived, body.violation))
   })
 }
 
@@ -53,12 +56,12 @@ fn withdraw_waiver(
   seen: Seen,
 ) -> Response {
   database.write(request, caller, (state, tx) => {
-    change_plan(
-      edit state,
-      tx,
-      number,
-      (plan, by) => plan.withdraw_waiver(seen.revision, violation, by),
-    )
+    _ = change_plan(edit state, tx, number, (plan, by) => {
+      plan.withdraw_waiver(seen.revision, violation, by)
+    })
+
+    state.reasons.remove((number, seen.revision, violation))
+    http.empty(204)
   })
 }
 
@@ -66,7 +69,8 @@ data Named is Json { revision: Int }
 
 fn open_poll(caller: SignedIn<Text>, request: Request, number: Int, body: Named) -> Response {
   database.write(request, caller, (state, tx) => {
-    change_plan(edit state, tx, number, (plan, by) => plan.open_poll(body.revision, by))
+    polled = change_plan(edit state, tx, number, (plan, by) => plan.open_poll(body.revision, by))
+    http.json_of(200, views.of_poll(polled) else panic("the poll was just opened"))
   })
 }
 
@@ -74,24 +78,22 @@ data NewAnswer is Json { revision: Int, vote: Vote, note: Reason? }
 
 fn answer(caller: SignedIn<Text>, request: Request, number: Int, body: NewAnswer) -> Response {
   database.write(request, caller, (state, tx) => {
-    change_plan(
-      edit state,
-      tx,
-      number,
-      (plan, by) => plan.answer(body.revision, body.vote, body.note, by),
-    )
+    polled = change_plan(edit state, tx, number, (plan, by) => {
+      plan.answer(body.revision, body.vote, body.note, by)
+    })
+
+    http.json_of(200, views.of_poll(polled) else panic("the poll was just answered"))
   })
 }
 
 fn release(caller: SignedIn<Text>, request: Request, number: Int, body: Named) -> Response {
   database.write(request, caller, (state, tx) => {
     is_preceding_released = state.unreleased().all(other => other >= number)
-    change_plan(
-      edit state,
-      tx,
-      number,
-      (plan, by) => plan.release(body.revision, is_preceding_released, by),
-    )
+    released = change_plan(edit state, tx, number, (plan, by) => {
+      plan.release(body.revision, is_preceding_released, by)
+    })
+
+    http.json_of(200, views.command_list(number, released) else panic("it was just released"))
   })
 }
 

@@ -273,12 +273,13 @@ test "only a rule's owner waives its violation, or withdraws the waiver" with sc
       expect refusal(waive(crew.thermal, 1, 1, id)) == "404 no_such_violation"
     }
 
-    expect waive(crew.thermal, 1, 1, 0).text_at("violations.0.waiver.signed.name") == "theo"
+    expect waive(crew.thermal, 1, 1, 0).text_at("waiver.signed.name") == "theo"
+    expect crew.power.get("/plans/1").text_at("violations.0.waiver.reason") == "Within margins."
     expect refusal(waive(crew.thermal, 1, 1, 0)) == "409 already_waived"
 
     path = "/plans/1/waivers/0?revision=1"
     expect refusal(crew.director.delete(path)) == "403 wrong_position"
-    expect crew.thermal.delete(path).status() == 200 and waived(crew.power) == [0]
+    expect crew.thermal.delete(path).status() == 204 and waived(crew.power) == [0]
     expect refusal(crew.thermal.delete(path)) == "409 not_waived"
   })
 }
@@ -322,7 +323,7 @@ test "the director polls the affected positions once every violation is waived" 
     _ = waive(crew.thermal, 1, 1, 0)
     expect refusal(answer(crew.power, 1, 1)) == "409 no_poll"
     expect refusal(open_poll(crew.controller, 1, 1)) == "403 wrong_position"
-    expect open_poll(crew.director, 1, 1).int_at("poll.positions.size") == 4
+    expect open_poll(crew.director, 1, 1).int_at("positions.size") == 4
     expect refusal(open_poll(crew.director, 1, 1)) == "409 poll_open"
 
     for other in [crew.director, crew.controller, seat(crew.admin, "cleo", "comms")] {
@@ -332,7 +333,7 @@ test "the director polls the affected positions once every violation is waived" 
     expect crew.power.post("/plans/1/answers", `{"revision":1}`).status() == 400
     expect refusal(answer(crew.power, 1, 2)) == "409 stale_revision"
     for vote in ["yes", "no"] {
-      expect answer(crew.power, 1, 1, vote).text_at("poll.positions.0.answer.vote") == vote
+      expect answer(crew.power, 1, 1, vote).text_at("positions.0.answer.vote") == vote
     }
   })
 }
@@ -410,7 +411,8 @@ test "release needs a yes from every affected position, and silence is a no" wit
     _ = answer(crew.thermal, 1, 1)
     expect refusal(release(crew.controller, 1, 1)) == "403 wrong_position"
     expect refusal(release(crew.director, 1, 2)) == "409 stale_revision"
-    expect release(crew.director, 1, 1).text_at("status") == "released"
+    expect release(crew.director, 1, 1).int_at("commands.size") == 4
+    expect crew.director.get("/plans/1").text_at("status") == "released"
   })
 }
 

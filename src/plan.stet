@@ -33,9 +33,6 @@ pub type Refusal =
 pub type Cause = written | rechecked
 pub Cause is Json
 
-pub data Waiver { reason: Reason, signed: Signature }
-pub Waiver is Json
-
 pub type Vote = yes | no
 pub Vote is Json
 
@@ -55,7 +52,7 @@ pub type Plan {
   pub readonly start: Snapshot,
   pub readonly findings: Findings,
   // By the violation's id, which is its index in `findings`.
-  pub readonly waivers: Map<Int, Waiver> = Map(),
+  pub readonly waivers: Map<Int, Signature> = Map(),
   pub readonly poll: Poll? = none,
   pub readonly released: Signature? = none,
 }
@@ -127,11 +124,11 @@ fn Plan.check_owner(self, violation_id: Int, by: Signature) {
   if violation.rule.owner != by.position { fail Refusal.wrong_position }
 }
 
-pub fn Plan.waive(edit self, revision: Int, violation_id: Int, reason: Reason, by: Signature) {
+pub fn Plan.waive(edit self, revision: Int, violation_id: Int, by: Signature) {
   @check_current(revision)
   @check_owner(violation_id, by)
   if @waivers.has(violation_id) { fail Refusal.already_waived }
-  @waivers[violation_id] = Waiver { reason, signed: by }
+  @waivers[violation_id] = by
 }
 
 // This ends any poll, since its answers relied on the waiver.

@@ -40,7 +40,10 @@ fn list(caller: SignedIn<Text>, request: Request, wanted: Wanted) -> PlanList {
 }
 
 fn show(caller: SignedIn<Text>, request: Request, number: Int) -> PlanView {
-  database.read(request, state => views.of_plan(number, access.plan(state, caller.id, number)))
+  database.read(
+    request,
+    state => views.of_plan(state, number, access.plan(state, caller.id, number)),
+  )
 }
 
 data StepList is Json { steps: List<StepView> }
@@ -79,7 +82,7 @@ fn create(caller: SignedIn<Text>, request: Request, body: NewPlan) -> Response {
 
     state.plans.insert(number, plan)
     state.last_number = number
-    http.json_of(201, views.of_plan(number, plan))
+    http.json_of(201, views.of_plan(state, number, plan))
   })
 }
 
@@ -88,7 +91,9 @@ data Revised is Json { revision: Int, duration: Length, commands: Commands }
 fn revise(caller: SignedIn<Text>, request: Request, number: Int, body: Revised) -> Response {
   script = script_of(body.duration, body.commands)
   database.write(request, caller, (state, tx) => {
-    change_plan(edit state, tx, number, (plan, by) => plan.revise(body.revision, script, by))
+    revised =
+      change_plan(edit state, tx, number, (plan, by) => plan.revise(body.revision, script, by))
+    http.json_of(200, views.of_plan(state, number, revised))
   })
 }
 

@@ -1,7 +1,7 @@
 // The stored data, and the rules that every change to it has to pass.
 import server/saved_state { Tx }
 import server/store
-import ./plan { Plan, Snapshot }
+import ./plan { Plan, Reason, Snapshot }
 import ./position { Position, Signature }
 
 pub const admin_role = 1
@@ -29,6 +29,9 @@ pub type State {
   pub crew: store.Table<Text, Seat, store.InMemory, SeatIndexes> = store.Table(),  // by member id
   // by number, which is the order they're flown in
   pub plans: store.Table<Int, Plan, store.InMemory, PlanIndexes> = store.Table(),
+  // Why each waiver was given, by plan, revision and violation. A plan's row is written whole at
+  // every change, so these long texts are kept out of it. Only the plan says what's waived.
+  pub reasons: store.Table<(Int, Int, Int), Reason> = store.Table(),
   pub last_number: Int = 0,  // A discarded plan's number isn't used again.
 }
 
@@ -73,7 +76,7 @@ pub State is saved_state.Stored {
   // This runs after every change, whichever route made it. If a rule is broken, nothing is saved.
   fn rules(before: State, after: State, edit tx: Tx) {
     // A new table won't compile until it's listed here.
-    State { crew, plans, last_number: _ } = after
+    State { crew, plans, reasons, last_number: _ } = after
 
     by_admin = crew.all_changes(before.crew, (_, _, _) => tx.role >= admin_role)
     tx.guard_rule("only an admin assigns positions", by_admin)
@@ -92,6 +95,16 @@ pub State is saved_state.Stored {
     })
 
     tx.guard_rule("people sign only for themselves, in a position that they hold", is_own_signature)
+
+    is_own_reason = reasons.all_changes(before.reasons, ((number, revision, id), _, reason) => {
+      plan = plans.get(number) else return false
+      was_waived = before.plans.read(number, old_plan => old_plan.waivers.has(id)) == true
+      plan.revision == revision
+        and plan.waivers.has(id) != was_waived
+        and plan.waivers.has(id) == (reason is not none)
+    })
+
+    tx.guard_rule("a reason comes and goes only with its waiver", is_own_reason)
 
     is_fixed = plans.all_old_rows(before.plans, plan => not plan.is_released())
     tx.guard_rule("a released plan never changes", is_fixed)
@@ -124,8 +137,8 @@ fn new_signatures(old_plan: Plan?, new_plan: Plan?) -> List<Signature> {
   same_revision = if old_plan?.revision == plan.revision { old_plan } else { none }
   var added = List<Signature>()
   if old_plan?.written != plan.written { added.push(plan.written) }
-  for id, waiver in plan.waivers {
-    if same_revision?.waivers.get(id) != waiver { added.push(waiver.signed) }
+  for id, signed in plan.waivers {
+    if same_revision?.waivers.get(id) != signed { added.push(signed) }
   }
 
   if plan.poll is some(poll) {

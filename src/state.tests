@@ -71,12 +71,25 @@ test "people sign only for themselves, in a position that they hold" {
     expect broken_rule(
       state,
       member_id,
-      after => edit_plan(edit after, 1, plan => plan.waive(2, 0, "brief", signature)),
+      after => edit_plan(edit after, 1, plan => plan.waive(2, 0, signature)),
     ) == expected
   }
 
   expect broken_rule(state, "power", after => after.plans.put(3, idle_plan(after.start_of(3))))
     == own_signature
+}
+
+test "a reason comes and goes only with its waiver" {
+  var state = mission()
+  radio = Script { duration: 60, commands: [Command { at: 0, action: :radio_on }] }
+  edit_plan(edit state, 1, plan => plan.revise(1, radio, signed(:controller)))
+  rule = "a reason comes and goes only with its waiver"
+  expect broken_rule(state, "comms", after => after.reasons.put((1, 2, 0), "early")) == rule
+
+  edit_plan(edit state, 1, plan => plan.waive(2, 0, signed(:comms)))
+  state.reasons.put((1, 2, 0), "brief")
+  expect broken_rule(state, "comms", after => after.reasons.put((1, 2, 0), "reworded")) == rule
+  expect broken_rule(state, "comms", after => after.reasons.remove((1, 2, 0))) == rule
 }
 
 test "nobody opens a poll or answers one in another's name" {

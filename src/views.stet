@@ -1,10 +1,14 @@
 // What clients are shown of a plan.
 import json { Json }
 import ./craft { Action, Craft }
+import ./findings { Violation }
 import ./flight_rules { Rule }
-import ./plan { Answer, Cause, Plan, Snapshot, Status, Waiver }
+import ./plan { Answer, Cause, Plan, Snapshot, Status }
 import ./position { Position, Signature }
 import ./script { Command }
+import ./state { State }
+
+pub data WaiverView is Json { reason: Text, signed: Signature }
 
 pub data ViolationView is Json {
   id: Int,
@@ -13,7 +17,7 @@ pub data ViolationView is Json {
   owner: Position,
   from: Int,
   until: Int,
-  waiver: Waiver?,
+  waiver: WaiverView?,
 }
 
 // A position that's silent has no answer.
@@ -41,7 +45,7 @@ pub data PlanView is Json {
   poll: PollView?,
 }
 
-pub fn of_plan(number: Int, plan: Plan) -> PlanView {
+pub fn of_plan(state: State, number: Int, plan: Plan) -> PlanView {
   PlanView {
     number,
     title: plan.title,
@@ -53,13 +57,16 @@ pub fn of_plan(number: Int, plan: Plan) -> PlanView {
     commands: plan.script.commands,
     start: plan.start,
     end: plan.end(),
-    violations: of_violations(plan),
+    violations: List.filled_by(
+      plan.findings.violations.size,
+      id => of_violation(state, number, plan, id),
+    ),
     affected: plan.findings.affected,
     poll: of_poll(plan),
   }
 }
 
-fn of_poll(plan: Plan) -> PollView? {
+pub fn of_poll(plan: Plan) -> PollView? {
   opened = (try plan.poll).opened
   positions = plan.findings.affected.map(position => PolledView {
     position,
@@ -69,22 +76,15 @@ fn of_poll(plan: Plan) -> PollView? {
   PollView { opened, positions, holdouts: plan.holdouts() }
 }
 
-fn of_violations(plan: Plan) -> List<ViolationView> {
-  var views = List<ViolationView>()
-  for id, violation in plan.findings.violations {
-    rule = violation.rule
-    views.push(ViolationView {
-      id,
-      rule,
-      wording: rule.wording,
-      owner: rule.owner,
-      from: violation.from,
-      until: violation.until,
-      waiver: plan.waivers.get(id),
-    })
-  }
+pub fn of_violation(state: State, number: Int, plan: Plan, id: Int) -> ViolationView {
+  Violation { rule, from, until } = plan.findings.violations[id]
+  waiver = plan.waivers.get(id).map(signed => {
+    reason =
+      state.reasons.get((number, plan.revision, id)) else panic("a waiver is saved with its reason")
+    WaiverView { reason, signed }
+  })
 
-  views
+  ViolationView { id, rule, wording: rule.wording, owner: rule.owner, from, until, waiver }
 }
 
 pub data PlanSummary is Json {
@@ -145,8 +145,14 @@ pub data Task is Json {
   needs_answer: Bool,
 }
 
-pub fn task(number: Int, plan: Plan, position: Position) -> Task? {
-  violations = of_violations(plan).filter(it => it.owner == position and it.waiver is none)
+pub fn task(state: State, number: Int, plan: Plan, position: Position) -> Task? {
+  var violations = List<ViolationView>()
+  for id, violation in plan.findings.violations {
+    if violation.rule.owner == position and not plan.waivers.has(id) {
+      violations.push(of_violation(state, number, plan, id))
+    }
+  }
+
   needs_answer = plan.poll is not none
     and plan.findings.affected.has(position)
     and plan.answer_of(position) is none

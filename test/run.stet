@@ -1,4 +1,5 @@
 // A check of the built server, for what a simulation can't show: real sockets and files, and speed.
+// It fills the queue with the largest plans, rechecks them all, and clears one for release.
 // It's run in an empty folder, with the program's path in PROGRAM and its address in URL.
 import exec
 import json { Json }
@@ -7,25 +8,97 @@ import web
 
 data Login is Json { name: Text, password: Text }
 data Session is Json { id: Text, token: Text }
+data Command is Json { at: Int, action: Text }
+
+const password = "a long password"
+const longest_plan = 2_592_000
 
 // Starts the server, and waits until it says that it's ready.
 fn start() -> exec.Child {
   program = settings.program("PROGRAM") else panic("PROGRAM isn't set")
-  options = exec.Start { output: :pipe, error: :inherit, overrides: exec.any_environment() }
+  options = exec.Start {
+    output: :pipe,
+    overrides: exec.any_environment(),
+    settings: [
+      exec.EnvVar { name: "ADMIN_NAME", value: "admin" },
+      exec.EnvVar { name: "ADMIN_PASSWORD", value: password },
+    ],
+  }
+
   :started(server) = exec.start(program, options) else panic("the server didn't start")
   if Exec.stream(server, :output)?.next() is none { panic("the server didn't start") }
   server
 }
 
-fn main() {
+fn enter(path: Url, name: Str) -> (Text, web.Client) {
   url = settings.url("URL") else panic("URL isn't set")
-  api = web.Client { site: web.site(url) }
-  var server = start()
-  login = json.encode(Login { name: "ann", password: "a long password" })
-  id = api.post_json<Session>("/join", login).id
+  var client = web.Client { site: web.site(url) }
+  session = client.post_json<Session>(path, json.encode(Login { name, password }))
+  client.auth = web.bearer_from_secret(copy session.token, url)
+  (session.id, client)
+}
 
+// This fails unless the server responds with a 2xx.
+fn send(client: web.Client, method: Literal, path: Url, body: Str) {
+  _ = client.request(path, web.Request {
+    method,
+    body: :bytes("application/json", copy body.bytes),
+  })
+}
+
+fn seat(admin: web.Client, position: Str) -> web.Client {
+  (id, client) = enter("/join", position)
+  send(admin, "PUT", "/crew/{id}", json.object().put("position", position).finish())
+  client
+}
+
+fn check_count(client: web.Client, path: Url, field: Str, expected: Int) {
+  count = json.parse(client.get(path).full_body()).at(field).items().count()
+  if count != expected { panic("there are {count} items, and not {expected}") }
+}
+
+fn main() {
+  var server = start()
+  (_, admin) = enter("/login", "admin")
+  (controller, director) = (seat(admin, "controller"), seat(admin, "director"))
+  (power, guidance, payload) =
+    (seat(admin, "power"), seat(admin, "guidance"), seat(admin, "payload"))
+
+  // Each of these commands breaks two rules: one of guidance's, and then one of payload's.
+  commands = List.filled_by(1_000, i => Command { at: i * 2_500, action: "take_image" })
+  draft = json.object()
+    .put("title", "t".repeat(200))
+    .put("duration", longest_plan)
+    .put("commands", commands)
+    .finish()
+  for _ in 0..100 { send(controller, "POST", "/plans", draft) }
+
+  shorter =
+    json.object().put("revision", 1).put("duration", longest_plan - 1).put("commands", commands)
+  send(controller, "PUT", "/plans/1", shorter.finish())
+  last = json.parse(director.get("/plans/100").full_body())
+  if last.at("revision").int() != 2 { panic("the last plan wasn't checked again") }
+
+  check_count(payload, "/inbox?limit=1", "plans", 1)
+  for id in 0..2_000 {
+    waiver = json.object().put("revision", 2).put("violation", id).put("reason", "r".repeat(2_000))
+    send(if id % 2 == 0 { guidance } else { payload }, "POST", "/plans/1/waivers", waiver.finish())
+  }
+
+  send(director, "POST", "/plans/1/poll", `{"revision":2}`)
+  for specialist in [power, guidance, payload] {
+    send(specialist, "POST", "/plans/1/answers", `{"revision":2,"vote":"yes"}`)
+  }
+
+  send(director, "POST", "/plans/1/release", `{"revision":2}`)
+  send(director, "DELETE", "/plans/2?revision=2", "")
+
+  // It's all really on the disk.
   _ = exec.stop(server, :kill, 0s)
   server = start()
-  if api.post_json<Session>("/login", login).id != id { panic("the account is lost") }
+  check_count(director, "/plans?limit=200", "plans", 99)
+  check_count(director, "/plans/1", "violations", 2_000)
+  check_count(director, "/plans/1/steps", "steps", 1_000)
+  check_count(director, "/plans/1/release", "commands", 1_000)
   if exec.stop(server, :term, 10s) is not :exited(0) { panic("the server didn't stop cleanly") }
 }

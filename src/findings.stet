@@ -4,8 +4,9 @@ import ./flight_rules { Rule }
 import ./position { Position }
 import ./script { Script, Step }
 
-// The rule is broken in each second from `from` up to `until`.
-pub data Violation { rule: Rule, from: Seconds, until: Seconds }
+// The rule is broken in each second from `from` up to `until`. Its owner is recorded, so that a
+// saved waiver stays valid if the rule is ever given to another position.
+pub data Violation { rule: Rule, owner: Position, from: Seconds, until: Seconds }
 
 pub data Findings { violations: List<Violation>, affected: List<Position>, end: Craft }
 
@@ -16,7 +17,7 @@ pub fn examine(script: Script, start: Craft) -> Findings {
   affected = Position.all.filter(position => {
     is_in_use(position, start)
       or script.commands.any(command => operator_of(command.action) == position)
-      or violations.any(violation => violation.rule.owner == position)
+      or violations.any(violation => violation.owner == position)
   })
 
   Findings { violations, affected, end: timeline.end }
@@ -29,7 +30,7 @@ fn violations_of(rule: Rule, steps: [Step]) -> List<Violation> {
     if not rule.is_on_command and found.last()?.until == step.from {
       found[found.size - 1].until = step.until
     } else {
-      found.push(Violation { rule, from: step.from, until: step.until })
+      found.push(Violation { rule, owner: rule.owner, from: step.from, until: step.until })
     }
   }
 

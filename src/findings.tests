@@ -100,7 +100,7 @@ fn model(script: Script, start: Craft) -> (List<Violation>, Craft) {
       lasts = rule is not :slew_interrupted | :image_off_target | :image_camera_off
       match found.find_last_where(it => lasts and it.rule == rule and it.until == second) {
         some(index) => found[index].until = second + 1
-        none => found.push(Violation { rule, from: second, until: second + 1 })
+        none => found.push(Violation { rule, owner: rule.owner, from: second, until: second + 1 })
       }
     }
   }

@@ -56,11 +56,65 @@ pub type Plan {
   pub readonly poll: Poll? = none,
   pub readonly released: Signature? = none,
 }
+  // A waiver is for one violation, and is signed by its owner.
+  claim every id, signed in @waivers {
+    0 <= id < @findings.violations.size and @findings.violations[id].owner == signed.position
+  }
+
+  // Nothing is polled, and so nothing is released, with a violation that isn't waived.
+  claim @poll is none or every id in 0..@findings.violations.size { @waivers.has(id) }
+
+  claim if @poll is some(poll) {
+    every position, answer in poll.answers { answer.signed.position == position }
+  }
+
+  // A release is the director's, and has a yes from every affected position.
+  claim if @released is some(signed) {
+    signed.position is :director
+      and @poll is some(poll)
+      and every position in @findings.affected { poll.answers.get(position)?.vote == :yes }
+  }
+
+  claim every method {
+    if (old self).is_released() { identical(self, old self) }
+  }
+
+  // A revision's number stands for one script from one start, and a new one begins with nothing
+  // agreed.
+  claim every method {
+    if @revision == old @revision {
+      @script == old @script and @start == old @start and @findings == old @findings
+    } else {
+      @revision > old @revision and @is_freshly_checked()
+    }
+  }
+
+  // Nothing else makes a waiver or an answer.
+  claim every method except [waive] {
+    every id, signed in @waivers { (old @waivers).get(id) == signed }
+  }
+
+  claim every method except [answer] {
+    every position: Position {
+      @answer_of(position) is none or @answer_of(position) == (old self).answer_of(position)
+    }
+  }
+
+spec fn Plan.is_freshly_checked(self) -> Bool {
+  @findings == examine(@script, @start.craft) and @waivers.is_empty() and @poll is none
+}
+
+// The plan can still change, and this is its current revision.
+spec fn Plan.is_open_at(self, revision: Int) -> Bool { @released is none and revision == @revision }
 
 pub Plan is store.Row
 pub Plan is Equal
 
 pub fn Plan.new(title: Title, script: Script, start: Snapshot, by: Signature) -> Plan {
+  claim if succeeds {
+    result.script == script and result.start == start and result.is_freshly_checked()
+  }
+
   if by.position is not :controller { fail Refusal.wrong_position }
   Plan { title, script, written: by, start, findings: examine(script, start.craft) }
 }
@@ -78,12 +132,14 @@ fn Plan.check_current(self, revision: Int) {
 }
 
 fn Plan.breaks_rule_of(self, position: Position) -> Bool {
-  @findings.violations.any(violation => violation.rule.owner == position)
+  @findings.violations.any(violation => violation.owner == position)
 }
 
 // A controller may revise a plan, and a specialist may correct one that breaks a rule of theirs.
 // Sending the same script again changes nothing.
 pub fn Plan.revise(edit self, revision: Int, take script: Script, by: Signature) {
+  claim if succeeds { (old self).is_open_at(revision) and @script == old script }
+
   @check_current(revision)
   if by.position is not :controller and not @breaks_rule_of(by.position) {
     fail Refusal.wrong_position
@@ -100,6 +156,8 @@ pub fn Plan.check_discard(self, revision: Int, by: Signature) {
 // Checks the plan again, unless this is where it already starts.
 pub fn Plan.start_from(edit self, start: Snapshot) {
   require not @is_released()
+  claim @start == start and @script == old @script
+  claim if start == old @start { identical(self, old self) }
 
   if start != @start {
     self = @next_revision(:rechecked, copy @script, @written, start)
@@ -121,10 +179,20 @@ fn Plan.next_revision(
 
 fn Plan.check_owner(self, violation_id: Int, by: Signature) {
   violation = @findings.violations.get(violation_id) else fail Refusal.no_such_violation
-  if violation.rule.owner != by.position { fail Refusal.wrong_position }
+  if violation.owner != by.position { fail Refusal.wrong_position }
 }
 
 pub fn Plan.waive(edit self, revision: Int, violation_id: Int, by: Signature) {
+  claim succeeds
+    == ((old self).is_open_at(revision)
+      and @findings.violations.get(violation_id)?.owner == by.position
+      and not (old @waivers).has(violation_id))
+
+  claim every id: Int {
+    @waivers.get(id)
+      == if succeeds and id == violation_id { some(by) } else { (old @waivers).get(id) }
+  }
+
   @check_current(revision)
   @check_owner(violation_id, by)
   if @waivers.has(violation_id) { fail Refusal.already_waived }
@@ -154,6 +222,19 @@ pub fn Plan.open_poll(edit self, revision: Int, by: Signature) {
 
 // This replaces any answer that the position has already given.
 pub fn Plan.answer(edit self, revision: Int, vote: Vote, note: Reason?, by: Signature) {
+  claim succeeds
+    == ((old self).is_open_at(revision)
+      and @poll is not none
+      and @findings.affected.has(by.position))
+  claim every position: Position {
+    @answer_of(position)
+      == if succeeds and position == by.position {
+        some(Answer { vote, note, signed: by })
+      } else {
+        (old self).answer_of(position)
+      }
+  }
+
   @check_current(revision)
   if not @findings.affected.has(by.position) { fail Refusal.not_polled }
   edit poll = @poll else fail Refusal.no_poll
@@ -176,6 +257,15 @@ pub fn Plan.holdouts(self) -> List<Position> {
 
 // Until the preceding plan is released, the state that this one starts from could still change.
 pub fn Plan.release(edit self, revision: Int, is_preceding_released: Bool, by: Signature) {
+  claim succeeds
+    == ((old self).is_open_at(revision)
+      and by.position is :director
+      and is_preceding_released
+      and @poll is not none
+      and every position in @findings.affected { @answer_of(position)?.vote == :yes })
+
+  claim if succeeds { @released == by }
+
   @check_current(revision)
   if by.position is not :director { fail Refusal.wrong_position }
   if @poll is none { fail Refusal.no_poll }

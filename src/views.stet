@@ -77,14 +77,14 @@ pub fn of_poll(plan: Plan) -> PollView? {
 }
 
 pub fn of_violation(state: State, number: Int, plan: Plan, id: Int) -> ViolationView {
-  Violation { rule, from, until } = plan.findings.violations[id]
+  Violation { rule, owner, from, until } = plan.findings.violations[id]
   waiver = plan.waivers.get(id).map(signed => {
     reason =
       state.reasons.get((number, plan.revision, id)) else panic("a waiver is saved with its reason")
     WaiverView { reason, signed }
   })
 
-  ViolationView { id, rule, wording: rule.wording, owner: rule.owner, from, until, waiver }
+  ViolationView { id, rule, wording: rule.wording, owner, from, until, waiver }
 }
 
 pub data PlanSummary is Json {
@@ -148,7 +148,7 @@ pub data Task is Json {
 pub fn task(state: State, number: Int, plan: Plan, position: Position) -> Task? {
   var violations = List<ViolationView>()
   for id, violation in plan.findings.violations {
-    if violation.rule.owner == position and not plan.waivers.has(id) {
+    if violation.owner == position and not plan.waivers.has(id) {
       violations.push(of_violation(state, number, plan, id))
     }
   }

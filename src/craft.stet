@@ -5,11 +5,12 @@ pub const battery_capacity = 720_000  // joules, which is 200 Wh
 pub const coldest = -20_000           // thousandths of a degree Celsius, as are all temperatures
 pub const hottest = 60_000
 pub const slew_seconds = 120
+pub const max_seconds = 30 * 24 * 3_600  // A plan lasts at most 30 days.
 
 pub type Joules = Int where 0 <= it <= battery_capacity
 pub type Temperature = Int where coldest <= it <= hottest
 pub type SlewSeconds = Int where 0 <= it <= slew_seconds
-pub type Seconds = Int where 0 <= it <= 30 * 24 * 3_600  // A plan lasts at most 30 days.
+pub type Seconds = Int where 0 <= it <= max_seconds
 
 pub type Pointing = sun | earth | target
 
@@ -97,4 +98,9 @@ pub fn Craft.coast(self, seconds: Seconds) -> Craft {
     camera_millicelsius: (@camera_millicelsius + @warming_rate() * seconds).clamp(coldest, hottest),
     slew_seconds_left: max(@slew_seconds_left - seconds, 0),
   }
+}
+
+pub proof fn coasting_adds_up(craft: Craft, seconds: Seconds) {
+  require seconds < max_seconds, not craft.is_slewing() or seconds < craft.slew_seconds_left
+  claim craft.coast(seconds).coast(1) == craft.coast(seconds + 1)
 }

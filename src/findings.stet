@@ -1,5 +1,5 @@
 // What a check of a script finds: the broken rules, and the positions that have to be polled.
-import ./craft { Action, Craft, Seconds }
+import ./craft { Action, battery_capacity, Craft, Seconds }
 import ./flight_rules { Rule }
 import ./position { Position }
 import ./script { Script, Step }
@@ -10,10 +10,36 @@ pub data Violation { rule: Rule, owner: Position, from: Seconds, until: Seconds 
 
 pub data Findings { violations: List<Violation>, affected: List<Position>, end: Craft }
 
+spec fn covers(violations: [Violation], rule: Rule, second: Int) -> Bool {
+  any violation in violations {
+    violation.rule == rule and violation.from <= second < violation.until
+  }
+}
+
 pub fn examine(script: Script, start: Craft) -> Findings {
+  // Nothing is missed, and nothing is made up.
+  claim every second in 0..script.duration {
+    every rule: Rule {
+      covers(result.violations, rule, second) == script.breaks(start, rule, second)
+    }
+  }
+
+  claim every violation in result.violations {
+    violation.owner == violation.rule.owner and result.affected.has(violation.owner)
+  }
+
+  claim result.affected.has(:power)
+  claim every command in script.commands { result.affected.has(operator_of(command.action)) }
+  claim result.end == script.craft_at(start, script.duration)
+
   timeline = script.step_through(start)
-  var violations = Rule.all.flat_map(rule => violations_of(rule, timeline.steps))
-  violations.sort_by_int(violation => violation.from)
+  violations = violations_in(timeline.steps)
+  prove every second in 0..script.duration {
+    every rule: Rule {
+      is_broken_in(timeline.steps, rule, second) == script.breaks(start, rule, second)
+    }
+  }
+
   affected = Position.all.filter(position => {
     is_in_use(position, start)
       or script.commands.any(command => operator_of(command.action) == position)
@@ -23,9 +49,55 @@ pub fn examine(script: Script, start: Craft) -> Findings {
   Findings { violations, affected, end: timeline.end }
 }
 
-fn violations_of(rule: Rule, steps: [Step]) -> List<Violation> {
+spec fn is_broken_in(steps: [Step], rule: Rule, second: Int) -> Bool {
+  any step in steps {
+    step.from <= second < step.until and rule.is_broken(step.before, step.action)
+  }
+}
+
+// They're in the order that they begin.
+fn violations_in(steps: [Step]) -> List<Violation> {
+  proved require every step in steps { step.from < step.until }
+  claim every violation in result { violation.owner == violation.rule.owner }
+  claim every second: Int {
+    every rule: Rule {
+      covers(result, rule, second) == is_broken_in(steps, rule, second)
+    }
+  }
+
   var found = List<Violation>()
-  for step in steps {
+  for done, rule in Rule.all {
+    invariant every violation in found { violation.owner == violation.rule.owner }
+    invariant every second: Int {
+      every other: Rule {
+        covers(found, other, second)
+          == (Rule.all[..done].has(other) and is_broken_in(steps, other, second))
+      }
+    }
+
+    found.append(violations_of(rule, steps))
+  }
+
+  found.sorted_by(violation => violation.from)
+}
+
+fn violations_of(rule: Rule, steps: [Step]) -> List<Violation> {
+  proved require every step in steps { step.from < step.until }
+  claim every violation in result { violation.rule == rule and violation.owner == rule.owner }
+  claim every second: Int {
+    covers(result, rule, second) == is_broken_in(steps, rule, second)
+  }
+
+  var found = List<Violation>()
+  for done, step in steps {
+    invariant every violation in found {
+      violation.rule == rule and violation.owner == rule.owner and violation.from < violation.until
+    }
+
+    invariant every second: Int {
+      covers(found, rule, second) == is_broken_in(steps[..done], rule, second)
+    }
+
     if not rule.is_broken(step.before, step.action) { continue }
     if not rule.is_on_command and found.last()?.until == step.from {
       found[found.size - 1].until = step.until
@@ -54,5 +126,21 @@ fn is_in_use(position: Position, craft: Craft) -> Bool {
     :payload => craft.camera_on
     :comms => craft.radio_on
     :controller | :director => false
+  }
+}
+
+// The harm that the rules are there to stop, stated without them. In a second that no violation
+// covers, the battery ends with 30% or more, and a camera that's on is neither frozen nor
+// overheated nor facing the Sun.
+pub proof fn unflagged_seconds_are_safe(script: Script, start: Craft, second: Seconds) {
+  require second < script.duration
+  require every violation in examine(script, start).violations {
+    second < violation.from or second >= violation.until
+  }
+
+  spec after = script.craft_at(start, second + 1)
+  claim after.battery_joules * 100 >= battery_capacity * 30
+  claim if after.camera_on {
+    0 <= after.camera_millicelsius <= 40_000 and after.pointing is not :sun
   }
 }

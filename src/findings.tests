@@ -39,6 +39,21 @@ test "a rule's owner is affected even if their equipment is never touched" {
   expect findings.affected == [:power, :thermal, :payload]
 }
 
+test "each command, and each thing that's left running, affects its own specialist" {
+  for (action, position) in [
+    (Action.heater_off, Position.thermal),
+    (:camera_off, :payload),
+    (:radio_off, :comms),
+    (:point_sun, :guidance),
+  ] {
+    expect examine(script_of(9, [(0, action)]), Craft {}).affected == [:power, position]
+  }
+
+  busy = Craft { pointing: :target, camera_millicelsius: 0, heater_on: true, camera_on: true }
+  findings = examine(script_of(9, []), busy)
+  expect findings.violations == [] and findings.affected == [:power, :thermal, :guidance, :payload]
+}
+
 // A slow model, written from README.md's description of the spacecraft. It lives through every
 // second, and calls none of the code that it checks.
 fn model_second(edit craft: Craft, action: Action?) -> List<Rule> {

@@ -57,6 +57,11 @@ pub fn steady_seconds(craft: Craft, limit: Seconds) -> Seconds {
   require limit >= 1
   claim 1 <= result <= limit
   claim not craft.is_slewing() or result <= craft.slew_seconds_left
+  claim every second in 0..result {
+    every rule: Rule {
+      rule.is_broken(craft.coast(second), none) == rule.is_broken(craft, none)
+    }
+  }
 
   (watts, warming) = (craft.net_watts(), craft.warming_rate())
   var seconds = if craft.is_slewing() { min(limit, craft.slew_seconds_left) } else { limit }
@@ -70,6 +75,7 @@ pub fn steady_seconds(craft: Craft, limit: Seconds) -> Seconds {
 fn until_crossing(value: Int, rate: Int, threshold: Int, limit: Seconds) -> Seconds {
   require limit >= 1
   claim 1 <= result <= limit
+  claim every second in 0..result { (value + rate * second < threshold) == (value < threshold) }
 
   if value < threshold and rate > 0 { return min((threshold - value).ceil_div(rate), limit) }
   if value >= threshold and rate < 0 { return min((value - threshold) / -rate + 1, limit) }

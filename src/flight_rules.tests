@@ -46,3 +46,15 @@ test "a steady stretch ends just as a limit is crossed" {
   expect steady_seconds(Craft { pointing: :earth }, 100_000) == 12_600
   expect steady_seconds(Craft {}.obey(:point_earth), 100_000) == 120
 }
+
+test "each rule belongs to its specialist" {
+  for (owner, rules) in [
+    (Position.power, "low_battery flat_battery"),
+    (:thermal, "cold_camera hot_camera"),
+    (:guidance, "slew_interrupted image_off_target"),
+    (:payload, "sun_in_camera image_camera_off"),
+    (:comms, "radio_off_earth"),
+  ] {
+    expect Rule.all.filter(rule => rule.owner == owner).map(rule => rule.name).join(" ") == rules
+  }
+}

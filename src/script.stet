@@ -1,7 +1,7 @@
 // What a controller writes, and what the spacecraft does when it follows that.
 import json { Json }
-import ./craft { Action, Craft, Seconds }
-import ./flight_rules
+import ./craft { Action, coasting_adds_up, Craft, Seconds }
+import ./flight_rules { Rule }
 
 pub const max_commands = 1_000
 
@@ -25,9 +25,66 @@ pub data Step { from: Seconds, until: Seconds, before: Craft, action: Action? }
 
 pub data Timeline { steps: List<Step>, end: Craft }
 
+// What the checker has to agree with: the script, lived through one second at a time.
+pub spec fn Script.action_at(self, second: Int) -> Action? {
+  @commands.first_where(command => command.at == second)?.action
+}
+
+pub spec fn Script.craft_at(self, start: Craft, second: Int) -> Craft {
+  if second <= 0 { return start }
+  before = @craft_at(start, second - 1)
+  if @action_at(second - 1) is some(action) {
+    before.obey(action).coast(1)
+  } else {
+    before.coast(1)
+  }
+}
+
+pub spec fn Script.breaks(self, start: Craft, rule: Rule, second: Int) -> Bool {
+  rule.is_broken(@craft_at(start, second), @action_at(second))
+}
+
+// Every second of the step breaks just the rules that its first one does.
+pub spec fn Script.has_step(self, start: Craft, step: Step) -> Bool {
+  every second in step.from..step.until {
+    every rule: Rule {
+      @breaks(start, rule, second) == rule.is_broken(step.before, step.action)
+    }
+  }
+}
+
+// The steps hold every second from 0 up to `end`, and no other.
+pub spec fn fills(steps: [Step], end: Int) -> Bool {
+  (every step in steps { step.from < step.until <= end }) and every second in 0..end {
+    any step in steps { step.from <= second < step.until }
+  }
+}
+
+proof fn coasts_between_commands(script: Script, start: Craft, from: Seconds, seconds: Seconds) {
+  require every command in script.commands { command.at < from or command.at >= from + seconds }
+  require not script.craft_at(start, from).is_slewing()
+    or seconds <= script.craft_at(start, from).slew_seconds_left
+  claim script.craft_at(start, from + seconds) == script.craft_at(start, from).coast(seconds)
+
+  if seconds > 0 {
+    coasts_between_commands(script, start, from, seconds - 1)
+    coasting_adds_up(script.craft_at(start, from), seconds - 1)
+  }
+}
+
 pub fn Script.step_through(self, start: Craft) -> Timeline {
+  claim result.end == @craft_at(start, @duration)
+  claim fills(result.steps, @duration)
+  claim every step in result.steps { @has_step(start, step) }
+
   var steps = List<Step>(), craft = start, now: Seconds = 0, next: Size = 0
   while now < @duration {
+    invariant now <= @duration and next <= @commands.size
+    invariant every i in 0..@commands.size { (i < next) == (@commands[i].at < now) }
+    invariant craft == @craft_at(start, now)
+    invariant fills(steps, now)
+    invariant every step in steps { @has_step(start, step) }
+
     due = if next < @commands.size { @commands[next].at } else { @duration }
     if due == now {
       action = @commands[next].action
@@ -37,6 +94,13 @@ pub fn Script.step_through(self, start: Craft) -> Timeline {
       next += 1
     } else {
       seconds = flight_rules.steady_seconds(craft, due - now)
+      proof coasts_between_commands(self, start, now, seconds)
+      prove every second in now..now + seconds {
+        @craft_at(start, second) == craft.coast(second - now)
+      } by {
+        coasts_between_commands(self, start, now, second - now)
+      }
+
       steps.push(Step { from: now, until: now + seconds, before: craft, action: none })
       craft = craft.coast(seconds)
       now += seconds

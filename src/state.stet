@@ -107,7 +107,8 @@ pub State is saved_state.Stored {
     tx.guard_rule("a reason comes and goes only with its waiver", is_own_reason)
 
     is_fixed = plans.all_old_rows(before.plans, plan => not plan.is_released())
-    tx.guard_rule("a released plan never changes", is_fixed)
+    kept_is_fixed = tx.keeps_rule("a released plan never changes", is_fixed)
+    proved require kept_is_fixed
 
     is_in_order = plans.all_changes(before.plans, (number, _, plan) => {
       plan?.released is none or after.unreleased().all(other => other > number)

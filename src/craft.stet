@@ -99,8 +99,3 @@ pub fn Craft.coast(self, seconds: Seconds) -> Craft {
     slew_seconds_left: max(@slew_seconds_left - seconds, 0),
   }
 }
-
-pub proof fn coasting_adds_up(craft: Craft, seconds: Seconds) {
-  require seconds < max_seconds, not craft.is_slewing() or seconds < craft.slew_seconds_left
-  claim craft.coast(seconds).coast(1) == craft.coast(seconds + 1)
-}

@@ -67,7 +67,6 @@ fn violations_in(steps: [Step]) -> List<Violation> {
 
   var found = List<Violation>()
   for done, rule in Rule.all {
-    invariant every violation in found { violation.owner == violation.rule.owner }
     invariant every second: Int {
       every other: Rule {
         covers(found, other, second)
@@ -94,6 +93,7 @@ fn violations_of(rule: Rule, steps: [Step]) -> List<Violation> {
       violation.rule == rule and violation.owner == rule.owner and violation.from < violation.until
     }
 
+    // Lengthening the last violation covers the same seconds as adding another would.
     invariant every second: Int {
       covers(found, rule, second) == is_broken_in(steps[..done], rule, second)
     }

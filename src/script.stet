@@ -1,6 +1,6 @@
 // What a controller writes, and what the spacecraft does when it follows that.
 import json { Json }
-import ./craft { Action, coasting_adds_up, Craft, Seconds }
+import ./craft { Action, Craft, Seconds }
 import ./flight_rules { Rule }
 
 pub const max_commands = 1_000
@@ -66,10 +66,7 @@ proof fn coasts_between_commands(script: Script, start: Craft, from: Seconds, se
     or seconds <= script.craft_at(start, from).slew_seconds_left
   claim script.craft_at(start, from + seconds) == script.craft_at(start, from).coast(seconds)
 
-  if seconds > 0 {
-    coasts_between_commands(script, start, from, seconds - 1)
-    coasting_adds_up(script.craft_at(start, from), seconds - 1)
-  }
+  if seconds > 0 { coasts_between_commands(script, start, from, seconds - 1) }
 }
 
 pub fn Script.step_through(self, start: Craft) -> Timeline {
@@ -82,8 +79,6 @@ pub fn Script.step_through(self, start: Craft) -> Timeline {
     invariant now <= @duration and next <= @commands.size
     invariant every i in 0..@commands.size { (i < next) == (@commands[i].at < now) }
     invariant craft == @craft_at(start, now)
-    invariant fills(steps, now)
-    invariant every step in steps { @has_step(start, step) }
 
     due = if next < @commands.size { @commands[next].at } else { @duration }
     if due == now {

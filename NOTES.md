@@ -24,3 +24,22 @@ SPEC.md is a short brief. These are the answers that the program gives today.
 5. Every plan has been checked from the state in which the preceding plan ends.
 6. A released command list never changes, and neither does the state that it starts from.
 7. Nobody signs for a position that they don't hold.
+
+## Other rules
+- One person holds each position, apart from controller, and nobody holds two. To hand a position
+  over, the admin first takes it from its holder.
+- Someone who leaves a position loses their answers in unreleased plans. Their waivers stand, and
+  the next holder may withdraw them.
+- An affected position that nobody holds is silent, so it blocks the release.
+- An answer can be changed until the release, and never expires. Giving a waiver isn't a yes.
+- Withdrawing a waiver ends the poll, and everyone has to answer the next one.
+- Sending a plan's current commands and duration again makes no new revision. Changing them and then
+  changing them back makes two, and the old waivers don't return.
+- A change to a plan's duration moves every later plan, so they're all checked again.
+- A condition that lasts from one plan into the next is a violation in each.
+- Commands have to be in order, in different seconds, and before the plan's end. Others are refused,
+  and never sorted.
+- Only a plan's current revision can be read. Its title is fixed, and its number is never reused.
+- A plan has at most 1,000 commands and 30 days, and at most 100 plans wait for release. A title has
+  at most 200 bytes, and a reason or a note 2,000.
+- Accounts can't be deleted, since their names are on waivers and releases.

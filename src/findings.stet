@@ -2,7 +2,7 @@
 import ./craft { Action, battery_capacity, Craft, Seconds }
 import ./flight_rules { Rule }
 import ./position { Position }
-import ./script { Script, Step }
+import ./script { are_in_order, Script, Step }
 
 // The rule is broken in each second from `from` up to `until`. Its owner is recorded, so that a
 // saved waiver stays valid if the rule is ever given to another position.
@@ -16,12 +16,36 @@ spec fn covers(violations: [Violation], rule: Rule, second: Int) -> Bool {
   }
 }
 
+// Two violations of one rule share no second. If the rule is about a condition, there's also a
+// second between them in which it didn't hold.
+spec fn are_apart(a: Violation, b: Violation) -> Bool {
+  gap = if a.rule.is_on_command { 0 } else { 1 }
+  a.rule != b.rule or a.until + gap <= b.from or b.until + gap <= a.from
+}
+
+spec fn are_all_apart(violations: [Violation]) -> Bool {
+  every j in 0..violations.size {
+    every i in 0..j { are_apart(violations[i], violations[j]) }
+  }
+}
+
+// It lasts at least a second, and just one if it's a command's.
+spec fn Violation.has_right_length(self) -> Bool {
+  if @rule.is_on_command { @until == @from + 1 } else { @from < @until }
+}
+
 pub fn examine(script: Script, start: Craft) -> Findings {
   // Nothing is missed, and nothing is made up.
   claim every second in 0..script.duration {
     every rule: Rule {
       covers(result.violations, rule, second) == script.breaks(start, rule, second)
     }
+  }
+
+  // Each bad command is one violation, and so is each unbroken stretch of a bad condition.
+  claim are_all_apart(result.violations)
+  claim every violation in result.violations {
+    violation.has_right_length() and violation.until <= script.duration
   }
 
   claim every violation in result.violations {
@@ -38,6 +62,11 @@ pub fn examine(script: Script, start: Craft) -> Findings {
     every rule: Rule {
       is_broken_in(timeline.steps, rule, second) == script.breaks(start, rule, second)
     }
+  }
+
+  prove every violation in violations { violation.until <= script.duration } by {
+    prove covers(violations, violation.rule, violation.until - 1)
+    prove is_broken_in(timeline.steps, violation.rule, violation.until - 1)
   }
 
   affected = Position.all.filter(position => {
@@ -57,8 +86,12 @@ spec fn is_broken_in(steps: [Step], rule: Rule, second: Int) -> Bool {
 
 // They're in the order that they begin.
 fn violations_in(steps: [Step]) -> List<Violation> {
-  proved require every step in steps { step.from < step.until }
-  claim every violation in result { violation.owner == violation.rule.owner }
+  proved require are_in_order(steps) and every step in steps { step.from < step.until }
+  claim every violation in result {
+    violation.owner == violation.rule.owner and violation.has_right_length()
+  }
+
+  claim are_all_apart(result)
   claim every second: Int {
     every rule: Rule {
       covers(result, rule, second) == is_broken_in(steps, rule, second)
@@ -67,6 +100,11 @@ fn violations_in(steps: [Step]) -> List<Violation> {
 
   var found = List<Violation>()
   for done, rule in Rule.all {
+    invariant are_all_apart(found)
+    invariant every violation in found {
+      Int(violation.rule) < done and violation.has_right_length()
+    }
+
     invariant every second: Int {
       every other: Rule {
         covers(found, other, second)
@@ -81,8 +119,12 @@ fn violations_in(steps: [Step]) -> List<Violation> {
 }
 
 fn violations_of(rule: Rule, steps: [Step]) -> List<Violation> {
-  proved require every step in steps { step.from < step.until }
-  claim every violation in result { violation.rule == rule and violation.owner == rule.owner }
+  proved require are_in_order(steps) and every step in steps { step.from < step.until }
+  claim every violation in result {
+    violation.rule == rule and violation.owner == rule.owner and violation.has_right_length()
+  }
+
+  claim are_all_apart(result)
   claim every second: Int {
     covers(result, rule, second) == is_broken_in(steps, rule, second)
   }
@@ -90,7 +132,14 @@ fn violations_of(rule: Rule, steps: [Step]) -> List<Violation> {
   var found = List<Violation>()
   for done, step in steps {
     invariant every violation in found {
-      violation.rule == rule and violation.owner == rule.owner and violation.from < violation.until
+      violation.rule == rule and violation.owner == rule.owner and violation.has_right_length()
+    }
+
+    invariant every violation in found { done > 0 and violation.until <= steps[done - 1].until }
+    invariant every j in 0..found.size {
+      every i in 0..j {
+        found[i].until + (if rule.is_on_command { 0 } else { 1 }) <= found[j].from
+      }
     }
 
     // Lengthening the last violation covers the same seconds as adding another would.
@@ -142,5 +191,15 @@ pub proof fn unflagged_seconds_are_safe(script: Script, start: Craft, second: Se
   claim after.battery_joules * 100 >= battery_capacity * 30
   claim if after.camera_on {
     0 <= after.camera_millicelsius <= 40_000 and after.pointing is not :sun
+  }
+}
+
+// Nobody waives an image that they haven't seen. If a violation is about an image or a slew, it
+// covers no command but the one at which it begins.
+pub proof fn one_waiver_covers_one_bad_command(script: Script, start: Craft) {
+  claim every violation in examine(script, start).violations {
+    if violation.rule is :image_camera_off | :image_off_target | :slew_interrupted {
+      script.action_at(violation.from) is not none and violation.until == violation.from + 1
+    }
   }
 }

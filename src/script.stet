@@ -60,6 +60,14 @@ pub spec fn fills(steps: [Step], end: Int) -> Bool {
   }
 }
 
+// Each step begins after the earlier ones have ended, and one with a command lasts a second.
+pub spec fn are_in_order(steps: [Step]) -> Bool {
+  every j, step in steps {
+    (step.action is none or step.until == step.from + 1)
+      and every i in 0..j { steps[i].until <= step.from }
+  }
+}
+
 proof fn coasts_between_commands(script: Script, start: Craft, from: Seconds, seconds: Seconds) {
   require every command in script.commands { command.at < from or command.at >= from + seconds }
   require not script.craft_at(start, from).is_slewing()
@@ -71,7 +79,7 @@ proof fn coasts_between_commands(script: Script, start: Craft, from: Seconds, se
 
 pub fn Script.step_through(self, start: Craft) -> Timeline {
   claim result.end == @craft_at(start, @duration)
-  claim fills(result.steps, @duration)
+  claim fills(result.steps, @duration) and are_in_order(result.steps)
   claim every step in result.steps { @has_step(start, step) }
 
   var steps = List<Step>(), craft = start, now: Seconds = 0, next: Size = 0
@@ -79,6 +87,7 @@ pub fn Script.step_through(self, start: Craft) -> Timeline {
     invariant now <= @duration and next <= @commands.size
     invariant every i in 0..@commands.size { (i < next) == (@commands[i].at < now) }
     invariant craft == @craft_at(start, now)
+    invariant are_in_order(steps) and every step in steps { step.until <= now }
 
     due = if next < @commands.size { @commands[next].at } else { @duration }
     if due == now {

@@ -34,6 +34,25 @@ spec fn Violation.has_right_length(self) -> Bool {
   if @rule.is_on_command { @until == @from + 1 } else { @from < @until }
 }
 
+spec fn commands_any(script: Script, actions: [Action]) -> Bool {
+  any command in script.commands { actions.has(command.action) }
+}
+
+// The plan commands this position's equipment, or starts with it in use. This is written from
+// NOTES.md, and mustn't call `operator_of` or `is_in_use`, since it's what checks them.
+spec fn has_equipment_in(position: Position, script: Script, start: Craft) -> Bool {
+  match position {
+    :power => true
+    :thermal => start.heater_on or commands_any(script, [:heater_on, :heater_off])
+    :payload => start.camera_on or commands_any(script, [:camera_on, :camera_off, :take_image])
+    :comms => start.radio_on or commands_any(script, [:radio_on, :radio_off])
+    :guidance => start.pointing is not :sun
+      or start.slew_seconds_left > 0
+      or commands_any(script, [:point_sun, :point_earth, :point_target])
+    :controller | :director => false
+  }
+}
+
 pub fn examine(script: Script, start: Craft) -> Findings {
   // Nothing is missed, and nothing is made up.
   claim every second in 0..script.duration {
@@ -54,6 +73,15 @@ pub fn examine(script: Script, start: Craft) -> Findings {
 
   claim result.affected.has(:power)
   claim every command in script.commands { result.affected.has(operator_of(command.action)) }
+
+  // A position is polled once if it has a stake in the plan, and otherwise not at all.
+  claim result.affected.all_distinct(position => position)
+  claim every position: Position {
+    result.affected.has(position)
+      == (has_equipment_in(position, script, start)
+        or any violation in result.violations { violation.owner == position })
+  }
+
   claim result.end == script.craft_at(start, script.duration)
 
   timeline = script.step_through(start)
@@ -202,4 +230,17 @@ pub proof fn one_waiver_covers_one_bad_command(script: Script, start: Craft) {
       script.action_at(violation.from) is not none and violation.until == violation.from + 1
     }
   }
+}
+
+// Nothing runs behind its specialist's back. If equipment is in use at any time in a plan, its
+// specialist is polled, whichever plan switched it on.
+pub proof fn running_equipment_is_polled(script: Script, start: Craft, second: Seconds) {
+  spec craft = script.craft_at(start, second)
+  spec affected = examine(script, start).affected
+  claim if craft.heater_on { affected.has(:thermal) }
+  claim if craft.camera_on { affected.has(:payload) }
+  claim if craft.radio_on { affected.has(:comms) }
+  claim if craft.pointing is not :sun or craft.slew_seconds_left > 0 { affected.has(:guidance) }
+
+  if second > 0 { running_equipment_is_polled(script, start, second - 1) }
 }

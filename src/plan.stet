@@ -121,6 +121,9 @@ pub fn Plan.new(title: Title, script: Script, start: Snapshot, by: Signature) ->
 
 // Where the next plan starts.
 pub fn Plan.end(self) -> Snapshot {
+  claim result.mission_time == @start.mission_time + @script.duration
+  claim result.craft == @findings.end
+
   Snapshot { mission_time: @start.mission_time + @script.duration, craft: @findings.end }
 }
 

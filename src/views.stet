@@ -128,12 +128,35 @@ pub data CommandList is Json {
 }
 
 pub fn command_list(number: Int, plan: Plan) -> CommandList? {
+  claim result?.released == plan.released
+  claim if result is some(list) {
+    list.number == number
+      and list.revision == plan.revision
+      and list.commands.size == plan.script.commands.size
+      and every i, command in plan.script.commands {
+        list.commands[i].action == command.action
+          and list.commands[i].mission_time == plan.start.mission_time + command.at
+      }
+  }
+
   released = try plan.released
   commands = plan.script.commands.map(command => {
     TimedAction { mission_time: plan.start.mission_time + command.at, action: command.action }
   })
 
   CommandList { number, revision: plan.revision, released, commands }
+}
+
+// The spacecraft is sent nothing that the checker didn't step through in that very second, and no
+// command falls in another plan's time or comes out of order.
+pub proof fn only_checked_commands_are_sent(number: Int, plan: Plan) {
+  claim if command_list(number, plan) returns some(list) {
+    every i, sent in list.commands {
+      0 <= sent.mission_time - plan.start.mission_time < plan.script.duration
+        and plan.script.action_at(sent.mission_time - plan.start.mission_time) == sent.action
+        and (i == 0 or list.commands[i - 1].mission_time < sent.mission_time)
+    }
+  }
 }
 
 // What one plan needs from one specialist.

@@ -100,7 +100,7 @@ pub type Plan {
     }
   }
 
-spec fn Plan.is_freshly_checked(self) -> Bool {
+pub spec fn Plan.is_freshly_checked(self) -> Bool {
   @findings == examine(@script, @start.craft) and @waivers.is_empty() and @poll is none
 }
 

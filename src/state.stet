@@ -48,10 +48,46 @@ pub fn State.start_of(self, number: Int) -> Snapshot {
     else Snapshot {}
 }
 
+// A row is left just as it was, unless its plan's start has changed. Then it's the next revision of
+// the same script, checked from there.
+spec fn is_kept_or_rechecked(old_row: Plan?, row: Plan?) -> Bool {
+  if old_row is some(old_plan) and row is some(plan) and plan.start != old_plan.start {
+    not old_plan.is_released()
+      and plan.revision == old_plan.revision + 1
+      and plan.cause is :rechecked
+      and (plan.title, plan.script, plan.written)
+        == (old_plan.title, old_plan.script, old_plan.written)
+      and plan.is_freshly_checked()
+  } else {
+    identical(row, old_row)
+  }
+}
+
 // Call this after changing or removing a plan. It stops at the first later plan whose start hasn't
 // changed.
 pub fn State.recheck_after(edit self, number: Int) {
-  for later in @plans.all().after(number).keys() {
+  claim every other: Int {
+    if other <= number {
+      identical(@plans.row(other), (old @plans).row(other))
+    } else {
+      is_kept_or_rechecked((old @plans).row(other), @plans.row(other))
+    }
+  }
+
+  numbers = @plans.all().after(number).keys()
+  prove every j in 0..numbers.size {
+    numbers[j] > number and every i in 0..j { numbers[i] < numbers[j] }
+  }
+
+  for done, later in numbers {
+    invariant every other: Int {
+      if numbers[..done].has(other) {
+        is_kept_or_rechecked((old @plans).row(other), @plans.row(other))
+      } else {
+        identical(@plans.row(other), (old @plans).row(other))
+      }
+    }
+
     start = @start_of(later)
     if @plans.read(later, plan => plan.start) == start { return }
     _ = @plans.update(later, plan => plan.start_from(start))
@@ -76,7 +112,7 @@ pub State is saved_state.Stored {
   // This runs after every change, whichever route made it. If a rule is broken, nothing is saved.
   fn rules(before: State, after: State, edit tx: Tx) {
     // A new table won't compile until it's listed here.
-    State { crew, plans, reasons, last_number: _ } = after
+    State { crew, plans, reasons, last_number } = after
 
     by_admin = crew.all_changes(before.crew, (_, _, _) => tx.role >= admin_role)
     tx.guard_rule("only an admin assigns positions", by_admin)
@@ -129,6 +165,33 @@ pub State is saved_state.Stored {
       "a release has a yes from whoever now holds each affected position",
       is_crew_agreed,
     )
+
+    // By these two rules, a number and a revision never stand for two different plans.
+    is_new_number = last_number >= before.last_number
+      and plans.all_changes(before.plans, (number, old_plan, _) => {
+        old_plan is not none or before.last_number < number <= last_number
+      })
+
+    kept_is_new_number = tx.keeps_rule("a plan's number is never used again", is_new_number)
+    proved require kept_is_new_number
+
+    is_exact = plans.all_changes(before.plans, (_, old_plan, new_plan) => {
+      may_replace(old_plan else return true, new_plan else return true)
+    })
+
+    kept_is_exact = tx.keeps_rule("a revision stands for one exact plan", is_exact)
+    proved require kept_is_exact
+  }
+}
+
+// A plan gets a new revision just when its script or its start changes, and nothing that was agreed
+// about the old one carries over.
+fn may_replace(old_plan: Plan, plan: Plan) -> Bool {
+  if plan.title != old_plan.title { return false }
+  if plan.script == old_plan.script and plan.start == old_plan.start {
+    plan.revision == old_plan.revision and plan.findings == old_plan.findings
+  } else {
+    plan.revision > old_plan.revision and plan.waivers.is_empty() and plan.poll is none
   }
 }
 

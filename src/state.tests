@@ -34,13 +34,18 @@ fn mission() -> State {
   state
 }
 
+fn add_plan(edit state: State, take plan: Plan) {
+  state.last_number += 1
+  state.plans.put(state.last_number, plan)
+}
+
 test "a plan starts where the preceding one ends" {
   rule = "a plan starts where the preceding one ends"
-  expect broken_rule(mission(), "controller", state => state.plans.put(3, idle_plan(Snapshot {
+  expect broken_rule(mission(), "controller", state => add_plan(edit state, idle_plan(Snapshot {
     mission_time: 120,
   }))) is none
 
-  expect broken_rule(mission(), "controller", state => state.plans.put(3, idle_plan(Snapshot {})))
+  expect broken_rule(mission(), "controller", state => add_plan(edit state, idle_plan(Snapshot {})))
     == rule
   expect broken_rule(
     mission(),
@@ -75,7 +80,7 @@ test "people sign only for themselves, in a position that they hold" {
     ) == expected
   }
 
-  expect broken_rule(state, "power", after => after.plans.put(3, idle_plan(after.start_of(3))))
+  expect broken_rule(state, "power", after => add_plan(edit after, idle_plan(after.start_of(3))))
     == own_signature
 }
 
@@ -146,4 +151,75 @@ test "a yes from someone who has left the position releases nothing" {
   state.crew.remove("power")
   expect broken_rule(state, "director", after => release(edit after, 1))
     == "a release has a yes from whoever now holds each affected position"
+}
+
+test "a plan's number is never used again" {
+  rule = "a plan's number is never used again"
+  var state = mission()
+  state.plans.remove(2)
+  next = idle_plan(state.start_of(2))
+  expect broken_rule(state, "controller", after => add_plan(edit after, next)) is none
+  expect broken_rule(state, "controller", after => after.plans.put(2, next)) == rule
+
+  // Either of these would let a later plan take a number that has been used.
+  expect broken_rule(state, "controller", after => after.last_number = 1) == rule
+  expect broken_rule(state, "controller", after => after.plans.put(3, next)) == rule
+}
+
+// The last plan of `mission`, after it has been revised to each of these durations in turn.
+fn revised_plan(durations: [Int]) -> Plan {
+  var plan = idle_plan(Snapshot { mission_time: 60 })
+  for duration in durations {
+    plan.revise(plan.revision, Script { duration, commands: [] }, signed(:controller))
+  }
+
+  plan
+}
+
+test "a revision stands for one exact plan" {
+  rule = "a revision stands for one exact plan"
+  var state = mission()
+  state.plans.put(2, revised_plan([61]))
+  expect broken_rule(state, "controller", after => after.plans.put(2, revised_plan([61, 62])))
+    is none
+
+  var renamed =
+    Plan("other", Script { duration: 1, commands: [] }, state.start_of(2), signed(:controller))
+  renamed.revise(1, Script { duration: 61, commands: [] }, signed(:controller))
+  for plan in [
+    revised_plan([62]),          // another script, at the same revision
+    revised_plan([]),            // another script, at an earlier one
+    revised_plan([61, 62, 61]),  // the same script, at a later one
+    renamed,
+  ] {
+    expect broken_rule(state, "controller", after => after.plans.put(2, plan)) == rule
+  }
+
+  // Another start, at the same revision.
+  expect broken_rule(mission(), "controller", after => {
+    after.plans.remove(1)
+    after.plans.put(2, idle_plan(Snapshot {}))
+  }) == rule
+}
+
+test "a plan that's checked again has no waiver and no poll" {
+  rule = "a revision stands for one exact plan"
+  image = Script { duration: 60, commands: [Command { at: 0, action: :take_image }] }
+  var state = mission()
+  expect broken_rule(state, "director", after => {
+    discard_first(edit after)
+    edit_plan(edit after, 2, plan => plan.open_poll(2, signed(:director)))
+  }) == rule
+
+  edit_plan(edit state, 2, plan => plan.revise(1, image, signed(:controller)))
+  expect broken_rule(state, "guidance", after => {
+    discard_first(edit after)
+    edit_plan(edit after, 2, plan => plan.waive(3, 0, signed(:guidance)))
+    after.reasons.put((2, 3, 0), "as before")
+  }) == rule
+}
+
+fn discard_first(edit state: State) {
+  state.plans.remove(1)
+  state.recheck_after(1)
 }

@@ -17,7 +17,6 @@ pub fn change_plan(
   by = access.signature(state, tx)
   var plan = error.found(state.plans.get(number))
   change(edit plan, by) catch e { fail refusals.to_error(e) }
-  state.plans.put(number, plan)
-  state.recheck_after(number)
+  state.replace_plan(number, plan)
   plan
 }

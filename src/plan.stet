@@ -100,8 +100,10 @@ pub type Plan {
     }
   }
 
+pub spec fn Plan.is_checked(self) -> Bool { @findings == examine(@script, @start.craft) }
+
 pub spec fn Plan.is_freshly_checked(self) -> Bool {
-  @findings == examine(@script, @start.craft) and @waivers.is_empty() and @poll is none
+  @is_checked() and @waivers.is_empty() and @poll is none
 }
 
 // The plan can still change, and this is its current revision.

@@ -75,13 +75,9 @@ fn create(caller: SignedIn<Text>, request: Request, body: NewPlan) -> Response {
       )
     }
 
-    number = state.last_number + 1
-    plan = Plan(body.title, script, state.start_of(number), by) catch e {
-      fail refusals.to_error(e)
-    }
-
-    state.plans.insert(number, plan)
-    state.last_number = number
+    start = state.start_of(state.last_number + 1)
+    plan = Plan(body.title, script, start, by) catch e { fail refusals.to_error(e) }
+    number = state.add_plan(plan)
     http.json_of(201, views.of_plan(state, number, plan))
   })
 }
@@ -102,8 +98,7 @@ fn discard(caller: SignedIn<Text>, request: Request, number: Int, seen: Seen) ->
     by = access.signature(state, tx)
     plan = error.found(state.plans.get(number))
     plan.check_discard(seen.revision, by) catch e { fail refusals.to_error(e) }
-    state.plans.remove(number)
-    state.recheck_after(number)
+    state.remove_plan(number)
     http.empty(204)
   })
 }

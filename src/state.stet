@@ -1,4 +1,6 @@
 // The stored data, and the rules that every change to it has to pass.
+part chain
+
 import server/saved_state { Tx }
 import server/store
 import ./plan { Plan, Reason, Snapshot }
@@ -42,57 +44,15 @@ pub const database = saved_state.Database<State>.new()
 // The numbers of the plans that may still change, in order.
 pub fn State.unreleased(self) -> List<Int> { @plans.all_by(it => it.unreleased).keys() }
 
-// Where the preceding plan ends, or where the mission begins if there's none.
-pub fn State.start_of(self, number: Int) -> Snapshot {
-  @plans.all().before(number).reversed().limit(1).map(row => row.value().end()).first()
-    else Snapshot {}
-}
-
-// A row is left just as it was, unless its plan's start has changed. Then it's the next revision of
-// the same script, checked from there.
-spec fn is_kept_or_rechecked(old_row: Plan?, row: Plan?) -> Bool {
-  if old_row is some(old_plan) and row is some(plan) and plan.start != old_plan.start {
-    not old_plan.is_released()
-      and plan.revision == old_plan.revision + 1
-      and plan.cause is :rechecked
-      and (plan.title, plan.script, plan.written)
-        == (old_plan.title, old_plan.script, old_plan.written)
-      and plan.is_freshly_checked()
-  } else {
-    identical(row, old_row)
+// What's proved of the stored data as a whole. It's true of a new store, and every change keeps it
+// true. Nothing tests it as the server runs.
+spec fn State.is_valid(self) -> Bool {
+  @is_chained() and every number: Int {
+    if @plans.row(number) is some(plan) { number <= @last_number and plan.is_checked() }
   }
 }
 
-// Call this after changing or removing a plan. It stops at the first later plan whose start hasn't
-// changed.
-pub fn State.recheck_after(edit self, number: Int) {
-  claim every other: Int {
-    if other <= number {
-      identical(@plans.row(other), (old @plans).row(other))
-    } else {
-      is_kept_or_rechecked((old @plans).row(other), @plans.row(other))
-    }
-  }
-
-  numbers = @plans.all().after(number).keys()
-  prove every j in 0..numbers.size {
-    numbers[j] > number and every i in 0..j { numbers[i] < numbers[j] }
-  }
-
-  for done, later in numbers {
-    invariant every other: Int {
-      if numbers[..done].has(other) {
-        is_kept_or_rechecked((old @plans).row(other), @plans.row(other))
-      } else {
-        identical(@plans.row(other), (old @plans).row(other))
-      }
-    }
-
-    start = @start_of(later)
-    if @plans.read(later, plan => plan.start) == start { return }
-    _ = @plans.update(later, plan => plan.start_from(start))
-  }
-}
+pub proof fn new_state_is_valid() { claim State {}.is_valid() }
 
 // Takes a member out of their position, along with the answers that they gave in it. Their waivers
 // stand, and the next holder may withdraw them.
@@ -181,6 +141,11 @@ pub State is saved_state.Stored {
 
     kept_is_exact = tx.keeps_rule("a revision stands for one exact plan", is_exact)
     proved require kept_is_exact
+
+    // This leaves out only the tests that break a rule on purpose.
+    if not tx.skips_proof {
+      proved require if before.is_valid() { after.is_valid() }
+    }
   }
 }
 

@@ -34,10 +34,7 @@ fn mission() -> State {
   state
 }
 
-fn add_plan(edit state: State, take plan: Plan) {
-  state.last_number += 1
-  state.plans.put(state.last_number, plan)
-}
+fn add_plan(edit state: State, plan: Plan) { _ = state.add_plan(plan) }
 
 test "a plan starts where the preceding one ends" {
   rule = "a plan starts where the preceding one ends"
@@ -207,19 +204,14 @@ test "a plan that's checked again has no waiver and no poll" {
   image = Script { duration: 60, commands: [Command { at: 0, action: :take_image }] }
   var state = mission()
   expect broken_rule(state, "director", after => {
-    discard_first(edit after)
+    after.remove_plan(1)
     edit_plan(edit after, 2, plan => plan.open_poll(2, signed(:director)))
   }) == rule
 
   edit_plan(edit state, 2, plan => plan.revise(1, image, signed(:controller)))
   expect broken_rule(state, "guidance", after => {
-    discard_first(edit after)
+    after.remove_plan(1)
     edit_plan(edit after, 2, plan => plan.waive(3, 0, signed(:guidance)))
     after.reasons.put((2, 3, 0), "as before")
   }) == rule
-}
-
-fn discard_first(edit state: State) {
-  state.plans.remove(1)
-  state.recheck_after(1)
 }

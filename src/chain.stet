@@ -62,17 +62,23 @@ spec fn is_kept_or_rechecked(old_row: Plan?, row: Plan?) -> Bool {
   }
 }
 
+spec fn State.has_only_rechecked_after(self, was: State, number: Int) -> Bool {
+  every other: Int {
+    if other < number {
+      identical(@plans.row(other), was.plans.row(other))
+    } else if other > number {
+      is_kept_or_rechecked(was.plans.row(other), @plans.row(other))
+    } else {
+      true
+    }
+  }
+}
+
 // Call this after changing or removing a plan. It stops at the first later plan whose start hasn't
 // changed.
 fn State.recheck_after(edit self, number: Int) {
-  claim every other: Int {
-    if other <= number {
-      identical(@plans.row(other), (old @plans).row(other))
-    } else {
-      is_kept_or_rechecked((old @plans).row(other), @plans.row(other))
-    }
-  }
-
+  claim identical(@plans.row(number), (old @plans).row(number))
+  claim @has_only_rechecked_after(old self, number)
   claim if (old self).is_chained_but_after(number) { @is_chained() }
 
   numbers = @plans.all().after(number).keys()
@@ -127,6 +133,7 @@ pub fn State.add_plan(edit self, take plan: Plan) -> Int {
 // Saves a change to a plan, and rechecks those that follow.
 pub fn State.replace_plan(edit self, number: Int, take plan: Plan) {
   claim identical(@plans.row(number), some(old plan))
+  claim @has_only_rechecked_after(old self, number)
   claim if (old self).is_valid()
       and (old plan).is_checked()
       and (old @plans).row(number)?.start == (old plan).start {
@@ -149,7 +156,7 @@ pub fn State.replace_plan(edit self, number: Int, take plan: Plan) {
 
 // Removes a plan, and rechecks those that follow.
 pub fn State.remove_plan(edit self, number: Int) {
-  claim @plans.row(number) is none
+  claim @plans.row(number) is none and @has_only_rechecked_after(old self, number)
   claim if (old self).is_valid() { @is_valid() }
 
   @plans.remove(number)

@@ -144,6 +144,11 @@ fn Plan.breaks_rule_of(self, position: Position) -> Bool {
 // Sending the same script again changes nothing.
 pub fn Plan.revise(edit self, revision: Int, take script: Script, by: Signature) {
   claim if succeeds { (old self).is_open_at(revision) and @script == old script }
+  claim if succeeds and old script != old @script {
+    @written == by and @start == old @start and @title == old @title and @is_freshly_checked()
+  } else {
+    identical(self, old self)
+  }
 
   @check_current(revision)
   if by.position is not :controller and not @breaks_rule_of(by.position) {
@@ -270,6 +275,8 @@ pub fn Plan.release(edit self, revision: Int, is_preceding_released: Bool, by: S
       and every position in @findings.affected { @answer_of(position)?.vote == :yes })
 
   claim if succeeds { @released == by }
+  claim (@revision, @written) == (old @revision, old @written)
+  claim identical(@waivers, old @waivers) and identical(@poll, old @poll)
 
   @check_current(revision)
   if by.position is not :director { fail Refusal.wrong_position }

@@ -75,7 +75,8 @@ pub State is saved_state.Stored {
     State { crew, plans, reasons, last_number } = after
 
     by_admin = crew.all_changes(before.crew, (_, _, _) => tx.role >= admin_role)
-    tx.guard_rule("only an admin assigns positions", by_admin)
+    kept_by_admin = tx.keeps_rule("only an admin assigns positions", by_admin)
+    proved require kept_by_admin
 
     // A change to one plan can break this for that plan, or for the one that follows it.
     is_chained = plans.all_changes(before.plans, (number, _, _) => {
@@ -85,12 +86,16 @@ pub State is saved_state.Stored {
     tx.guard_rule("a plan starts where the preceding one ends", is_chained)
 
     is_own_signature = plans.all_changes(before.plans, (_, old_plan, new_plan) => {
-      new_signatures(old_plan, new_plan).all(signed => {
+      all_new_signatures(old_plan, new_plan else return true, signed => {
         signed.member_id == tx.user_id and crew.get(tx.user_id)?.position == signed.position
       })
     })
 
-    tx.guard_rule("people sign only for themselves, in a position that they hold", is_own_signature)
+    kept_is_own_signature = tx.keeps_rule(
+      "people sign only for themselves, in a position that they hold",
+      is_own_signature,
+    )
+    proved require kept_is_own_signature
 
     is_own_reason = reasons.all_changes(before.reasons, ((number, revision, id), _, reason) => {
       plan = plans.get(number) else return false
@@ -160,23 +165,24 @@ fn may_replace(old_plan: Plan, plan: Plan) -> Bool {
   }
 }
 
-// The signatures that a change has added to a plan, or moved to another revision.
-fn new_signatures(old_plan: Plan?, new_plan: Plan?) -> List<Signature> {
-  plan = new_plan else return []
+// Tests each signature that a change has added to a plan, or moved to another script or revision.
+fn all_new_signatures(old_plan: Plan?, plan: Plan, passes: fn(Signature) -> Bool) -> Bool {
   same_revision = if old_plan?.revision == plan.revision { old_plan } else { none }
-  var added = List<Signature>()
-  if old_plan?.written != plan.written { added.push(plan.written) }
-  for id, signed in plan.waivers {
-    if same_revision?.waivers.get(id) != signed { added.push(signed) }
+  is_same_script = old_plan?.script == plan.script and old_plan?.written == plan.written
+  if not is_same_script and not passes(plan.written) { return false }
+  if plan.released is some(signed) and old_plan?.released != signed and not passes(signed) {
+    return false
   }
 
-  if plan.poll is some(poll) {
-    if same_revision?.poll?.opened != poll.opened { added.push(poll.opened) }
-    for position, answer in poll.answers {
-      if same_revision?.answer_of(position) != answer { added.push(answer.signed) }
-    }
+  if not plan.waivers.all(
+    (id, signed) => same_revision?.waivers.get(id) == signed or passes(signed)
+  ) {
+    return false
   }
 
-  if plan.released is some(signed) and old_plan?.released != signed { added.push(signed) }
-  added
+  poll = plan.poll else return true
+  (same_revision?.poll?.opened == poll.opened or passes(poll.opened))
+    and poll.answers.all((position, answer) => {
+      same_revision?.answer_of(position) == answer or passes(answer.signed)
+    })
 }

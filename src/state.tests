@@ -215,3 +215,14 @@ test "a plan that's checked again has no waiver and no poll" {
     after.reasons.put((2, 3, 0), "as before")
   }) == rule
 }
+
+test "nobody passes off a revision under the last author's signature" {
+  longer = Script { duration: 61, commands: [] }
+  for (member_id, expected) in [("controller", none), ("power", some(own_signature))] {
+    expect broken_rule(
+      mission(),
+      member_id,
+      after => edit_plan(edit after, 1, plan => plan.revise(1, longer, plan.written)),
+    ) == expected
+  }
+}

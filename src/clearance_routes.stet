@@ -88,10 +88,19 @@ fn answer(caller: SignedIn<Text>, request: Request, number: Int, body: NewAnswer
 
 fn release(caller: SignedIn<Text>, request: Request, number: Int, body: Named) -> Response {
   database.write(request, caller, (state, tx) => {
+    spec had_no_lapsed_answer = state.has_no_lapsed_answer()
     is_preceding_released = state.unreleased().all(other => other >= number)
     released = change_plan(edit state, tx, number, (plan, by) => {
       plan.release(body.revision, is_preceding_released, by)
     })
+
+    prove if had_no_lapsed_answer {
+      every position in released.findings.affected {
+        released.answer_of(position) is some(given)
+          and given.vote is :yes
+          and state.crew.get(given.signed.member_id)?.position == position
+      }
+    }
 
     http.json_of(200, views.command_list(number, released) else panic("it was just released"))
   })

@@ -253,9 +253,23 @@ pub fn Plan.answer(edit self, revision: Int, vote: Vote, note: Reason?, by: Sign
 
 pub fn Plan.answer_of(self, position: Position) -> Answer? { (try @poll).answers.get(position) }
 
+// This is the unreleased plan `was`, without any answer from this position.
+pub spec fn Plan.only_lacks_answer_of(self, position: Position, was: Plan) -> Bool {
+  (@title, @revision, @cause, @script, @written, @start, @findings)
+      == (was.title, was.revision, was.cause, was.script, was.written, was.start, was.findings)
+    and identical(@waivers, was.waivers)
+    and @poll?.opened == was.poll?.opened
+    and @released is none
+    and was.released is none
+    and every other: Position {
+      @answer_of(other) == if other == position { none } else { was.answer_of(other) }
+    }
+}
+
 // When a position changes hands, it's silent until its new holder answers.
 pub fn Plan.strike_answer(edit self, position: Position) {
   require not @is_released()
+  claim @only_lacks_answer_of(position, old self)
 
   if edit @poll is some(poll) { _ = poll.answers.swap_remove(position) }
 }
@@ -275,8 +289,9 @@ pub fn Plan.release(edit self, revision: Int, is_preceding_released: Bool, by: S
       and every position in @findings.affected { @answer_of(position)?.vote == :yes })
 
   claim if succeeds { @released == by }
-  claim (@revision, @written) == (old @revision, old @written)
+  claim (@revision, @written, @script) == (old @revision, old @written, old @script)
   claim identical(@waivers, old @waivers) and identical(@poll, old @poll)
+  claim every position: Position { @answer_of(position) == (old self).answer_of(position) }
 
   @check_current(revision)
   if by.position is not :director { fail Refusal.wrong_position }

@@ -42,7 +42,13 @@ pub State is store.Tables
 pub const database = saved_state.Database<State>.new()
 
 // The numbers of the plans that may still change, in order.
-pub fn State.unreleased(self) -> List<Int> { @plans.all_by(it => it.unreleased).keys() }
+pub fn State.unreleased(self) -> List<Int> {
+  claim every number: Int {
+    result.has(number) == (@plans.row(number)?.is_released() == false)
+  }
+
+  @plans.all_by(it => it.unreleased).keys()
+}
 
 // What's proved of the stored data as a whole. It's true of a new store, and every change keeps it
 // true. Nothing tests it as the server runs.
@@ -52,14 +58,74 @@ spec fn State.is_valid(self) -> Bool {
   }
 }
 
-pub proof fn new_state_is_valid() { claim State {}.is_valid() }
+// No plan is released while an earlier one may still change.
+spec fn State.is_released_in_order(self) -> Bool {
+  every number: Int {
+    if @plans.row(number)?.is_released() == true {
+      every earlier: Int {
+        earlier >= number or @plans.row(earlier)?.is_released() != false
+      }
+    }
+  }
+}
+
+// Each answer in a plan that may still be released is from whoever holds its position now.
+pub spec fn State.has_no_lapsed_answer(self) -> Bool {
+  every number: Int {
+    if @plans.row(number) is some(plan) and not plan.is_released() {
+      every position: Position {
+        if plan.answer_of(position) is some(answer) {
+          @crew.row(answer.signed.member_id)?.position == position
+        }
+      }
+    }
+  }
+}
+
+pub proof fn new_state_is_valid() {
+  claim State {}.is_valid() and State {}.has_no_lapsed_answer()
+}
+
+spec fn is_kept_or_struck(old_row: Plan?, row: Plan?, position: Position?) -> Bool {
+  identical(row, old_row)
+    or (old_row is some(old_plan)
+      and row is some(plan)
+      and position is some(struck)
+      and plan.only_lacks_answer_of(struck, old_plan))
+}
 
 // Takes a member out of their position, along with the answers that they gave in it. Their waivers
 // stand, and the next holder may withdraw them.
 pub fn State.vacate(edit self, member_id: Str) {
+  claim @crew.row(member_id) is none and @crew.differs_only_at(old @crew, member_id)
+  claim every number: Int {
+    is_kept_or_struck(
+      (old @plans).row(number),
+      @plans.row(number),
+      (old @crew).row(member_id)?.position,
+    )
+  }
+
+  claim every number: Int {
+    if @plans.row(number) is some(plan)
+        and not plan.is_released()
+        and (old @crew).row(member_id) is some(seat) {
+      plan.answer_of(seat.position) is none
+    }
+  }
+
+  claim if (old self).is_valid() { @is_valid() }
+
   position = (@crew.get(member_id) else return).position
   @crew.remove(member_id)
-  for number in @unreleased() {
+  numbers = @unreleased()
+  for done, number in numbers {
+    invariant every other: Int {
+      is_kept_or_struck((old @plans).row(other), @plans.row(other), position)
+    }
+
+    invariant every other in numbers[..done] { @plans.row(other)?.answer_of(position) is none }
+
     if @plans.read(number, plan => plan.answer_of(position) is not none) == true {
       _ = @plans.update(number, plan => plan.strike_answer(position))
     }
@@ -150,6 +216,11 @@ pub State is saved_state.Stored {
     // This leaves out only the tests that break a rule on purpose.
     if not tx.skips_proof {
       proved require if before.is_valid() { after.is_valid() }
+      proved require if before.has_no_lapsed_answer() { after.has_no_lapsed_answer() }
+      proved require if before.has_no_lapsed_answer() { is_crew_agreed }
+      proved require if before.is_valid() and before.is_released_in_order() {
+        after.is_released_in_order()
+      }
     }
   }
 }
@@ -174,15 +245,14 @@ fn all_new_signatures(old_plan: Plan?, plan: Plan, passes: fn(Signature) -> Bool
     return false
   }
 
-  if not plan.waivers.all(
-    (id, signed) => same_revision?.waivers.get(id) == signed or passes(signed)
-  ) {
-    return false
+  for id, signed in plan.waivers {
+    if same_revision?.waivers.get(id) != signed and not passes(signed) { return false }
   }
 
   poll = plan.poll else return true
-  (same_revision?.poll?.opened == poll.opened or passes(poll.opened))
-    and poll.answers.all((position, answer) => {
-      same_revision?.answer_of(position) == answer or passes(answer.signed)
-    })
+  if same_revision?.poll?.opened != poll.opened and not passes(poll.opened) { return false }
+  Position.all.all(position => {
+    answer = plan.answer_of(position) else return true
+    same_revision?.answer_of(position) == answer or passes(answer.signed)
+  })
 }

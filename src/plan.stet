@@ -89,10 +89,12 @@ pub type Plan {
     }
   }
 
-  // Nothing else makes a waiver or an answer.
+  // Nothing else makes a waiver, a release or an answer.
   claim every method except [waive] {
     every id, signed in @waivers { (old @waivers).get(id) == signed }
   }
+
+  claim every method except [release] { @released == old @released }
 
   claim every method except [answer] {
     every position: Position {
@@ -116,6 +118,8 @@ pub fn Plan.new(title: Title, script: Script, start: Snapshot, by: Signature) ->
   claim if succeeds {
     result.script == script and result.start == start and result.is_freshly_checked()
   }
+
+  claim succeeds == (by.position is :controller)
 
   if by.position is not :controller { fail Refusal.wrong_position }
   Plan { title, script, written: by, start, findings: examine(script, start.craft) }
@@ -143,7 +147,12 @@ fn Plan.breaks_rule_of(self, position: Position) -> Bool {
 // A controller may revise a plan, and a specialist may correct one that breaks a rule of theirs.
 // Sending the same script again changes nothing.
 pub fn Plan.revise(edit self, revision: Int, take script: Script, by: Signature) {
-  claim if succeeds { (old self).is_open_at(revision) and @script == old script }
+  claim succeeds
+    == ((old self).is_open_at(revision)
+      and (by.position is :controller
+        or any violation in (old @findings).violations { violation.owner == by.position }))
+
+  claim if succeeds { @script == old script }
   claim if succeeds and old script != old @script {
     @written == by and @start == old @start and @title == old @title and @is_freshly_checked()
   } else {
@@ -159,6 +168,8 @@ pub fn Plan.revise(edit self, revision: Int, take script: Script, by: Signature)
 }
 
 pub fn Plan.check_discard(self, revision: Int, by: Signature) {
+  claim succeeds == (@is_open_at(revision) and by.position is :controller | :director)
+
   @check_current(revision)
   if by.position is not :controller | :director { fail Refusal.wrong_position }
 }
@@ -211,6 +222,17 @@ pub fn Plan.waive(edit self, revision: Int, violation_id: Int, by: Signature) {
 
 // This ends any poll, since its answers relied on the waiver.
 pub fn Plan.withdraw_waiver(edit self, revision: Int, violation_id: Int, by: Signature) {
+  claim succeeds
+    == ((old self).is_open_at(revision)
+      and @findings.violations.get(violation_id)?.owner == by.position
+      and (old @waivers).has(violation_id))
+
+  claim every id: Int {
+    @waivers.get(id) == if succeeds and id == violation_id { none } else { (old @waivers).get(id) }
+  }
+
+  claim if succeeds { @poll is none }
+
   @check_current(revision)
   @check_owner(violation_id, by)
   if not @waivers.has(violation_id) { fail Refusal.not_waived }
@@ -223,6 +245,16 @@ pub fn Plan.is_all_waived(self) -> Bool {
 }
 
 pub fn Plan.open_poll(edit self, revision: Int, by: Signature) {
+  claim succeeds
+    == ((old self).is_open_at(revision)
+      and by.position is :director
+      and old @poll is none
+      and every id in 0..@findings.violations.size { @waivers.has(id) })
+
+  claim if succeeds {
+    @poll is some(poll) and poll.opened == by and poll.answers.is_empty()
+  }
+
   @check_current(revision)
   if by.position is not :director { fail Refusal.wrong_position }
   if @poll is not none { fail Refusal.poll_open }

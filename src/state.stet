@@ -173,6 +173,18 @@ pub State is saved_state.Stored {
 
     tx.guard_rule("a reason comes and goes only with its waiver", is_own_reason)
 
+    // Without its reason, a waiver would stop its plan from being shown.
+    has_reason = plans.all_changes(before.plans, (number, old_plan, new_plan) => {
+      (was, plan) = (old_plan else return true, new_plan else return true)
+      if plan.revision != was.revision { return true }
+      plan.waivers.all((id, _) => was.waivers.has(id) or reasons.has((number, plan.revision, id)))
+        and was.waivers.all(
+          (id, _) => plan.waivers.has(id) or not reasons.has((number, plan.revision, id))
+        )
+    })
+
+    tx.guard_rule("a waiver comes and goes only with its reason", has_reason)
+
     is_fixed = plans.all_old_rows(before.plans, plan => not plan.is_released())
     kept_is_fixed = tx.keeps_rule("a released plan never changes", is_fixed)
     proved require kept_is_fixed

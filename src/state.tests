@@ -70,11 +70,10 @@ test "people sign only for themselves, in a position that they hold" {
     ("power", "power", some(own_signature)),
   ] {
     signature = Signature { ..signed(:comms), member_id: signer }
-    expect broken_rule(
-      state,
-      member_id,
-      after => edit_plan(edit after, 1, plan => plan.waive(2, 0, signature)),
-    ) == expected
+    expect broken_rule(state, member_id, after => {
+      edit_plan(edit after, 1, plan => plan.waive(2, 0, signature))
+      after.reasons.put((1, 2, 0), "brief")
+    }) == expected
   }
 
   expect broken_rule(state, "power", after => add_plan(edit after, idle_plan(after.start_of(3))))
@@ -225,4 +224,24 @@ test "nobody passes off a revision under the last author's signature" {
       after => edit_plan(edit after, 1, plan => plan.revise(1, longer, plan.written)),
     ) == expected
   }
+}
+
+test "a waiver comes and goes only with its reason" {
+  var state = mission()
+  radio = Script { duration: 60, commands: [Command { at: 0, action: :radio_on }] }
+  edit_plan(edit state, 1, plan => plan.revise(1, radio, signed(:controller)))
+  rule = "a waiver comes and goes only with its reason"
+  expect broken_rule(
+    state,
+    "comms",
+    after => edit_plan(edit after, 1, plan => plan.waive(2, 0, signed(:comms))),
+  ) == rule
+
+  edit_plan(edit state, 1, plan => plan.waive(2, 0, signed(:comms)))
+  state.reasons.put((1, 2, 0), "brief")
+  expect broken_rule(
+    state,
+    "comms",
+    after => edit_plan(edit after, 1, plan => plan.withdraw_waiver(2, 0, signed(:comms))),
+  ) == rule
 }

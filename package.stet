@@ -8,3 +8,5 @@ limits src/main.stet
   may edit ($DATA or data) including $MORE_DATA
   // Such a change would be left out of the proofs in src/state.stet.
   nobody may use saved_state.Tx.skip_proof
+  // Other modules read through `access.read_as_crew`, which refuses anyone without a position.
+  only src/access, src/crew_routes may use saved_state.Database.state

@@ -23,8 +23,7 @@ pub fn add_routes(edit router: http.Router<Text>) {
 data Inbox is Json { plans: List<Task>, next: Text? }
 
 fn inbox(caller: SignedIn<Text>, request: Request, wanted: Wanted) -> Inbox {
-  database.read(request, state => {
-    position = access.seat_of(state, caller.id).position
+  access.read_as_crew(request, caller, (state, position) => {
     unreleased = state.plans.all_by(it => it.unreleased)
     page = unreleased.page(
       wanted.from,
@@ -107,8 +106,8 @@ fn release(caller: SignedIn<Text>, request: Request, number: Int, body: Named) -
 }
 
 fn show_release(caller: SignedIn<Text>, request: Request, number: Int) -> CommandList {
-  database.read(request, state => {
-    views.command_list(number, access.plan(state, caller.id, number))
+  access.read_as_crew(request, caller, (state, _) => {
+    views.command_list(number, error.found(state.plans.get(number)))
       else fail error.conflict("This plan hasn't been released.", code: "not_released")
   })
 }

@@ -4,6 +4,7 @@ import tasks
 import server/access_test { Customer }
 import server/request_search
 import server/scenarios { Reply, TestClient, anonymous, as_user, kill, start, wait }
+import server/two_worlds
 
 const admin_settings: List<Text> = ["ADMIN_NAME=admin", "ADMIN_PASSWORD=admin password"]
 
@@ -580,4 +581,32 @@ test "every route refuses someone who has no position" with scenarios {
 test "no sequence of requests breaks a rule" (seed: request_search.Seed) with scenarios {
   set_time_limit(5m)
   request_search.run(with_seated_crew, seed, set_up_customer)
+}
+
+// This plays the scene with and without a plan, and compares all that the outsiders are sent. It
+// leaves out the route by which the admin could take a position, and so stop being an outsider.
+test "someone who has no position can't tell that there's a plan" with scenarios {
+  set_time_limit(5m)
+  two_worlds.run(
+    with_seated_crew,
+    worlds => {
+      (admin, controller, stranger, leaver) =
+        (log_in("admin"), log_in("cora"), join("sam"), join("lee"))
+      _ = assign(admin, leaver, "comms")
+      _ = admin.delete("/crew/{leaver.id}")
+      outsiders = [stranger.client, leaver.client, admin, anonymous()]
+      _ = worlds.secretly(owner: controller, outsiders, () => create(controller, early_camera))
+
+      for outsider in outsiders {
+        _ = revise(outsider, 1, 1, "[]")
+        _ = waive(outsider, 1, 1, 0)
+        _ = outsider.delete("/plans/1/waivers/0?revision=1")
+        _ = open_poll(outsider, 1, 1)
+        _ = answer(outsider, 1, 1)
+        _ = release(outsider, 1, 1)
+        _ = outsider.delete("/plans/1?revision=1")
+      }
+    },
+    except: ["PUT /crew/:id"],
+  )
 }

@@ -30,8 +30,7 @@ data PlanList is Json { plans: List<PlanSummary>, next: Text? }
 
 // The last plan comes first.
 fn list(caller: SignedIn<Text>, request: Request, wanted: Wanted) -> PlanList {
-  database.read(request, state => {
-    _ = access.seat_of(state, caller.id)
+  access.read_as_crew(request, caller, (state, _) => {
     page = state.plans.all()
       .reversed()
       .page(wanted.from, wanted.limit, (number, plan) => views.summary(number, plan))
@@ -40,17 +39,16 @@ fn list(caller: SignedIn<Text>, request: Request, wanted: Wanted) -> PlanList {
 }
 
 fn show(caller: SignedIn<Text>, request: Request, number: Int) -> PlanView {
-  database.read(
-    request,
-    state => views.of_plan(state, number, access.plan(state, caller.id, number)),
-  )
+  access.read_as_crew(request, caller, (state, _) => {
+    views.of_plan(state, number, error.found(state.plans.get(number)))
+  })
 }
 
 data StepList is Json { steps: List<StepView> }
 
 fn show_steps(caller: SignedIn<Text>, request: Request, number: Int) -> StepList {
-  database.read(request, state => StepList {
-    steps: views.of_steps(access.plan(state, caller.id, number)),
+  access.read_as_crew(request, caller, (state, _) => StepList {
+    steps: views.of_steps(error.found(state.plans.get(number))),
   })
 }
 

@@ -1,0 +1,98 @@
+// A plain model of clearance, written from NOTES.md and README.md, for main.tests to compare the
+// server with. It shares only the checker, which findings.tests compares with a model of its own.
+import ./craft { Craft }
+import ./findings { examine, Findings }
+import ./position { Position }
+import ./script { Script }
+
+pub data ModelPlan {
+  number: Int,
+  revision: Int = 1,
+  script: Script,
+  start_time: Int,
+  start: Craft,
+  waived: Set<Int> = Set(),
+  is_polled: Bool = false,
+  said_yes: Map<Position, Bool> = Map(),
+  is_released: Bool = false,
+}
+
+pub fn ModelPlan.findings(self) -> Findings { examine(@script, @start) }
+
+pub fn ModelPlan.owner_of(self, id: Int) -> Position? { @findings().violations.get(id)?.owner }
+
+pub type Act = revise(Script) | discard | waive(Int) | withdraw(Int) | poll | answer(Bool) | release
+
+pub data Model { plans: List<ModelPlan> = [], written: Int = 0 }
+
+pub fn Model.create(edit self, script: Script) {
+  @written += 1
+  (start_time, start) = @end_of(@plans.size)
+  @plans.push(ModelPlan { number: @written, script, start_time, start })
+}
+
+// Flies the first `count` plans from the beginning of the mission.
+fn Model.end_of(self, count: Int) -> (Int, Craft) {
+  var time = 0, craft = Craft {}
+  for plan in @plans[..count] {
+    time += plan.script.duration
+    craft = examine(plan.script, craft).end
+  }
+
+  (time, craft)
+}
+
+// Returns whether the act is allowed. One that isn't changes nothing.
+pub fn Model.apply(edit self, at: Int, revision: Int, by: Position, act: Act) -> Bool {
+  plan = copy @plans[at]
+  findings = plan.findings()
+  is_allowed = match act {
+    :revise(_) => by is :controller or findings.violations.any(it => it.owner == by)
+    :discard => by is :controller | :director
+    :waive(id) => plan.owner_of(id) == by and not plan.waived.has(id)
+    :withdraw(id) => plan.owner_of(id) == by and plan.waived.has(id)
+    :poll => by is :director and not plan.is_polled and plan.waived.size == findings.violations.size
+    :answer(_) => plan.is_polled and findings.affected.has(by)
+    :release => by is :director
+      and findings.affected.all(position => plan.said_yes.get(position) == true)
+      and @plans[..at].all(earlier => earlier.is_released)
+  }
+
+  if plan.is_released or revision != plan.revision or not is_allowed { return false }
+  match act {
+    :revise(script) => @settle(at, script)
+    :discard => _ = @plans.remove(at)
+    :waive(id) => _ = @plans[at].waived.add(id)
+    :withdraw(id) => {
+      _ = @plans[at].waived.swap_remove(id)
+      @plans[at].is_polled = false
+      @plans[at].said_yes.clear()
+    }
+    :poll => @plans[at].is_polled = true
+    :answer(is_yes) => @plans[at].said_yes[by] = is_yes
+    :release => @plans[at].is_released = true
+  }
+
+  for each_at in 0..@plans.size { @settle(each_at, copy @plans[each_at].script) }
+  true
+}
+
+// Starts the plan afresh if this isn't its script, or if the flight no longer leads to its start.
+fn Model.settle(edit self, at: Int, script: Script) {
+  plan = copy @plans[at]
+  (start_time, start) = @end_of(at)
+  if (script, start_time, start) == (plan.script, plan.start_time, plan.start) { return }
+  @plans[at] = ModelPlan {
+    number: plan.number,
+    revision: plan.revision + 1,
+    script,
+    start_time,
+    start,
+  }
+}
+
+pub fn Model.vacate(edit self, position: Position) {
+  for edit plan in @plans {
+    if not plan.is_released { _ = plan.said_yes.swap_remove(position) }
+  }
+}

@@ -122,8 +122,6 @@ pub fn State.add_plan(edit self, take plan: Plan) -> Int {
   } by {
     prove every other: Int {
       if other < number { @starts_right(other) }
-    } by {
-      prove (old self).starts_right(other)
     }
   }
 

@@ -93,6 +93,7 @@ fn release(caller: SignedIn<Text>, request: Request, number: Int, body: Named) -
       plan.release(body.revision, is_preceding_released, by)
     })
 
+    // This helps to prove the rule in state.stet that each yes is from the position's holder.
     prove if had_no_lapsed_answer {
       every position in released.findings.affected {
         released.answer_of(position) is some(given)

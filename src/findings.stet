@@ -128,7 +128,6 @@ fn violations_in(steps: [Step]) -> List<Violation> {
 
   var found = List<Violation>()
   for done, rule in Rule.all {
-    invariant are_all_apart(found)
     invariant every violation in found {
       Int(violation.rule) < done and violation.has_right_length()
     }

@@ -87,6 +87,8 @@ pub fn Script.step_through(self, start: Craft) -> Timeline {
     invariant now <= @duration and next <= @commands.size
     invariant every i in 0..@commands.size { (i < next) == (@commands[i].at < now) }
     invariant craft == @craft_at(start, now)
+
+    // The next step begins at `now`, so it comes after all of these.
     invariant are_in_order(steps) and every step in steps { step.until <= now }
 
     due = if next < @commands.size { @commands[next].at } else { @duration }

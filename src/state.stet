@@ -120,10 +120,6 @@ pub fn State.vacate(edit self, member_id: Str) {
   @crew.remove(member_id)
   numbers = @unreleased()
   for done, number in numbers {
-    invariant every other: Int {
-      is_kept_or_struck((old @plans).row(other), @plans.row(other), position)
-    }
-
     invariant every other in numbers[..done] { @plans.row(other)?.answer_of(position) is none }
 
     if @plans.read(number, plan => plan.answer_of(position) is not none) == true {

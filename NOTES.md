@@ -24,10 +24,14 @@ SPEC.md is a short brief. These are the answers that the program gives today.
 5. Every plan has been checked from the state in which the preceding plan ends.
 6. A released command list never changes, and neither does the state that it starts from.
 7. Nobody signs for a position that they don't hold.
+8. A plan's number and revision never stand for two different plans.
+9. A released list is exactly the commands that were cleared, at their mission times.
+10. Someone who holds no position learns nothing of the plans.
 
 ## Other rules
 - One person holds each position, apart from controller, and nobody holds two. To hand a position
   over, the admin first takes it from its holder.
+- The admin sees no plans without a position, and may take one.
 - Someone who leaves a position loses their answers in unreleased plans. Their waivers stand, and
   the next holder may withdraw them.
 - An affected position that nobody holds is silent, so it blocks the release.

@@ -93,28 +93,57 @@ everything off, a full battery and a camera at −20 °C.
 
 ## How it's checked
 
-**Proved**
-- The checker skips over quiet stretches, yet flags exactly the seconds and rules that stepping
-  through every second would, and ends in the same state. Each violation goes to its rule's owner.
+**Proved of the checker,** for every script and starting state
+- It skips over quiet stretches, yet flags exactly the seconds and rules that stepping through every
+  second would, and ends in the same state. Each violation goes to its rule's owner.
+- Each bad image or slew is a violation of its own, even in consecutive seconds. Each unbroken
+  stretch of a bad condition is exactly one violation.
 - In any second without a violation, the battery ends at 30% or more, and a camera that's on ends
   between 0 and 40 °C and isn't pointed at the Sun.
+- The affected positions are power, each violation's owner, and each specialist whose equipment is
+  commanded or was left running, and nobody else. So nothing runs without its specialist being polled.
+
+These proofs share the spacecraft's numbers and the rules' conditions and owners with the checker.
+That those are as described above is only tested, by examples and against a separate model.
+
+**Proved of one plan**
+- Writing, revising, discarding, waiving, withdrawing, polling, answering and releasing are each
+  allowed just when the position, the revision and the plan's stage are right.
 - A waiver is signed for the violation's owner, and waiving adds just that one, to the revision
   that was named. Nothing is polled or released with a violation that isn't waived.
-- A release is signed for the director, and has a yes from every affected position. Those include
-  power, each violation's owner, and each specialist whose equipment is commanded.
-- Changing a plan's commands, duration or start makes a new revision, freshly checked, with no
-  waivers and no answers.
-- No route changes or removes a released plan. This proof trusts the store's library.
+- A release is signed for the director, and has a yes from every affected position.
+- A plan has a command list only once it's released. That has exactly the plan's commands, in
+  order, each at the plan's start plus its `at`, and so none falls outside the plan's own time.
 
-**Checked on every write,** which is refused otherwise
-- Each plan starts where the preceding one ends, and plans are released in order.
+That each route asks the plan about what its caller sent, and replies with the right thing, is only
+tested.
+
+**Proved of the stored data,** for every route, including any that's added
+- Each plan starts where the preceding one ends, and the first where the mission begins. Its
+  violations, affected positions and end are the checker's, for its commands and that start.
+- A plan gets a higher revision just when its commands, duration or start change, and then has no
+  waivers and no poll. So a recheck reaches every later plan whose start changed, and no other.
+- A plan's number is never used again, so a number and a revision never stand for two plans.
+- Plans are released in order, and no route changes or removes a released one.
 - People sign only for themselves, in a position that they hold, and only an admin assigns those.
-- Each yes in a release is from the person who holds that position then.
+- An unreleased plan has no answer from someone who has left the position, and each yes in a
+  release is from the person who holds that position then.
+
+These proofs trust the store's library, and sign-in to say who is calling. Those about starts,
+findings, order and answers begin from an empty store, and show that each change keeps them true. So
+they don't cover plans that were saved by a release with a different spacecraft or different rules,
+and nothing rechecks those. All of these are checked on every write too, except that the findings
+are the checker's and that an unreleased plan has no such answer.
+
+**Proved of reading plans:** someone without a position gets the same refusal, whatever is stored.
+That covers the one function through which the routes read plans, and not writes or timing.
+
+**Only checked on every write,** which is refused otherwise
+- A waiver's reason is saved and withdrawn with it, and is never reworded.
 
 **Only tested**
-- That the spacecraft's numbers, the rules, their owners and each command's specialist are as above.
-  The checker is also compared with a separate model, including where one violation ends and the
-  next begins.
-- That equipment left running affects its specialist, and who may write, revise or discard a plan.
-- What replies hold, including the inbox and the command list, and that only the crew can read them.
+- That the server accepts, refuses and shows what a plain model does, over generated requests. That
+  includes waivers, polls, inboxes and command lists.
+- That no reply to someone without a position, even to a write, shows whether there's a plan.
+- The limits on sizes, paging, and that one person holds each position apart from controller.
 - Races, crashes and a full disk, in simulation, and the largest plans, on the built server.

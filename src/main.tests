@@ -615,6 +615,39 @@ test "someone who has no position can't tell that there's a plan" with scenarios
   )
 }
 
+test "someone who has left can't see a plan again by repeating a write" with scenarios {
+  with_crew(crew => {
+    draft = "\"duration\":1200,\"commands\":{early_camera}"
+    writes: List<(TestClient, Text, Text, Text)> = [
+      (crew.controller, "POST", "/plans", "\{\"title\":\"Survey\",{draft}}"),
+      (crew.thermal, "PUT", "/plans/1", "\{\"revision\":1,{draft}}"),
+      (crew.thermal, "POST", "/plans/1/waivers", `{"revision":1,"violation":0,"reason":"Brief."}`),
+      (crew.director, "POST", "/plans/1/poll", `{"revision":1}`),
+      (crew.power, "POST", "/plans/1/answers", `{"revision":1,"vote":"yes"}`),
+    ]
+
+    calls = writes.map(((by, method, path, body)) => {
+      by.with_header("idempotency-key", path).new_request(method, path, body)
+    })
+
+    for call in calls {
+      first = call.send()
+      expect first.status() / 100 == 2 and call.send().body == first.body
+    }
+
+    for name in ["cora", "theo", "dina", "pia"] {
+      expect crew.admin.delete("/crew/{enter("/login", name).id}").status() == 204
+    }
+
+    kill()
+    start([])
+    for call in calls {
+      again = call.send()
+      expect again.status() == 409 and again.text_at("error") == "already_done"
+    }
+  })
+}
+
 // `idle` and `images` end alike, `heater` changes every later start, and `cooling` ends in the same
 // state wherever it starts. All but `short` take the same time, so a recheck often stops partway.
 type Draft = idle | images | heater | cooling | short

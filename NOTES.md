@@ -34,6 +34,8 @@ SPEC.md is a short brief. These are the answers that the program gives today.
 - The admin sees no plans without a position, and may take one.
 - Someone who leaves a position loses their answers in unreleased plans. Their waivers stand, and
   the next holder may withdraw them.
+- Once someone's position is taken away, a repeat of one of their earlier writes gets 409
+  `already_done`, and not its first reply.
 - An affected position that nobody holds is silent, so it blocks the release.
 - An answer can be changed until the release, and never expires. Giving a waiver isn't a yes.
 - Withdrawing a waiver ends the poll, and everyone has to answer the next one.

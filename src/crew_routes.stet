@@ -42,9 +42,12 @@ fn assign(admin: Staff<Text>, request: Request, id: Str, body: Assignment) -> Re
 }
 
 fn relieve(admin: Staff<Text>, request: Request, id: Str) -> Response {
-  database.write(request, admin, (state, _) => {
+  database.write(request, admin, (state, tx) => {
     if not state.crew.has(id) { fail error.not_found() }
     state.vacate(id)
+
+    // A repeated write gets its first reply, without another look at the caller's position.
+    tx.withhold_stored_responses(id)
     http.empty(204)
   })
 }

@@ -3,7 +3,7 @@ import json
 import tasks
 import server/access_test { Customer }
 import server/request_search
-import server/scenarios { Reply, TestClient, anonymous, as_user, kill, start, wait }
+import server/scenarios { Reply, TestClient, anonymous, as_user, kill, start, stored_rows, wait }
 import server/two_worlds
 import ./model { Act, Model, ModelPlan }
 import ./position { Position }
@@ -307,6 +307,16 @@ test "a waiver covers one violation in one exact plan" with scenarios {
     _ = revise(crew.controller, 1, 1, `[{"at":0,"action":"point_earth"}]`)
     expect waived(crew.power) == [0, 0, 0]
     expect refusal(waive(crew.guidance, 2, 3, 0)) == "409 stale_revision"
+  })
+}
+
+test "a discarded plan's reasons don't stay in the store" with scenarios {
+  with_crew(crew => {
+    _ = create(crew.controller, early_camera)
+    _ = waive(crew.thermal, 1, 1, 0)
+    expect stored_rows("reasons").size == 1
+    expect crew.controller.delete("/plans/1?revision=1").status() == 204
+    expect stored_rows("reasons").size == 0
   })
 }
 

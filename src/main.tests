@@ -865,6 +865,14 @@ test "a recheck stops at the first plan whose start is the same, which stays cle
   })
 }
 
+test "however a waiver ends, its reason goes with it, and the others stay" with scenarios {
+  with_crew(crew => {
+    attempt = each(Attempt.discard, :revise(:idle), :revise(:heater), :withdraw(0))
+    moves: List<Move> = [:release_next, :attempt(1, attempt, :controller)]
+    expect_agreement(crew, [:images, :images, :images], moves)
+  })
+}
+
 fn expect_agreement(crew: Crew, drafts: [Draft], moves: [Move]) {
   var model = Model {}
   for at, draft in drafts {
@@ -876,6 +884,7 @@ fn expect_agreement(crew: Crew, drafts: [Draft], moves: [Move]) {
     make_move(crew, edit model, move)
     expect crew.power.get("/plans").int_at("plans.size") == model.plans.size
     for plan in model.plans { expect_same_plan(crew, plan) }
+    expect stored_rows("reasons").size == model.plans.sum(plan => plan.waived.size)
     for position in [Position.power, :thermal, :guidance, :payload] {
       expect_same_inbox(crew, model, position)
     }

@@ -45,7 +45,8 @@ SPEC.md is a short brief. These are the answers that the program gives today.
 - A condition that lasts from one plan into the next is a violation in each.
 - Commands have to be in order, in different seconds, and before the plan's end. Others are refused,
   and never sorted.
-- Only a plan's current revision can be read. Its title is fixed, and its number is never reused.
+- Only a plan's current revision is kept, with its waivers and their reasons. Its title is fixed, and
+  its number is never reused.
 - A plan has at most 1,000 commands and 30 days, and at most 100 plans wait for release. A title has
   at most 200 bytes, and a reason or a note 2,000.
 - Accounts can't be deleted, since their names are on waivers and releases.

@@ -50,6 +50,10 @@ pub fn State.unreleased(self) -> List<Int> {
   @plans.all_by(it => it.unreleased).keys()
 }
 
+fn State.has_waiver(self, number: Int, revision: Int, id: Int) -> Bool {
+  @plans.read(number, plan => plan.revision == revision and plan.waivers.has(id)) == true
+}
+
 // What's proved of the stored data as a whole. It's true of a new store, and every change keeps it
 // true. Nothing tests it as the server runs.
 spec fn State.is_valid(self) -> Bool {
@@ -131,6 +135,17 @@ pub fn State.vacate(edit self, member_id: Str) {
 pub State is saved_state.Stored {
   keeps_members = true
 
+  // A revision's waivers end with it, so their reasons could never be read again.
+  fn add_to_change(before: State, edit after: State, edit _tx: Tx) {
+    _ = after.plans.all_changes(before.plans, (number, old_plan, plan) => {
+      if old_plan is some(was) and plan?.revision != was.revision {
+        _ = after.reasons.remove_range(:under((number, was.revision)))
+      }
+
+      true
+    })
+  }
+
   // This runs after every change, whichever route made it. If a rule is broken, nothing is saved.
   fn rules(before: State, after: State, edit tx: Tx) {
     // A new table won't compile until it's listed here.
@@ -160,11 +175,8 @@ pub State is saved_state.Stored {
     proved require kept_is_own_signature
 
     is_own_reason = reasons.all_changes(before.reasons, ((number, revision, id), _, reason) => {
-      plan = plans.get(number) else return false
-      was_waived = before.plans.read(number, old_plan => old_plan.waivers.has(id)) == true
-      plan.revision == revision
-        and plan.waivers.has(id) != was_waived
-        and plan.waivers.has(id) == (reason is not none)
+      is_waived = after.has_waiver(number, revision, id)
+      is_waived != before.has_waiver(number, revision, id) and is_waived == (reason is not none)
     })
 
     tx.guard_rule("a reason comes and goes only with its waiver", is_own_reason)

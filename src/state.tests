@@ -91,6 +91,9 @@ test "a reason comes and goes only with its waiver" {
   state.reasons.put((1, 2, 0), "brief")
   expect broken_rule(state, "comms", after => after.reasons.put((1, 2, 0), "reworded")) == rule
   expect broken_rule(state, "comms", after => after.reasons.remove((1, 2, 0))) == rule
+  for key in [(1, 1, 0), (1, 3, 0), (3, 2, 0)] {
+    expect broken_rule(state, "comms", after => after.reasons.put(key, "elsewhere")) == rule
+  }
 }
 
 test "nobody opens a poll or answers one in another's name" {

@@ -1,13 +1,18 @@
 // These tests run the real server on a simulated network, disk and clock.
+import error
 import json
 import tasks
 import server/access_test { Customer }
 import server/request_search
 import server/scenarios { Reply, TestClient, anonymous, as_user, kill, start, stored_rows, wait }
 import server/two_worlds
+import server/verbs { Verbs }
+import ./access
+import ./findings { Findings }
 import ./model { Act, Model, ModelPlan }
+import ./plan { Plan, with_findings }
 import ./position { Position }
-import ./script { Command, Script }
+import ./script { Command, Commands, Script }
 import ./views { CommandList, PlanView, Task }
 
 const admin_settings: List<Text> = ["ADMIN_NAME=admin", "ADMIN_PASSWORD=admin password"]
@@ -80,20 +85,20 @@ fn seat(admin: TestClient, name: Str, position: Str) -> TestClient {
   person.client
 }
 
-fn with_crew(scene: fn(Crew)) {
-  with_server(() => {
-    admin = log_in("admin")
-    scene(Crew {
-      admin,
-      controller: seat(admin, "cora", "controller"),
-      director: seat(admin, "dina", "director"),
-      power: seat(admin, "pia", "power"),
-      thermal: seat(admin, "theo", "thermal"),
-      guidance: seat(admin, "gus", "guidance"),
-      payload: seat(admin, "paul", "payload"),
-    })
-  })
+fn seat_crew() -> Crew {
+  admin = log_in("admin")
+  Crew {
+    admin,
+    controller: seat(admin, "cora", "controller"),
+    director: seat(admin, "dina", "director"),
+    power: seat(admin, "pia", "power"),
+    thermal: seat(admin, "theo", "thermal"),
+    guidance: seat(admin, "gus", "guidance"),
+    payload: seat(admin, "paul", "payload"),
+  }
 }
+
+fn with_crew(scene: fn(Crew)) { with_server(() => scene(seat_crew())) }
 
 // The camera comes on 600 seconds before it's warm, and the heater is left on.
 const early_camera = `
@@ -493,6 +498,70 @@ test "a specialist's inbox has their open violations, and the polls that wait fo
     _ = answer(crew.power, 2, 1)
     for done in [crew.power, crew.guidance] { expect done.get("/inbox").int_at("plans.size") == 0 }
     expect crew.admin.get("/inbox").status() == 403
+  })
+}
+
+// This stands in for an earlier build, which had no rule against a cold camera. It's today's
+// server, with a route that saves `early_camera` as that build would have.
+fn older_main() {
+  with saved_state.Store = database.open() {
+    members.add_admin_from_env("ADMIN_NAME", "ADMIN_PASSWORD", database, admin_role)
+    http_config = http.Config { staff_role: admin_role }
+    http.serve(
+      "127.0.0.1",
+      scenarios.port,
+      http_config,
+      sign_in,
+      http.coded_errors,
+      add_older_routes,
+      store: database.upkeep(),
+    )
+  }
+}
+
+fn add_older_routes(edit router: http.Router<Text>) {
+  add_routes(edit router)
+  router.write("POST /early-camera", create_unflagged)
+}
+
+fn create_unflagged(caller: http.SignedIn<Text>, request: http.Request) -> http.Response {
+  script = Script { duration: 1_200, commands: json.decode<Commands>(early_camera) }
+  database.write(request, caller, (state, tx) => {
+    tx.skip_proof()  // These aren't today's findings, as they're proved to be in the real routes.
+    begins = state.start_of(state.last_number + 1)
+    plan = Plan("Survey", script, begins, access.signature(state, tx)) catch _ {
+      fail error.forbidden()
+    }
+
+    _ = state.add_plan(with_findings(plan, Findings { ..plan.findings, violations: [] }))
+    http.empty(201)
+  })
+}
+
+fn either_build() -> u8 {
+  if Env.get("BUILD") == "old" {
+    older_main() catch _ { return 1 }
+    0
+  } else {
+    main()
+  }
+}
+
+test "a plan that was cleared before a rule was added isn't released in breach of it"
+    with scenarios {
+  scenarios.run(either_build, settings: admin_settings + ["BUILD=old"], () => {
+    crew = seat_crew()
+    expect crew.controller.post("/early-camera", "").status() == 201
+    expect open_poll(crew.director, 1, 1).status() == 200
+    for specialist in [crew.power, crew.thermal, crew.guidance, crew.payload] {
+      expect answer(specialist, 1, 1).status() == 200
+    }
+
+    kill()
+    start(["BUILD=new"])
+    reply = release(crew.director, 1, 1)
+    expect reply.status() == 409 and reply.text_at("error") == "stale_revision"
+    expect crew.thermal.get("/inbox").text_at("plans.0.violations.0.rule") == "cold_camera"
   })
 }
 

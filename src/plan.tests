@@ -1,0 +1,4 @@
+// The plan as a build with another spacecraft or other rules might have saved it.
+pub fn with_findings(plan: Plan, findings: Findings) -> Plan {
+  Plan { ..plan, findings, waivers: Map(), poll: none, released: none }
+}

@@ -102,7 +102,8 @@ pub type Plan {
     }
   }
 
-pub spec fn Plan.is_checked(self) -> Bool { @findings == examine(@script, @start.craft) }
+// The findings are this build's, and not those of one with another spacecraft or other rules.
+pub fn Plan.is_checked(self) -> Bool { @findings == examine(@script, @start.craft) }
 
 pub spec fn Plan.is_freshly_checked(self) -> Bool {
   @is_checked() and @waivers.is_empty() and @poll is none

@@ -203,6 +203,13 @@ pub State is saved_state.Stored {
 
     tx.guard_rule("plans are released in order", is_in_order)
 
+    is_checked_at_release = plans.all_changes(before.plans, (_, _, new_plan) => {
+      plan = new_plan else return true
+      not plan.is_released() or plan.is_checked()
+    })
+
+    tx.guard_rule("a release rests on today's operating rules", is_checked_at_release)
+
     is_crew_agreed = plans.all_changes(before.plans, (_, _, new_plan) => {
       plan = new_plan else return true
       not plan.is_released() or plan.findings.affected.all(position => {
@@ -236,6 +243,7 @@ pub State is saved_state.Stored {
     // This leaves out only the tests that break a rule on purpose.
     if not tx.skips_proof {
       proved require if before.is_valid() { after.is_valid() }
+      proved require if before.is_valid() { is_checked_at_release }
       proved require if before.has_no_lapsed_answer() { after.has_no_lapsed_answer() }
       proved require if before.has_no_lapsed_answer() { is_crew_agreed }
       proved require if before.is_valid() and before.is_released_in_order() {

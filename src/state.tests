@@ -1,7 +1,8 @@
 // These tests break each rule in `State.rules` on purpose. The routes never do, so nothing else
 // would notice if a rule were weakened or removed.
+import ./findings { Findings }
 import ./fixtures { signed }
-import ./plan { Refusal }
+import ./plan { Refusal, with_findings }
 import ./script { Command, Script }
 
 // Returns the name of the rule that stops this member from making this edit, if one does.
@@ -128,7 +129,7 @@ fn polled_mission() -> State {
 }
 
 fn release(edit state: State, number: Int) {
-  edit_plan(edit state, number, plan => plan.release(1, true, signed(:director)))
+  edit_plan(edit state, number, plan => plan.release(plan.revision, true, signed(:director)))
 }
 
 test "plans are released in order, by the director, and then never change" {
@@ -150,6 +151,20 @@ test "a yes from someone who has left the position releases nothing" {
   state.crew.remove("power")
   expect broken_rule(state, "director", after => release(edit after, 1))
     == "a release has a yes from whoever now holds each affected position"
+}
+
+test "a release rests on today's operating rules" {
+  var state = mission()
+  image = Script { duration: 60, commands: [Command { at: 0, action: :take_image }] }
+  edit_plan(edit state, 1, plan => {
+    plan.revise(1, image, signed(:controller))
+    plan = with_findings(plan, Findings { ..plan.findings, violations: [], affected: [:power] })
+    plan.open_poll(2, signed(:director))
+    plan.answer(2, :yes, none, signed(:power))
+  })
+
+  expect broken_rule(state, "director", after => release(edit after, 1))
+    == "a release rests on today's operating rules"
 }
 
 test "a plan's number is never used again" {

@@ -42,6 +42,8 @@ SPEC.md is a short brief. These are the answers that the program gives today.
 - Sending a plan's current commands and duration again makes no new revision. Changing them and then
   changing them back makes two, and the old waivers don't return.
 - A change to a plan's duration moves every later plan, so they're all checked again.
+- After an upgrade that changes the spacecraft or its rules, an unreleased plan gets a new revision
+  if its findings or its start are now different. A released plan keeps its findings and its end.
 - A condition that lasts from one plan into the next is a violation in each.
 - Commands have to be in order, in different seconds, and before the plan's end. Others are refused,
   and never sorted.

@@ -119,10 +119,11 @@ That each route asks the plan about what its caller sent, and replies with the r
 tested.
 
 **Proved of the stored data,** for every route, including any that's added
-- Each plan starts where the preceding one ends, and the first where the mission begins. Its
-  violations, affected positions and end are the checker's, for its commands and that start.
-- A plan gets a higher revision just when its commands, duration or start change, and then has no
-  waivers and no poll. So a recheck reaches every later plan whose start changed, and no other.
+- Each plan starts where the preceding one ends, and the first where the mission begins. Up to and
+  at its release, its findings (violations, affected positions and end) are the checker's, for its
+  commands and that start.
+- A plan gets a higher revision just when its commands, duration, start or findings change, and then
+  has no waivers and no poll. So a change reaches every later plan whose start it moves, and no other.
 - A plan's number is never used again, so a number and a revision never stand for two plans.
 - Plans are released in order, and no route changes or removes a released one.
 - People sign only for themselves, in a position that they hold, and only an admin assigns those.
@@ -130,10 +131,13 @@ tested.
   release is from the person who holds that position then.
 
 These proofs trust the store's library, and sign-in to say who is calling. Those about starts,
-findings, order and answers begin from an empty store, and show that each change keeps them true. So
-they don't cover plans that were saved by a release with a different spacecraft or different rules,
-and nothing rechecks those. All of these are checked on every write too, except that the findings
-are the checker's and that an unreleased plan has no such answer.
+findings, order and answers begin from an empty store, and show that each change keeps them true. All
+of these are checked on every write too, except that an unreleased plan has the checker's findings
+and no such answer.
+
+**Proved of the recheck at startup,** whatever findings an earlier build saved: it leaves every
+unreleased plan with this build's, still starting where the preceding one ends. It changes no plan
+that's released, or whose start and findings are the same. That the server runs it is only tested.
 
 **Proved of reading plans:** someone without a position gets the same refusal, whatever is stored.
 That covers the one function through which the routes read plans, and not writes or timing.
@@ -145,5 +149,7 @@ That covers the one function through which the routes read plans, and not writes
 - That the server accepts, refuses and shows what a plain model does, over generated requests. That
   includes waivers, polls, inboxes and command lists.
 - That no reply to someone without a position, even to a write, shows whether there's a plan.
+- That someone who has left isn't shown a plan by repeating a write.
+- That a revision's reasons are removed along with it.
 - The limits on sizes, paging, and that one person holds each position apart from controller.
 - Races, crashes and a full disk, in simulation, and the largest plans, on the built server.

@@ -42,21 +42,32 @@ spec fn State.is_chained_but_after(self, changed: Int) -> Bool {
 // Where the preceding plan ends, or where the mission begins if there's none.
 pub fn State.start_of(self, number: Int) -> Snapshot {
   claim @is_start_for(number, result)
+  claim if @plans.row(number) is some(plan) and @starts_right(number) { plan.start == result }
 
-  for row in @plans.all().before(number).reversed() { return row.value().end() }
+  for row in @plans.all().before(number).reversed() {
+    prove row.key() < number and @has_none_between(row.key(), number)
+    prove identical(@plans.row(row.key()), some(row.value()))
+    return row.value().end()
+  }
+
+  prove every earlier: Int { earlier >= number or @plans.row(earlier) is none }
   Snapshot {}
 }
 
-// A row is left just as it was, unless its plan's start has changed. Then it's the next revision of
-// the same script, checked from there.
+// This is the next revision of the same script, checked afresh.
+spec fn is_rechecked(old_plan: Plan, plan: Plan) -> Bool {
+  not old_plan.is_released()
+    and plan.revision == old_plan.revision + 1
+    and plan.cause is :rechecked
+    and (plan.title, plan.script, plan.written)
+      == (old_plan.title, old_plan.script, old_plan.written)
+    and plan.is_freshly_checked()
+}
+
+// A row is left just as it was, unless its plan's start has changed.
 spec fn is_kept_or_rechecked(old_row: Plan?, row: Plan?) -> Bool {
   if old_row is some(old_plan) and row is some(plan) and plan.start != old_plan.start {
-    not old_plan.is_released()
-      and plan.revision == old_plan.revision + 1
-      and plan.cause is :rechecked
-      and (plan.title, plan.script, plan.written)
-        == (old_plan.title, old_plan.script, old_plan.written)
-      and plan.is_freshly_checked()
+    is_rechecked(old_plan, plan)
   } else {
     identical(row, old_row)
   }
@@ -167,4 +178,75 @@ pub fn State.remove_plan(edit self, number: Int) {
   }
 
   @recheck_after(number)
+}
+
+// A row is left just as it was, unless its plan's start or findings have changed.
+spec fn is_kept_or_upgraded(old_row: Plan?, row: Plan?) -> Bool {
+  if old_row is some(old_plan)
+      and row is some(plan)
+      and (plan.start != old_plan.start or plan.findings != old_plan.findings) {
+    is_rechecked(old_plan, plan)
+  } else {
+    identical(row, old_row)
+  }
+}
+
+// Rechecks one plan, and leaves those that follow to the caller.
+fn State.recheck(edit self, number: Int) {
+  claim @plans.differs_only_at(old @plans, number)
+  claim is_kept_or_upgraded((old @plans).row(number), @plans.row(number))
+  claim if @plans.row(number) is some(plan) { plan.is_checked() }
+  claim @starts_right(number)
+  claim every other: Int {
+    if other < number and (old self).starts_right(other) { @starts_right(other) }
+  }
+
+  claim if (old self).is_valid() and (old @plans).row(number)?.is_released() == false {
+    identical(self, old self)
+  }
+
+  start = @start_of(number)
+  if @plans.read(number, plan => plan.start == start and plan.is_checked()) == true { return }
+  _ = @plans.update(number, plan => plan.start_from(start))
+}
+
+// The server calls this as it starts, since a build with another spacecraft or other rules may have
+// saved the plans.
+pub fn State.recheck_unreleased(edit self) {
+  claim @is_checked()
+  claim every number: Int {
+    is_kept_or_upgraded((old @plans).row(number), @plans.row(number))
+  }
+
+  claim if (old self).is_chained() and (old self).is_released_in_order() { @is_chained() }
+  claim if (old self).is_valid() { identical(self, old self) }
+
+  // A proof knows that the table's own walk has no number twice, and doesn't know that of an
+  // index's.
+  unreleased = @unreleased()
+  numbers = @plans.all().keys().filter(number => unreleased.has(number))
+  prove every j in 0..numbers.size {
+    every i in 0..j { numbers[i] < numbers[j] }
+  }
+
+  for done, number in numbers {
+    invariant every other: Int {
+      if numbers[..done].has(other) {
+        is_kept_or_upgraded((old @plans).row(other), @plans.row(other))
+          and @plans.row(other) is some(plan)
+          and plan.is_checked()
+      } else {
+        identical(@plans.row(other), (old @plans).row(other))
+      }
+    }
+
+    invariant if (old self).is_valid() { identical(self, old self) }
+    invariant if (old self).is_chained() and (old self).is_released_in_order() {
+      every other: Int {
+        @starts_right(other) or (done < numbers.size and other >= numbers[done])
+      }
+    }
+
+    @recheck(number)
+  }
 }

@@ -4,7 +4,9 @@ import json
 import tasks
 import server/access_test { Customer }
 import server/request_search
-import server/scenarios { Reply, TestClient, anonymous, as_user, kill, start, stored_rows, wait }
+import server/scenarios {
+  Reply, TestClient, anonymous, as_user, kill, set_disk_fault, start, stored_rows, wait,
+}
 import server/two_worlds
 import server/verbs { Verbs }
 import ./access
@@ -562,6 +564,19 @@ test "a plan that was cleared before a rule was added isn't released in breach o
     reply = release(crew.director, 1, 1)
     expect reply.status() == 409 and reply.text_at("error") == "stale_revision"
     expect crew.thermal.get("/inbox").text_at("plans.0.violations.0.rule") == "cold_camera"
+  })
+}
+
+test "a start with nothing to recheck keeps a plan cleared, even on a full disk" with scenarios {
+  with_crew(crew => {
+    _ = create(crew.controller, "[]")
+    clear_idle(crew, 1)
+    cleared = crew.power.get("/plans/1").body
+
+    kill()
+    set_disk_fault(:full, optional: true)
+    start([])
+    expect crew.power.get("/plans/1").body == cleared
   })
 }
 

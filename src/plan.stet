@@ -29,7 +29,7 @@ pub type Refusal =
   | out_of_order
   | released
 
-// Why the current revision was made: someone wrote its script, or the state it starts from changed.
+// Why the current revision was made: someone wrote its script, or its start or the checker changed.
 pub type Cause = written | rechecked
 pub Cause is Json
 
@@ -41,8 +41,9 @@ pub Answer is Json
 
 pub data Poll { opened: Signature, answers: Map<Position, Answer> = Map() }
 
-// A revision is one exact plan: one script, from one starting state. Each request to change a plan
-// names the revision that its sender saw, and is refused if there's a newer one.
+// A revision is one exact plan: one script, from one starting state, with one set of findings. Each
+// request to change a plan names the revision that its sender saw, and is refused if there's a
+// newer one.
 pub type Plan {
   pub readonly title: Title,
   pub readonly revision: Int = 1,
@@ -175,13 +176,13 @@ pub fn Plan.check_discard(self, revision: Int, by: Signature) {
   if by.position is not :controller | :director { fail Refusal.wrong_position }
 }
 
-// Checks the plan again, unless this is where it already starts.
+// Checks the plan again, unless this build would find the same from the same start.
 pub fn Plan.start_from(edit self, start: Snapshot) {
   require not @is_released()
-  claim @start == start and @script == old @script
-  claim if start == old @start { identical(self, old self) }
+  claim @start == start and @script == old @script and @is_checked()
+  claim if start == old @start and (old self).is_checked() { identical(self, old self) }
 
-  if start != @start {
+  if start != @start or not @is_checked() {
     self = @next_revision(:rechecked, copy @script, @written, start)
   }
 }

@@ -57,8 +57,16 @@ fn State.has_waiver(self, number: Int, revision: Int, id: Int) -> Bool {
 // What's proved of the stored data as a whole. It's true of a new store, and every change keeps it
 // true. Nothing tests it as the server runs.
 spec fn State.is_valid(self) -> Bool {
-  @is_chained() and every number: Int {
-    if @plans.row(number) is some(plan) { number <= @last_number and plan.is_checked() }
+  @is_chained() and @is_checked() and every number: Int {
+    if @plans.row(number) is not none { number <= @last_number }
+  }
+}
+
+// Every plan that may still be released has this build's findings. One that has been released keeps
+// those that it was cleared on.
+spec fn State.is_checked(self) -> Bool {
+  every number: Int {
+    if @plans.row(number) is some(plan) { plan.is_released() or plan.is_checked() }
   }
 }
 
@@ -253,15 +261,16 @@ pub State is saved_state.Stored {
   }
 }
 
-// A plan gets a new revision just when its script or its start changes, and nothing that was agreed
-// about the old one carries over.
+// A plan gets a new revision just when its script, its start or its findings change, and nothing
+// that was agreed about the old one carries over.
 fn may_replace(old_plan: Plan, plan: Plan) -> Bool {
   if plan.title != old_plan.title { return false }
   if plan.script == old_plan.script and plan.start == old_plan.start {
-    plan.revision == old_plan.revision and plan.findings == old_plan.findings
-  } else {
-    plan.revision > old_plan.revision and plan.waivers.is_empty() and plan.poll is none
+    if plan.findings == old_plan.findings { return plan.revision == old_plan.revision }
+    if not plan.is_checked() { return false }
   }
+
+  plan.revision > old_plan.revision and plan.waivers.is_empty() and plan.poll is none
 }
 
 // Tests each signature that a change has added to a plan, or moved to another script or revision.

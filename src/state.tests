@@ -1,6 +1,6 @@
 // These tests break each rule in `State.rules` on purpose. The routes never do, so nothing else
 // would notice if a rule were weakened or removed.
-import ./findings { Findings }
+import ./findings { Findings, Violation }
 import ./fixtures { signed }
 import ./plan { Refusal, with_findings }
 import ./script { Command, Script }
@@ -262,4 +262,70 @@ test "a waiver comes and goes only with its reason" {
     "comms",
     after => edit_plan(edit after, 1, plan => plan.withdraw_waiver(2, 0, signed(:comms))),
   ) == rule
+}
+
+// How an earlier build's findings for a plan differ from today's.
+type Drift = same | violations | affected | end
+
+fn Drift.applied_to(self, plan: Plan) -> Plan {
+  var findings = plan.findings
+  match self {
+    :same => {}
+    :violations =>
+      findings.violations.push(Violation { rule: :low_battery, owner: :power, from: 0, until: 1 })
+    :affected => findings.affected.push(:comms)
+    :end => findings.end.battery_joules -= 10_000  // This takes two plans to make up.
+  }
+
+  with_findings(plan, findings)
+}
+
+// A mission whose plans an earlier build has cleared, and of which it has released the first few.
+fn older_mission(drifts: [Drift], released: Int) -> State {
+  var state = State { crew: mission().crew }
+  for at, drift in drifts {
+    var plan = drift.applied_to(idle_plan(state.start_of(at + 1)))
+    for id in 0..plan.findings.violations.size { plan.waive(1, id, signed(:power)) }
+    plan.open_poll(1, signed(:director))
+    for position in copy plan.findings.affected { plan.answer(1, :yes, none, signed(position)) }
+    if at < released { plan.release(1, true, signed(:director)) }
+    add_plan(edit state, plan)
+  }
+
+  state
+}
+
+type Released = Int where 0 <= it <= 5
+
+test "an upgrade rechecks just the waiting plans whose findings or start it changes" (
+  drifts: [Drift; 5],
+  released: Released,
+) {
+  before = older_mission(drifts, released)
+  expect broken_rule(before, "", after => after.recheck_unreleased()) is none
+
+  var state = copy before, start = Snapshot {}
+  state.recheck_unreleased()
+  for at, drift in drifts {
+    (was, plan) = (before.plans.all().values()[at], state.plans.all().values()[at])
+    if at < released or (drift is :same and was.start == start) {
+      expect plan == was
+    } else {
+      expect (plan.revision, plan.start, plan.findings) == (2, start, idle_plan(start).findings)
+      expect plan.cause is :rechecked and plan.waivers.is_empty() and plan.poll is none
+    }
+
+    start = plan.end()
+  }
+}
+
+test "findings change only with the revision, and only to the checker's" {
+  rule = "a revision stands for one exact plan"
+  for plan in [revised_plan([]), revised_plan([61, 60])] {
+    wrong = Drift.affected.applied_to(plan)
+    expect broken_rule(mission(), "controller", after => after.plans.put(2, wrong)) == rule
+  }
+
+  older = older_mission([:same, :affected], 0)
+  expect broken_rule(older, "controller", after => after.plans.put(2, revised_plan([]))) == rule
 }

@@ -98,8 +98,10 @@ everything off, a full battery and a camera at −20 °C.
   second would, and ends in the same state. Each violation goes to its rule's owner.
 - Each bad image or slew is a violation of its own, even in consecutive seconds. Each unbroken
   stretch of a bad condition is exactly one violation.
-- In any second without a violation, the battery ends at 30% or more, and a camera that's on ends
-  between 0 and 40 °C and isn't pointed at the Sun.
+- In any second without a violation, the battery ends at 30% or more, and the camera at 40 °C or
+  less. A camera that's on ends at 0 °C or more, and is settled away from the Sun. A radio that's on
+  is settled on the Earth, an image has the camera on and settled on the target, and no slew is cut
+  short.
 - The affected positions are power, each violation's owner, and each specialist whose equipment is
   commanded or was left running, and nobody else. So nothing runs without its specialist being polled.
 

@@ -206,19 +206,30 @@ fn is_in_use(position: Position, craft: Craft) -> Bool {
 }
 
 // The harm that the rules are there to stop, stated without them. In a second that no violation
-// covers, the battery ends with 30% or more, and a camera that's on is neither frozen nor
-// overheated nor facing the Sun.
+// covers, nothing is drained, frozen, overheated or blinded, and no image or signal is lost.
 pub proof fn unflagged_seconds_are_safe(script: Script, start: Craft, second: Seconds) {
   require second < script.duration
   require every violation in examine(script, start).violations {
     second < violation.from or second >= violation.until
   }
 
+  spec before = script.craft_at(start, second)
   spec after = script.craft_at(start, second + 1)
   claim after.battery_joules * 100 >= battery_capacity * 30
+  claim after.camera_millicelsius <= 40_000
+
+  // `pointing` is only where a slew will end, and it may sweep past the Sun on its way.
+  spec is_still = before.slew_seconds_left == 0 and after.pointing == before.pointing
   claim if after.camera_on {
-    0 <= after.camera_millicelsius <= 40_000 and after.pointing is not :sun
+    after.camera_millicelsius >= 0 and is_still and after.pointing is not :sun
   }
+
+  claim if after.radio_on { is_still and after.pointing is :earth }
+  claim if script.action_at(second) == :take_image {
+    after.camera_on and is_still and after.pointing is :target
+  }
+
+  claim if before.slew_seconds_left > 0 { after.pointing == before.pointing }
 }
 
 // Nobody waives an image that they haven't seen. If a violation is about an image or a slew, it

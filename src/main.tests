@@ -669,9 +669,17 @@ fn set_up_customer(name: Str) -> Customer {
 
 fn with_seated_crew(scene: fn()) { with_crew(_ => scene()) }
 
+// With a position free, the access test would assign it, and then couldn't repeat that request.
+fn with_every_seat_taken(scene: fn()) {
+  with_crew(crew => {
+    _ = seat(crew.admin, "cleo", "comms")
+    scene()
+  })
+}
+
 test "every route refuses someone who has no position" with scenarios {
   set_time_limit(5m)
-  access_test.run(with_seated_crew, set_up_customer, [:shared("/*")])
+  access_test.run(with_every_seat_taken, set_up_customer, [:shared("/*")])
 }
 
 // This sends thousands of generated requests, and fails if one breaks a rule in state.stet, causes

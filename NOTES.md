@@ -3,15 +3,27 @@
 ## Open questions for the owner
 SPEC.md is a short brief. These are the answers that the program gives today.
 
+- **Is the admin trusted with everything?** Yes. An admin can make accounts, seat them or themselves,
+  and so release a plan alone. Replacing a specialist erases their no and its note from the plan.
+  The alternative is a second person's approval for each change of position.
+- **Is a yes to the plan, or to one poll of it?** An answer names only the revision. So if a waiver
+  is withdrawn, given again for another reason and polled again, a yes from someone who last read
+  the old reason counts. The alternative is that every answer names its poll too.
+- **Who may make an account?** Anyone who can reach the server, up to 600 an hour from one address,
+  and none is ever removed. Names can look alike, and a password can't be changed. The alternative
+  is invitations from the admin.
+- **Should replaced revisions be kept as a record?** They aren't, and nor are their waivers, reasons
+  and answers. A released plan keeps those of the revision that was released.
 - **Which positions does a plan affect?** Power always, since every plan draws on the battery. Any
   other is affected if the plan commands its equipment, starts with that equipment in use, or
   breaks one of its rules.
 - **Who makes a correction?** A controller may revise any unreleased plan. A specialist may revise
-  one that breaks a rule of theirs.
+  any part of one that breaks a rule of theirs.
 - **Does a waiver survive a recheck that finds the same violation?** No. The same commands from
   another starting state or time aren't the same exact plan.
 - **Can a plan be released ahead of the one before it?** No, since its start could then still change.
-- **May every rule be waived?** Yes, even a flat battery. The brief names no exception.
+- **May every rule be waived?** Yes, even a flat battery, through which the spacecraft is taken to
+  go on obeying commands. The brief names no exception.
 - **Where does the first plan start?** From one fixed state. There's no telemetry, so nothing
   corrects the predicted state, and a release can't be recalled.
 

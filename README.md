@@ -129,6 +129,7 @@ tested.
 - A plan's number is never used again, so a number and a revision never stand for two plans.
 - Plans are released in order, and no route changes or removes a released one.
 - People sign only for themselves, in a position that they hold, and only an admin assigns those.
+  Discarding a plan and withdrawing a waiver leave no signature, so this doesn't cover them.
 - An unreleased plan has no answer from someone who has left the position, and each yes in a
   release is from the person who holds that position then.
 
@@ -142,7 +143,8 @@ unreleased plan with this build's, still starting where the preceding one ends. 
 that's released, or whose start and findings are the same. That the server runs it is only tested.
 
 **Proved of reading plans:** someone without a position gets the same refusal, whatever is stored.
-That covers the one function through which the routes read plans, and not writes or timing.
+That covers the one function through which the routes read plans, and not writes or timing. The
+crew's routes can read the store without it, and it's only tested that they show no plan.
 
 **Only checked on every write,** which is refused otherwise
 - A waiver's reason is saved and withdrawn with it, and is never reworded.

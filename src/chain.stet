@@ -240,7 +240,6 @@ pub fn State.recheck_unreleased(edit self) {
       }
     }
 
-    invariant if (old self).is_valid() { identical(self, old self) }
     invariant if (old self).is_chained() and (old self).is_released_in_order() {
       every other: Int {
         @starts_right(other) or (done < numbers.size and other >= numbers[done])

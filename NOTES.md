@@ -1,31 +1,13 @@
 # Notes
 
 ## Open questions for the owner
-SPEC.md is a short brief. These are the answers that the program gives today.
+These are the answers that the program gives today.
 
-- **Is the admin trusted with everything?** Yes. An admin can make accounts, seat them or themselves,
-  and so release a plan alone. Replacing a specialist erases their no and its note from the plan.
-  The alternative is a second person's approval for each change of position.
-- **Is a yes to the plan, or to one poll of it?** An answer names only the revision. So if a waiver
-  is withdrawn, given again for another reason and polled again, a yes from someone who last read
-  the old reason counts. The alternative is that every answer names its poll too.
-- **Who may make an account?** Anyone who can reach the server, up to 600 an hour from one address,
-  and none is ever removed. Names can look alike, and a password can't be changed. The alternative
-  is invitations from the admin.
-- **Should replaced revisions be kept as a record?** They aren't, and nor are their waivers, reasons
-  and answers. A released plan keeps those of the revision that was released.
-- **Which positions does a plan affect?** Power always, since every plan draws on the battery. Any
-  other is affected if the plan commands its equipment, starts with that equipment in use, or
-  breaks one of its rules.
-- **Who makes a correction?** A controller may revise any unreleased plan. A specialist may revise
-  any part of one that breaks a rule of theirs.
-- **Does a waiver survive a recheck that finds the same violation?** No. The same commands from
-  another starting state or time aren't the same exact plan.
-- **Can a plan be released ahead of the one before it?** No, since its start could then still change.
-- **May every rule be waived?** Yes, even a flat battery, through which the spacecraft is taken to
-  go on obeying commands. The brief names no exception.
-- **Where does the first plan start?** From one fixed state. There's no telemetry, so nothing
-  corrects the predicted state, and a release can't be recalled.
+- **May a controller end a warning that its owner never saw?** Yes. The latest report alone counts,
+  so a newer one without the warning lets releases go on, even if it only comes after the bad
+  seconds. The alternative is that an open warning outlasts its report.
+- **Should a waived violation warn when it gets deeper, but no longer?** It doesn't. A camera that
+  was waived at −2 °C and is now forecast at −15 °C, in the same seconds, gets no warning.
 
 ## Rules that must always hold
 1. Every broken operating rule is found, and goes to the specialist who owns it.
@@ -33,14 +15,22 @@ SPEC.md is a short brief. These are the answers that the program gives today.
 3. A waiver covers one violation in one exact plan, and never carries over to another.
 4. Nothing is released without an explicit yes, to that exact plan, from every affected position.
    Silence is a no.
-5. Every plan has been checked from the state in which the preceding plan ends.
+5. Every plan has been checked from the state in which the preceding plan ends. The one exception is
+   the next plan after those in a report's forecast, which starts where that forecast ends.
 6. A released command list never changes, and neither does the state that it starts from.
 7. Nobody signs for a position that they don't hold.
 8. A plan's number and revision never stand for two different plans.
 9. A released list is exactly the commands that were cleared, at their mission times.
-10. Someone who holds no position learns nothing of the plans.
+10. Someone who holds no position learns nothing of the plans or the reports.
+11. Every waiting plan has been checked from the state that follows from the latest report, if there
+    is one, and the commands since.
+12. Nothing is released while the latest report has a warning that its owner hasn't acknowledged.
+13. A report changes nothing in a released plan, not even its start or end.
 
 ## Other rules
+- Anyone who can reach the server may make an account, up to 600 an hour from one address. Names can
+  look alike, and a password can't be changed.
+- The admin is trusted with everything, and can seat any account, and so release a plan alone.
 - One person holds each position, apart from controller, and nobody holds two. To hand a position
   over, the admin first takes it from its holder.
 - The admin sees no plans without a position, and may take one.
@@ -48,9 +38,15 @@ SPEC.md is a short brief. These are the answers that the program gives today.
   the next holder may withdraw them.
 - Once someone's position is taken away, a repeat of one of their earlier writes gets 409
   `already_done`, and not its first reply.
+- A plan always affects power. It affects another specialist if it commands their equipment, starts
+  with that equipment in use, or breaks one of their rules.
+- A specialist may revise any part of a plan that breaks a rule of theirs.
+- Every rule may be waived, even a flat battery, through which the spacecraft goes on obeying.
 - An affected position that nobody holds is silent, so it blocks the release.
 - An answer can be changed until the release, and never expires. Giving a waiver isn't a yes.
-- Withdrawing a waiver ends the poll, and everyone has to answer the next one.
+- Withdrawing a waiver ends the poll, and everyone has to answer the next one. An answer names only
+  the revision, so it counts in whichever of that revision's polls is open.
+- A release can't be recalled.
 - Sending a plan's current commands and duration again makes no new revision. Changing them and then
   changing them back makes two, and the old waivers don't return.
 - A change to a plan's duration moves every later plan, so they're all checked again.
@@ -64,3 +60,14 @@ SPEC.md is a short brief. These are the answers that the program gives today.
 - A plan has at most 1,000 commands and 30 days, and at most 100 plans wait for release. A title has
   at most 200 bytes, and a reason or a note 2,000.
 - Accounts can't be deleted, since their names are on waivers and releases.
+- A report can't be for a time after the released plans end, before the latest report's, or with over
+  100 released plans ending after it. A mistake is corrected by another report for the same second.
+- A report gives a new revision to just the plans whose start it changes. Its `rechecked` stays as it
+  was first given, and so does its forecast, even after an upgrade.
+- A rule gets one warning if the forecast breaks it in any second that the plan wasn't released with
+  a violation of it for. Warnings are in order of time, and then of README.md's table of rules.
+- An acknowledgement stands if its signer leaves, and can't be changed or withdrawn. It's neither a
+  waiver nor a yes, and never carries over to another report.
+- An open warning blocks only a release that would otherwise succeed, even if nobody holds its
+  owner's position.
+- A preview's warnings have the number that the report would get.

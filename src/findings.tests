@@ -1,6 +1,6 @@
 import ./script { Command }
 
-fn script_of(duration: Int, commands: [(Int, Action)]) -> Script {
+pub fn script_of(duration: Int, commands: [(Int, Action)]) -> Script {
   Script { duration, commands: commands.map(((at, action)) => Command { at, action }) }
 }
 
@@ -56,7 +56,7 @@ test "each command, and each thing that's left running, affects its own speciali
 
 // A slow model, written from README.md's description of the spacecraft. It lives through every
 // second, and calls none of the code that it checks.
-fn model_second(edit craft: Craft, action: Action?) -> List<Rule> {
+pub fn model_second(edit craft: Craft, action: Action?) -> List<Rule> {
   var broken = List<Rule>(), wanted = craft.pointing
   match action {
     some(:heater_on) => craft.heater_on = true
@@ -124,7 +124,7 @@ fn model(script: Script, start: Craft) -> (List<Violation>, Craft) {
 }
 
 // Gaps that fall on either side of a slew's end, and that are long enough to cross each limit.
-table Gap     | seconds: Int {
+pub table Gap | seconds: Int {
   next_second | 1
   slewing     | 119
   settled     | 120

@@ -19,6 +19,17 @@ pub type Length = Seconds where it >= 1
 pub data Script { duration: Length, commands: Commands }
   where every command in commands { command.at < duration }
 
+// What's left as this second begins, with its times counted from then.
+pub fn Script.rest_from(self, second: Seconds) -> Script {
+  require second < @duration
+
+  first = @commands.find_where(command => command.at >= second) else @commands.size
+  Script {
+    duration: @duration - second,
+    commands: @commands[first..].map(command => Command { ..command, at: command.at - second }),
+  }
+}
+
 // The seconds from `from` up to `until`, all of which break the same rules. A command has a step of
 // one second to itself. `before` is the craft as the step begins, ahead of that command.
 pub data Step { from: Seconds, until: Seconds, before: Craft, action: Action? }

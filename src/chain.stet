@@ -1,5 +1,6 @@
 // Plans are flown back to back. These are the ways to add, change and remove one, and each leaves
-// every plan starting where the preceding one ends.
+// every plan starting where the preceding one ends, or where the latest report forecasts that it
+// will.
 part of state
 
 spec fn State.has_none_between(self, low: Int, high: Int) -> Bool {
@@ -39,10 +40,17 @@ spec fn State.is_chained_but_after(self, changed: Int) -> Bool {
   }
 }
 
-// Where the preceding plan ends, or where the mission begins if there's none.
+// Where the preceding plan ends, or where the mission begins if there's none. The next plan after
+// those that the latest report flew starts where its forecast ends instead.
 pub fn State.start_of(self, number: Int) -> Snapshot {
   claim @is_start_for(number, result)
   claim if @plans.row(number) is some(plan) and @starts_right(number) { plan.start == result }
+
+  if @latest_report() is some(report)
+      and report.next_plan <= number
+      and @plans.all().from(report.next_plan).before(number).limit(1).count() == 0 {
+    return report.end
+  }
 
   for row in @plans.all().before(number).reversed() {
     prove row.key() < number and @has_none_between(row.key(), number)
@@ -85,9 +93,9 @@ spec fn State.has_only_rechecked_after(self, was: State, number: Int) -> Bool {
   }
 }
 
-// Call this after changing or removing a plan. It stops at the first later plan whose start hasn't
-// changed.
-fn State.recheck_after(edit self, number: Int) {
+// Call this after changing or removing a plan, or correcting where it ends. It stops at the first
+// later plan whose start hasn't changed, and returns the numbers of those before that.
+fn State.recheck_after(edit self, number: Int) -> List<Int> {
   claim identical(@plans.row(number), (old @plans).row(number))
   claim @has_only_rechecked_after(old self, number)
   claim if (old self).is_chained_but_after(number) { @is_chained() }
@@ -111,9 +119,11 @@ fn State.recheck_after(edit self, number: Int) {
     }
 
     start = @start_of(later)
-    if @plans.read(later, plan => plan.start) == start { return }
+    if @plans.read(later, plan => plan.start) == start { return numbers[..done] }
     _ = @plans.update(later, plan => plan.start_from(start))
   }
+
+  numbers
 }
 
 // Adds a plan after the last, and returns its number.
@@ -160,7 +170,7 @@ pub fn State.replace_plan(edit self, number: Int, take plan: Plan) {
     }
   }
 
-  @recheck_after(number)
+  _ = @recheck_after(number)
 }
 
 // Removes a plan, and rechecks those that follow.
@@ -177,7 +187,7 @@ pub fn State.remove_plan(edit self, number: Int) {
     }
   }
 
-  @recheck_after(number)
+  _ = @recheck_after(number)
 }
 
 // A row is left just as it was, unless its plan's start or findings have changed.

@@ -15,6 +15,7 @@ pub type Reason = Text
 pub data Snapshot { mission_time: Int = 0, craft: Craft = Craft {} }
 pub Snapshot is Json
 
+// Why a change to a plan or a report is refused.
 pub type Refusal =
   | wrong_position
   | stale_revision
@@ -28,6 +29,8 @@ pub type Refusal =
   | not_ready
   | out_of_order
   | released
+  | too_new
+  | too_old
 
 // Why the current revision was made: someone wrote its script, or its start or the checker changed.
 pub type Cause = written | rechecked

@@ -1,4 +1,4 @@
-// What a client is told when a plan refuses a change.
+// What a client is told when a change to a plan or a report is refused.
 import error
 import ./plan { Refusal }
 
@@ -20,4 +20,6 @@ table answer_to(refusal: Refusal) -> (u16, error.Sentence) {
   :not_ready         => (409, "An affected position hasn't said yes.")
   :out_of_order      => (409, "The preceding plan has to be released first.")
   :released          => (409, "This plan has been released, and can't change.")
+  :too_new           => (409, "That time is after the released plans end.")
+  :too_old           => (409, "That time is before the latest report's, or over 100 released plans back.")
 }

@@ -1,10 +1,12 @@
 // The stored data, and the rules that every change to it has to pass.
-part chain
+part chain, telemetry
 
 import server/saved_state { Tx }
 import server/store
-import ./plan { Plan, Reason, Snapshot }
+import ./forecast { Forecast, Leg }
+import ./plan { Plan, Reason, Refusal, Snapshot }
 import ./position { Position, Signature }
+import ./report { Report }
 
 pub const admin_role = 1
 
@@ -35,6 +37,8 @@ pub type State {
   // every change, so these long texts are kept out of it. Only the plan says what's waived.
   pub reasons: store.Table<(Int, Int, Int), Reason> = store.Table(),
   pub last_number: Int = 0,  // A discarded plan's number isn't used again.
+  pub reports: store.Table<Int, Report> = store.Table(),  // by number, from 1
+  pub last_report: Int = 0,
 }
 
 pub State is store.Tables
@@ -52,6 +56,10 @@ pub fn State.unreleased(self) -> List<Int> {
 
 fn State.has_waiver(self, number: Int, revision: Int, id: Int) -> Bool {
   @plans.read(number, plan => plan.revision == revision and plan.waivers.has(id)) == true
+}
+
+fn State.may_sign(self, member_id: Str, signed: Signature) -> Bool {
+  signed.member_id == member_id and @crew.get(member_id)?.position == signed.position
 }
 
 // What's proved of the stored data as a whole. It's true of a new store, and every change keeps it
@@ -157,7 +165,7 @@ pub State is saved_state.Stored {
   // This runs after every change, whichever route made it. If a rule is broken, nothing is saved.
   fn rules(before: State, after: State, edit tx: Tx) {
     // A new table won't compile until it's listed here.
-    State { crew, plans, reasons, last_number } = after
+    State { crew, plans, reasons, last_number, reports, last_report } = after
 
     by_admin = crew.all_changes(before.crew, (_, _, _) => tx.role >= admin_role)
     kept_by_admin = tx.keeps_rule("only an admin assigns positions", by_admin)
@@ -170,11 +178,35 @@ pub State is saved_state.Stored {
 
     tx.guard_rule("a plan starts where the preceding one ends", is_chained)
 
-    is_own_signature = plans.all_changes(before.plans, (_, old_plan, new_plan) => {
-      all_new_signatures(old_plan, new_plan else return true, signed => {
-        signed.member_id == tx.user_id and crew.get(tx.user_id)?.position == signed.position
-      })
+    is_corrected = last_report == before.last_report or after.unreleased().all(number => {
+      plans.read(number, plan => plan.start) == after.start_of(number)
     })
+
+    tx.guard_rule("the waiting plans follow on from the latest report", is_corrected)
+
+    is_next_report = last_report == before.last_report
+      or (last_report == before.last_report + 1 and reports.has(last_report))
+    is_report_kept = is_next_report
+      and reports.all_changes(before.reports, (number, old_report, _) => {
+        old_report is none and before.last_report < number <= last_report
+      })
+
+    kept_is_report_kept =
+      tx.keeps_rule("reports are numbered in order, and kept as they were made", is_report_kept)
+    proved require kept_is_report_kept
+
+    is_own_signature = plans.all_changes(before.plans, (_, old_plan, new_plan) => {
+      all_new_signatures(
+        old_plan,
+        new_plan else return true,
+        signed => after.may_sign(tx.user_id, signed),
+      )
+    })
+      and reports.all_new_values(
+        before.reports,
+        report => report.signed,
+        signed => after.may_sign(tx.user_id, signed),
+      )
 
     kept_is_own_signature = tx.keeps_rule(
       "people sign only for themselves, in a position that they hold",

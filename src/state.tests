@@ -1,5 +1,6 @@
 // These tests break each rule in `State.rules` on purpose. The routes never do, so nothing else
 // would notice if a rule were weakened or removed.
+import ./craft { Craft }
 import ./findings { Findings, Violation }
 import ./fixtures { signed }
 import ./plan { Refusal, with_findings }
@@ -57,7 +58,7 @@ const own_signature = "people sign only for themselves, in a position that they 
 
 fn edit_plan(edit state: State, number: Int, change: fn(edit Plan) fails Refusal) {
   expect state.plans.update(number, change)
-  state.recheck_after(number)
+  _ = state.recheck_after(number)
 }
 
 test "people sign only for themselves, in a position that they hold" {
@@ -328,4 +329,66 @@ test "findings change only with the revision, and only to the checker's" {
 
   older = older_mission([:same, :affected], 0)
   expect broken_rule(older, "controller", after => after.plans.put(2, revised_plan([]))) == rule
+}
+
+// Reports a battery that's 10,000 J short, which takes two plans to make up.
+fn report_drain(edit state: State, mission_time: Int = 0) {
+  reported = Snapshot { mission_time, craft: Craft { battery_joules: 710_000 } }
+  _ = state.add_report(reported, signed(:controller))
+}
+
+fn reported_mission() -> State {
+  var state = mission()
+  report_drain(edit state)
+  state
+}
+
+test "nobody reports in a controller's name" {
+  expect broken_rule(mission(), "controller", after => report_drain(edit after)) is none
+  expect broken_rule(mission(), "power", after => report_drain(edit after)) == own_signature
+}
+
+test "the waiting plans follow on from the latest report" {
+  expect broken_rule(mission(), "controller", after => {
+    report_drain(edit after)
+    for number in 1..=2 {
+      after.plans.put(number, idle_plan(mission().start_of(number)))
+    }
+  }) == "the waiting plans follow on from the latest report"
+
+  // A plan that's written later can't ignore the report either.
+  var state = reported_mission()
+  for number in 1..=2 { state.remove_plan(number) }
+  expect broken_rule(state, "controller", after => add_plan(edit after, idle_plan(Snapshot {})))
+    == "a plan starts where the preceding one ends"
+}
+
+const reports_are_kept = "reports are numbered in order, and kept as they were made"
+
+test "reports are numbered in order, and kept as they were made" {
+  var state = State { crew: mission().crew }
+  for _ in 0..2 { report_drain(edit state) }
+  report = state.latest_report() else panic("it was just made")
+  expect broken_rule(state, "controller", after => match each(0..6) {
+    0 => after.reports.remove(1)
+    1 => after.reports.put(2, Report { ..report, end: Snapshot {} })
+    2 => after.reports.put(2, Report { ..report, rechecked: [1] })
+    3 => after.reports.put(3, report)
+    4 => after.last_report = 1
+    else => after.last_report = 3
+  }) == reports_are_kept
+}
+
+test "an upgrade keeps a report's forecast, and the next plan still starts there" {
+  var state = older_mission([:end], 1)
+  report_drain(edit state)
+  expect state.reports.update(1, report => { report.end.craft.battery_joules = 123_456 })
+  add_plan(edit state, Drift.affected.applied_to(idle_plan(state.start_of(2))))
+  saved = state.latest_report()
+
+  state.recheck_unreleased()
+  expect state.latest_report() == saved
+  expect state.plans.get(2) is some(plan)
+    and plan.revision == 2
+    and plan.start.craft.battery_joules == 123_456
 }

@@ -1,4 +1,4 @@
-// Who may use the service. The whole crew sees every plan, and nobody else sees any.
+// Who may use the service. The whole crew sees every plan and report, and nobody else sees any.
 import error
 import server/http { Request, SignedIn }
 import server/saved_state { Tx }
@@ -14,7 +14,7 @@ pub fn seat_of(state: State, member_id: Str) -> Seat {
   state.crew.get(member_id) else fail no_position()
 }
 
-// The one way in which routes read plans. `show` is given the caller's position.
+// The one way in which routes read plans and reports. `show` is given the caller's position.
 pub fn read_as_crew<T: Copy + Owned>(
   request: Request,
   caller: SignedIn<Text>,

@@ -14,12 +14,14 @@ import ./clearance_routes
 import ./crew_routes
 import ./plan_routes
 import ./state { admin_role, database }
+import ./telemetry_routes
 
 fn add_routes(edit router: http.Router<Text>) {
   accounts.add_routes(edit router)
   crew_routes.add_routes(edit router)
   plan_routes.add_routes(edit router)
   clearance_routes.add_routes(edit router)
+  telemetry_routes.add_routes(edit router)
   router.health("/healthz", () => true)
 }
 

@@ -10,12 +10,13 @@ import server/scenarios {
 import server/two_worlds
 import server/verbs { Verbs }
 import ./access
+import ./craft { Craft }
 import ./findings { Findings }
 import ./model { Act, Model, ModelPlan }
-import ./plan { Plan, with_findings }
+import ./plan { Plan, Snapshot, with_findings }
 import ./position { Position }
 import ./script { Command, Commands, Script }
-import ./views { CommandList, PlanView, Task }
+import ./views { CommandList, PlanView, Task, WarningView }
 
 const admin_settings: List<Text> = ["ADMIN_NAME=admin", "ADMIN_PASSWORD=admin password"]
 
@@ -659,6 +660,7 @@ fn set_up_customer(name: Str) -> Customer {
 
   // This is rightly refused if the access test has added a plan of its own ahead of this one.
   _ = release(director, number, 2)
+  expect report(controller, 0).status() == 201
   _ = controller.delete("/plans/{create(controller, image).int_at("number")}?revision=1")
 
   Customer {
@@ -981,4 +983,192 @@ fn expect_agreement(crew: Crew, drafts: [Draft], moves: [Move]) {
       expect_same_inbox(crew, model, position)
     }
   }
+}
+
+fn snapshot(mission_time: Int, craft: Craft = Craft {}) -> Text {
+  json.encode(Snapshot { mission_time, craft })
+}
+
+fn report(by: TestClient, mission_time: Int, craft: Craft = Craft {}) -> Reply {
+  by.post("/telemetry", snapshot(mission_time, craft))
+}
+
+// Each warning's report, rule, owner, plan, mission time and seconds.
+fn warnings(reply: Reply) -> List<Text> {
+  json.decode<List<WarningView>>(reply.json_at("warnings")).map(it => {
+    "{it.report} {it.rule} {it.owner} {it.plan} {it.mission_time} {it.seconds}"
+  })
+}
+
+const radio_pass = `
+  [{"at":0,"action":"point_earth"},{"at":120,"action":"radio_on"},
+   {"at":3000,"action":"radio_off"},{"at":3001,"action":"point_sun"}]
+  `
+
+// A radio pass has been released, and two idle plans after it have every yes. Comms is cleo.
+fn with_pass(scene: fn(Crew)) {
+  with_crew(crew => {
+    comms = seat(crew.admin, "cleo", "comms")
+    _ = create(crew.controller, radio_pass, 6_000)
+    for _ in 0..2 { _ = create(crew.controller, "[]", 600) }
+    for number in 1..=3 { clear_idle(crew, number) }
+    for specialist in [crew.guidance, comms] { _ = answer(specialist, 1, 1) }
+    expect release(crew.director, 1, 1).status() == 200
+    scene(crew)
+  })
+}
+
+const weak_battery = Craft { battery_joules: 450_000, pointing: :earth, radio_on: true }
+
+test "a report that's as predicted changes no plan" with scenarios {
+  with_pass(crew => {
+    craft = Craft { ..weak_battery, battery_joules: 607_200 }
+    reply = report(crew.controller, 1_000, craft)
+    expect reply.status() == 201 and reply.int_at("number") == 1
+    expect reply.int_at("mission_time") == 1_000 and reply.json_at("craft") == json.encode(craft)
+    expect reply.text_at("signed.name") == "cora" and reply.json_at("end") == snapshot(6_000)
+    expect warnings(reply) == [] and reply.json_at("rechecked") == "[]"
+    expect crew.payload.get("/telemetry/1").body == reply.body
+    expect release(crew.director, 2, 1).status() == 200
+  })
+}
+
+fn bodies(by: TestClient, paths: [Str]) -> List<Text> { paths.map(path => by.get(path).body) }
+
+test "a weak battery is warned of, and rechecks just the plan whose start it changes"
+    with scenarios {
+  with_pass(crew => {
+    untouched = ["/plans/1", "/plans/1/release", "/plans/1/steps", "/plans/3"]
+    before = bodies(crew.power, untouched)
+    reply = report(crew.controller, 1_000, weak_battery)
+    expect reply.json_at("end") == snapshot(6_000, Craft { battery_joules: 663_400 })
+    expect reply.json_at("rechecked") == "[2]"
+    expect warnings(reply) == ["1 low_battery power 1 2950 254"]
+
+    second = crew.power.get("/plans/2")
+    expect second.int_at("revision") == 2 and second.text_at("cause") == "rechecked"
+    expect second.json_at("start") == reply.json_at("end") and not second.contains(`"poll"`)
+    expect bodies(crew.power, untouched) == before
+  })
+}
+
+test "only the seconds beyond a waived violation are warned of" with scenarios {
+  with_crew(crew => {
+    _ = create(crew.controller, `
+      [{"at":0,"action":"heater_on"},{"at":1,"action":"point_target"},
+       {"at":900,"action":"camera_on"},{"at":1050,"action":"take_image"}]
+      `)
+    _ = waive(crew.thermal, 1, 1, 0)
+    clear_idle(crew, 1)
+    for specialist in [crew.thermal, crew.guidance, crew.payload] { _ = answer(specialist, 1, 1) }
+    expect release(crew.director, 1, 1).status() == 200
+
+    craft = Craft {
+      battery_joules: 667_700,
+      camera_millicelsius: -10_000,
+      pointing: :target,
+      heater_on: true,
+    }
+
+    expect warnings(report(crew.controller, 500, craft)) == []
+    colder = report(crew.controller, 500, Craft { ..craft, camera_millicelsius: -11_000 })
+    expect colder.json_at("end") == snapshot(1_200, Craft {
+      ..craft,
+      battery_joules: 588_700,
+      camera_millicelsius: 3_000,
+      camera_on: true,
+    })
+
+    expect warnings(colder) == ["2 cold_camera thermal 1 1000 50"]
+  })
+}
+
+test "before any release, a report says where whichever plan comes first starts" with scenarios {
+  with_crew(crew => {
+    craft = Craft { battery_joules: 500_000 }
+    expect refusal(report(crew.controller, 1)) == "409 too_new"
+    expect report(crew.controller, 0, craft).json_at("end") == snapshot(0, craft)
+    for joules in [500_000, 596_000] {
+      plan = create(crew.controller, "[]", 600)
+      expect plan.int_at("start.craft.battery_joules") == joules and plan.int_at("revision") == 1
+    }
+
+    expect refusal(report(crew.controller, 1)) == "409 too_new"
+    expect crew.controller.delete("/plans/1?revision=1").status() == 204
+    moved = crew.power.get("/plans/2")
+    expect moved.int_at("revision") == 2 and moved.json_at("start") == snapshot(0, craft)
+  })
+}
+
+test "a report has to be a controller's, whole, in range and in order" with scenarios {
+  with_pass(crew => {
+    expect refusal(report(crew.director, 1_000)) == "403 wrong_position"
+    for (part, replacement) in [
+      (`"battery_joules":720000,`, ""),
+      (`"camera_millicelsius":-20000,`, ""),
+      (`"pointing":"sun",`, ""),
+      (`"slew_seconds_left":0,`, ""),
+      (`"heater_on":false,`, ""),
+      (`"camera_on":false,`, ""),
+      (`,"radio_on":false`, ""),
+      ("720000", "720001"),
+      ("-20000", "-20001"),
+      (`left":0`, `left":121`),
+      (`time":0`, `time":-1`),
+    ] {
+      body = snapshot(0).replace(part, replacement)
+      expect crew.controller.post("/telemetry", body).status() == 400
+    }
+
+    for time in [6_001, Int.max_value()] {
+      expect refusal(report(crew.controller, time)) == "409 too_new"
+    }
+
+    expect report(crew.controller, 6_000).int_at("number") == 1
+    expect refusal(report(crew.controller, 5_999)) == "409 too_old"
+  })
+}
+
+test "someone who has no position is refused, whether or not there's a report" with scenarios {
+  with_crew(crew => {
+    if each(true, false) { expect report(crew.controller, 0).status() == 201 }
+    for outsider in [crew.admin, join("sam").client] {
+      for reply in [
+        report(outsider, 0),
+        report(outsider, 1),
+        outsider.get("/telemetry"),
+        outsider.get("/telemetry/1"),
+      ] {
+        expect refusal(reply) == "403 no_position"
+      }
+    }
+  })
+}
+
+test "at most 100 released plans may end after a report" with scenarios {
+  with_crew(crew => {
+    for number in 1..=101 {
+      _ = create(crew.controller, "[]", 10)
+      clear_idle(crew, number)
+      expect release(crew.director, number, 1).status() == 200
+    }
+
+    _ = create(crew.controller, "[]", 10)  // One that's waiting doesn't count.
+    expect refusal(report(crew.controller, 9)) == "409 too_old"
+    expect report(crew.controller, 10).int_at("end.mission_time") == 1_010
+  })
+}
+
+test "reports are listed in pages, newest first" with scenarios {
+  with_crew(crew => {
+    expect crew.power.get("/telemetry").json_at("reports") == "[]"
+    sent = List.filled_by(3, _ => report(crew.controller, 0).body)
+    page = crew.power.get("/telemetry?limit=2")
+    expect page.json_at("reports") == "[{sent[2]},{sent[1]}]"
+    expect crew.power.get("/telemetry?from={page.text_at("next")}").json_at("reports")
+      == "[{sent[0]}]"
+    for number in [0, 4] {
+      expect refusal(crew.power.get("/telemetry/{number}")) == "404 not_found"
+    }
+  })
 }

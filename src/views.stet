@@ -1,10 +1,12 @@
-// What clients are shown of a plan.
+// What clients are shown of a plan or a report.
 import json { Json }
 import ./craft { Action, Craft }
 import ./findings { Violation }
 import ./flight_rules { Rule }
+import ./forecast { Acknowledgement, Warning }
 import ./plan { Answer, Cause, Plan, Snapshot, Status }
 import ./position { Position, Signature }
+import ./report { Report }
 import ./script { Command }
 import ./state { State }
 
@@ -181,4 +183,41 @@ pub fn task(state: State, number: Int, plan: Plan, position: Position) -> Task? 
     and plan.answer_of(position) is none
   if violations.is_empty() and not needs_answer { return none }
   Task { number, title: plan.title, revision: plan.revision, violations, needs_answer }
+}
+
+pub data WarningView is Json {
+  report: Int,
+  rule: Rule,
+  owner: Position,
+  plan: Int,
+  mission_time: Int,
+  seconds: Int,
+  acknowledgement: Acknowledgement?,
+}
+
+pub fn of_warning(report: Int, warning: Warning) -> WarningView {
+  Warning { rule, owner, plan, mission_time, seconds, acknowledgement } = warning
+  WarningView { report, rule, owner, plan, mission_time, seconds, acknowledgement }
+}
+
+pub data ReportView is Json {
+  number: Int,
+  mission_time: Int,
+  craft: Craft,
+  signed: Signature,
+  end: Snapshot,
+  warnings: List<WarningView>,
+  rechecked: List<Int>,
+}
+
+pub fn of_report(number: Int, report: Report) -> ReportView {
+  ReportView {
+    number,
+    mission_time: report.reported.mission_time,
+    craft: report.reported.craft,
+    signed: report.signed,
+    end: report.end,
+    warnings: report.warnings.map(warning => of_warning(number, warning)),
+    rechecked: report.rechecked,
+  }
 }

@@ -1,0 +1,83 @@
+// The routes that take and show telemetry reports.
+import error
+import json { Json }
+import server/http { Request, Response, SignedIn }
+import server/verbs { Verbs }
+import ./access
+import ./craft { Craft, Joules, Pointing, SlewSeconds, Temperature }
+import ./plan { Snapshot }
+import ./queries { Wanted }
+import ./refusals
+import ./state { database }
+import ./views { ReportView }
+
+pub fn add_routes(edit router: http.Router<Text>) {
+  router.read("GET /telemetry", list)
+  router.read("GET /telemetry/:number", show)
+  router.write("POST /telemetry", create)
+}
+
+data ReportList is Json { reports: List<ReportView>, next: Text? }
+
+// The latest report comes first.
+fn list(caller: SignedIn<Text>, request: Request, wanted: Wanted) -> ReportList {
+  access.read_as_crew(request, caller, (state, _) => {
+    page = state.reports.all()
+      .reversed()
+      .page(wanted.from, wanted.limit, (number, report) => views.of_report(number, report))
+    ReportList { reports: page.items, next: page.next }
+  })
+}
+
+fn show(caller: SignedIn<Text>, request: Request, number: Int) -> ReportView {
+  access.read_as_crew(request, caller, (state, _) => {
+    views.of_report(number, error.found(state.reports.get(number)))
+  })
+}
+
+// A Craft without its defaults, so that a field that's left out is refused and never made up.
+data WholeCraft {
+  battery_joules: Joules,
+  camera_millicelsius: Temperature,
+  pointing: Pointing,
+  slew_seconds_left: SlewSeconds,
+  heater_on: Bool,
+  camera_on: Bool,
+  radio_on: Bool,
+}
+
+type MissionTime = Int where it >= 0
+
+data NewReport is Json { mission_time: MissionTime, craft: WholeCraft }
+
+fn NewReport.snapshot(self) -> Snapshot {
+  WholeCraft {
+    battery_joules,
+    camera_millicelsius,
+    pointing,
+    slew_seconds_left,
+    heater_on,
+    camera_on,
+    radio_on,
+  } = @craft
+
+  craft = Craft {
+    battery_joules,
+    camera_millicelsius,
+    pointing,
+    slew_seconds_left,
+    heater_on,
+    camera_on,
+    radio_on,
+  }
+
+  Snapshot { mission_time: @mission_time, craft }
+}
+
+fn create(caller: SignedIn<Text>, request: Request, body: NewReport) -> Response {
+  database.write(request, caller, (state, tx) => {
+    by = access.signature(state, tx)
+    report = state.add_report(body.snapshot(), by) catch e { fail refusals.to_error(e) }
+    http.json_of(201, views.of_report(state.last_report, report))
+  })
+}

@@ -8,7 +8,7 @@ import ./changes { change_plan }
 import ./plan { Reason, Vote }
 import ./queries { Seen, Wanted }
 import ./state { database }
-import ./views { CommandList, Task }
+import ./views { CommandList, Task, WarningView }
 
 pub fn add_routes(edit router: http.Router<Text>) {
   router.read("GET /inbox", inbox)
@@ -20,7 +20,7 @@ pub fn add_routes(edit router: http.Router<Text>) {
   router.read("GET /plans/:number/release", show_release)
 }
 
-data Inbox is Json { plans: List<Task>, next: Text? }
+data Inbox is Json { plans: List<Task>, warnings: List<WarningView>, next: Text? }
 
 fn inbox(caller: SignedIn<Text>, request: Request, wanted: Wanted) -> Inbox {
   access.read_as_crew(request, caller, (state, position) => {
@@ -30,7 +30,10 @@ fn inbox(caller: SignedIn<Text>, request: Request, wanted: Wanted) -> Inbox {
       wanted.limit,
       (number, plan) => views.task(state, number, plan, position),
     )
-    Inbox { plans: page.items, next: page.next }
+    warnings = state.open_warnings()
+      .filter(warning => warning.owner == position)
+      .map(warning => views.of_warning(state.last_report, warning))
+    Inbox { plans: page.items, warnings, next: page.next }
   })
 }
 

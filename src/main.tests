@@ -636,7 +636,7 @@ test "whatever fails, a release is kept, and a revision is saved together with i
 }
 
 // The whole crew shares everything, so a "customer" here is a controller with the rest of the crew.
-// The set-up takes one plan through every stage, and discards another.
+// The set-up takes one plan through every stage, reports on it, and discards another.
 fn set_up_customer(name: Str) -> Customer {
   admin = log_in("admin")
   controller = seat(admin, name, "controller")
@@ -660,7 +660,9 @@ fn set_up_customer(name: Str) -> Customer {
 
   // This is rightly refused if the access test has added a plan of its own ahead of this one.
   _ = release(director, number, 2)
-  expect report(controller, 0).status() == 201
+  reported = report(controller, 0, Craft { battery_joules: 100_000 })
+  _ = acknowledge(power, reported.int_at("number"), "low_battery")
+  _ = report(controller, 0)  // This gives the next customer's plan a full battery again.
   _ = controller.delete("/plans/{create(controller, image).int_at("number")}?revision=1")
 
   Customer {
@@ -691,9 +693,9 @@ test "no sequence of requests breaks a rule" (seed: request_search.Seed) with sc
   request_search.run(with_seated_crew, seed, set_up_customer)
 }
 
-// This plays the scene with and without a plan, and compares all that the outsiders are sent. It
+// This plays the scene with and without them, and compares all that the outsiders are sent. It
 // leaves out the route by which the admin could take a position, and so stop being an outsider.
-test "someone who has no position can't tell that there's a plan" with scenarios {
+test "someone who has no position can't tell that there's a plan or a report" with scenarios {
   set_time_limit(5m)
   two_worlds.run(
     with_seated_crew,
@@ -703,7 +705,10 @@ test "someone who has no position can't tell that there's a plan" with scenarios
       _ = assign(admin, leaver, "comms")
       _ = admin.delete("/crew/{leaver.id}")
       outsiders = [stranger.client, leaver.client, admin, anonymous()]
-      _ = worlds.secretly(owner: controller, outsiders, () => create(controller, early_camera))
+      _ = worlds.secretly(owner: controller, outsiders, () => {
+        _ = report(controller, 0, weak_battery)
+        create(controller, early_camera)
+      })
 
       for outsider in outsiders {
         _ = revise(outsider, 1, 1, "[]")
@@ -713,6 +718,8 @@ test "someone who has no position can't tell that there's a plan" with scenarios
         _ = answer(outsider, 1, 1)
         _ = release(outsider, 1, 1)
         _ = outsider.delete("/plans/1?revision=1")
+        _ = report(outsider, 0)
+        _ = acknowledge(outsider, 1, "low_battery")
       }
     },
     except: ["PUT /crew/:id"],
@@ -1138,6 +1145,7 @@ test "someone who has no position is refused, whether or not there's a report" w
         report(outsider, 1),
         outsider.get("/telemetry"),
         outsider.get("/telemetry/1"),
+        acknowledge(outsider, 1, "low_battery"),
       ] {
         expect refusal(reply) == "403 no_position"
       }
@@ -1170,5 +1178,68 @@ test "reports are listed in pages, newest first" with scenarios {
     for number in [0, 4] {
       expect refusal(crew.power.get("/telemetry/{number}")) == "404 not_found"
     }
+  })
+}
+
+fn acknowledge(
+  by: TestClient,
+  number: Int,
+  rule: Str,
+  note: Str = "We can live with it.",
+) -> Reply {
+  by.post(
+    "/telemetry/{number}/acknowledgements",
+    json.object().put("rule", rule).put("note", note).finish(),
+  )
+}
+
+test "a warning is in its owner's inbox until they acknowledge it" with scenarios {
+  with_pass(crew => {
+    cleo = enter("/login", "cleo")
+    reply = report(crew.controller, 0, Craft { radio_on: true })
+    expect warnings(reply) == ["1 radio_off_earth comms 1 0 120"]
+      and reply.json_at("rechecked") == "[]"
+    expect warnings(cleo.client.get("/inbox")) == warnings(reply)
+    for position in Position.all.filter(it => it is not :comms) {
+      expect warnings(crew.holder(position).get("/inbox")) == []
+    }
+
+    expect crew.power.get("/plans/2").json_at("poll.holdouts") == "[]"
+    expect refusal(acknowledge(crew.power, 2, "low_battery")) == "404 not_found"
+    expect refusal(acknowledge(crew.power, 1, "low_battery")) == "404 no_such_warning"
+    expect refusal(acknowledge(crew.power, 1, "radio_off_earth")) == "403 wrong_position"
+    for note in ["", " ", "n".repeat(2_001)] {
+      expect acknowledge(cleo.client, 1, "radio_off_earth", note).status() == 400
+    }
+
+    given = acknowledge(cleo.client, 1, "radio_off_earth", "Brief.")
+    expect given.status() == 200 and given.text_at("acknowledgement.note") == "Brief."
+    expect given.text_at("acknowledgement.signed.name") == "cleo"
+    expect warnings(cleo.client.get("/inbox")) == []
+    expect refusal(acknowledge(cleo.client, 1, "radio_off_earth")) == "409 already_acknowledged"
+    expect refusal(acknowledge(crew.power, 1, "radio_off_earth")) == "403 wrong_position"
+
+    expect crew.admin.delete("/crew/{cleo.id}").status() == 204
+    expect crew.power.get("/telemetry/1").json_at("warnings.0") == given.body
+    expect release(crew.director, 2, 1).status() == 200
+  })
+}
+
+test "an acknowledgement is for one warning in one report, and is no waiver" with scenarios {
+  with_pass(crew => {
+    flat = Craft { battery_joules: 0 }
+    _ = report(crew.controller, 5_900, flat)
+    expect acknowledge(crew.power, 1, "low_battery").status() == 200
+    expect waived(crew.power) == [0, 0, 0]
+
+    page = crew.power.get("/inbox?limit=1")
+    for shown in [page, crew.power.get("/inbox?from={page.text_at("next")}")] {
+      expect warnings(shown) == ["1 flat_battery power 1 5900 1"]
+    }
+
+    _ = report(crew.controller, 5_900, flat)
+    expect warnings(crew.power.get("/inbox"))
+      == ["2 low_battery power 1 5900 100", "2 flat_battery power 1 5900 1"]
+    expect refusal(acknowledge(crew.thermal, 1, "hot_camera")) == "409 stale_report"
   })
 }

@@ -31,6 +31,9 @@ pub type Refusal =
   | released
   | too_new
   | too_old
+  | stale_report
+  | no_such_warning
+  | already_acknowledged
 
 // Why the current revision was made: someone wrote its script, or its start or the checker changed.
 pub type Cause = written | rechecked

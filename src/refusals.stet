@@ -8,18 +8,21 @@ pub fn to_error(refusal: Refusal) -> error.Error {
 }
 
 table answer_to(refusal: Refusal) -> (u16, error.Sentence) {
-  :wrong_position    => (403, "Your position can't do that.")
-  :stale_revision    => (409, "That isn't the plan's current revision. Read it again.")
-  :no_such_violation => (404, "This revision has no such violation.")
-  :already_waived    => (409, "That violation is already waived.")
-  :not_waived        => (409, "That violation has no waiver.")
-  :open_violations   => (409, "Each violation has to be corrected or waived first.")
-  :poll_open         => (409, "This revision is already being polled.")
-  :no_poll           => (409, "The flight director hasn't opened a poll on this revision.")
-  :not_polled        => (403, "This plan doesn't affect your position.")
-  :not_ready         => (409, "An affected position hasn't said yes.")
-  :out_of_order      => (409, "The preceding plan has to be released first.")
-  :released          => (409, "This plan has been released, and can't change.")
-  :too_new           => (409, "That time is after the released plans end.")
-  :too_old           => (409, "That time is before the latest report's, or over 100 released plans back.")
+  :wrong_position       => (403, "Your position can't do that.")
+  :stale_revision       => (409, "That isn't the plan's current revision. Read it again.")
+  :no_such_violation    => (404, "This revision has no such violation.")
+  :already_waived       => (409, "That violation is already waived.")
+  :not_waived           => (409, "That violation has no waiver.")
+  :open_violations      => (409, "Each violation has to be corrected or waived first.")
+  :poll_open            => (409, "This revision is already being polled.")
+  :no_poll              => (409, "The flight director hasn't opened a poll on this revision.")
+  :not_polled           => (403, "This plan doesn't affect your position.")
+  :not_ready            => (409, "An affected position hasn't said yes.")
+  :out_of_order         => (409, "The preceding plan has to be released first.")
+  :released             => (409, "This plan has been released, and can't change.")
+  :too_new              => (409, "That time is after the released plans end.")
+  :too_old              => (409, "That time is before the latest report's, or over 100 released plans back.")
+  :stale_report         => (409, "There's a newer report, and only the latest counts.")
+  :no_such_warning      => (404, "This report has no warning for that rule.")
+  :already_acknowledged => (409, "That warning is already acknowledged.")
 }

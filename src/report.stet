@@ -1,6 +1,7 @@
 // One telemetry report: what the spacecraft really did, and what was made of that at the time.
-import ./forecast { Warning }
-import ./plan { Snapshot }
+import ./flight_rules { Rule }
+import ./forecast { Acknowledgement, Warning }
+import ./plan { Reason, Refusal, Snapshot }
 import ./position { Signature }
 
 pub data Report {
@@ -12,3 +13,22 @@ pub data Report {
   warnings: List<Warning>,
   rechecked: List<Int>,
 } where signed.position is :controller
+
+// Returns the warning, with its acknowledgement.
+pub fn Report.acknowledge(edit self, rule: Rule, note: Reason, by: Signature) -> Warning {
+  at = @warnings.find_where(warning => warning.rule == rule) else fail Refusal.no_such_warning
+  if @warnings[at].owner != by.position { fail Refusal.wrong_position }
+  if @warnings[at].acknowledgement is not none { fail Refusal.already_acknowledged }
+  @warnings[at].acknowledgement = Acknowledgement { note, signed: by }
+  @warnings[at]
+}
+
+// This is the report `was`, except perhaps for acknowledgements of warnings that had none.
+pub fn Report.only_acknowledges(self, was: Report) -> Bool {
+  Report { ..self, warnings: was.warnings } == was
+    and @warnings.size == was.warnings.size
+    and every at, warning in @warnings {
+      warning == was.warnings[at]
+        or Warning { ..warning, acknowledgement: none } == was.warnings[at]
+    }
+}

@@ -3,7 +3,7 @@ part chain, telemetry
 
 import server/saved_state { Tx }
 import server/store
-import ./forecast { Forecast, Leg }
+import ./forecast { Forecast, Leg, Warning }
 import ./plan { Plan, Reason, Refusal, Snapshot }
 import ./position { Position, Signature }
 import ./report { Report }
@@ -187,30 +187,28 @@ pub State is saved_state.Stored {
     is_next_report = last_report == before.last_report
       or (last_report == before.last_report + 1 and reports.has(last_report))
     is_report_kept = is_next_report
-      and reports.all_changes(before.reports, (number, old_report, _) => {
-        old_report is none and before.last_report < number <= last_report
+      and reports.all_changes(before.reports, (number, old_report, new_report) => {
+        was = old_report else return before.last_report < number <= last_report
+        (new_report else return false).only_acknowledges(was)
       })
 
     kept_is_report_kept =
       tx.keeps_rule("reports are numbered in order, and kept as they were made", is_report_kept)
     proved require kept_is_report_kept
 
-    is_own_signature = plans.all_changes(before.plans, (_, old_plan, new_plan) => {
-      all_new_signatures(
-        old_plan,
-        new_plan else return true,
-        signed => after.may_sign(tx.user_id, signed),
-      )
+    is_own_in_plans = plans.all_changes(before.plans, (_, old_plan, new_plan) => {
+      plan = new_plan else return true
+      all_new_signatures(old_plan, plan, signed => after.may_sign(tx.user_id, signed))
     })
-      and reports.all_new_values(
-        before.reports,
-        report => report.signed,
-        signed => after.may_sign(tx.user_id, signed),
-      )
+
+    is_own_in_reports = reports.all_changes(before.reports, (_, old_report, new_report) => {
+      report = new_report else return true
+      all_new_report_signatures(old_report, report, signed => after.may_sign(tx.user_id, signed))
+    })
 
     kept_is_own_signature = tx.keeps_rule(
       "people sign only for themselves, in a position that they hold",
-      is_own_signature,
+      is_own_in_plans and is_own_in_reports,
     )
     proved require kept_is_own_signature
 
@@ -324,4 +322,18 @@ fn all_new_signatures(old_plan: Plan?, plan: Plan, passes: fn(Signature) -> Bool
     answer = plan.answer_of(position) else return true
     same_revision?.answer_of(position) == answer or passes(answer.signed)
   })
+}
+
+fn all_new_report_signatures(
+  old_report: Report?,
+  report: Report,
+  passes: fn(Signature) -> Bool,
+) -> Bool {
+  if old_report is none and not passes(report.signed) { return false }
+  for at, warning in report.warnings {
+    given = warning.acknowledgement else continue
+    if old_report?.warnings.get(at) != warning and not passes(given.signed) { return false }
+  }
+
+  true
 }

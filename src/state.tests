@@ -3,6 +3,7 @@
 import ./craft { Craft }
 import ./findings { Findings, Violation }
 import ./fixtures { signed }
+import ./forecast { Acknowledgement }
 import ./plan { Refusal, with_findings }
 import ./script { Command, Script }
 
@@ -391,4 +392,36 @@ test "an upgrade keeps a report's forecast, and the next plan still starts there
   expect state.plans.get(2) is some(plan)
     and plan.revision == 2
     and plan.start.craft.battery_joules == 123_456
+}
+
+// The first plan is released, and then a report warns power of a low battery.
+fn warned_mission() -> State {
+  var state = polled_mission()
+  release(edit state, 1)
+  _ = state.add_report(Snapshot { craft: Craft { battery_joules: 100_000 } }, signed(:controller))
+  state
+}
+
+fn acknowledge(edit state: State) {
+  expect state.reports.update(1, report => {
+    _ = report.acknowledge(:low_battery, "Seen.", signed(:power))
+  })
+}
+
+test "an acknowledgement is its signer's own, and is never changed or carried over" {
+  var state = warned_mission()
+  expect broken_rule(state, "power", after => acknowledge(edit after)) is none
+  expect broken_rule(state, "director", after => acknowledge(edit after)) == own_signature
+
+  acknowledge(edit state)
+  for given in [none, some(Acknowledgement { note: "Reworded.", signed: signed(:power) })] {
+    expect broken_rule(state, "power", after => {
+      _ = after.reports.update(1, report => { report.warnings[0].acknowledgement = given })
+    }) == reports_are_kept
+  }
+
+  expect broken_rule(state, "controller", after => {
+    after.reports.put(2, state.latest_report() else panic("there's a report"))
+    after.last_report = 2
+  }) == own_signature
 }

@@ -6,6 +6,11 @@ const max_legs = 100
 
 pub fn State.latest_report(self) -> Report? { @reports.get(@last_report) }
 
+// The latest report's warnings that haven't been acknowledged.
+pub fn State.open_warnings(self) -> List<Warning> {
+  (@latest_report() else return []).warnings.filter(warning => warning.acknowledgement is none)
+}
+
 // Every plan with a lower number has been released.
 fn State.next_to_release(self) -> Int { @unreleased().min() else (@last_number + 1) }
 

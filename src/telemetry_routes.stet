@@ -1,11 +1,12 @@
-// The routes that take and show telemetry reports.
+// The routes that take and show telemetry reports, and acknowledge their warnings.
 import error
 import json { Json }
 import server/http { Request, Response, SignedIn }
 import server/verbs { Verbs }
 import ./access
 import ./craft { Craft, Joules, Pointing, SlewSeconds, Temperature }
-import ./plan { Snapshot }
+import ./flight_rules { Rule }
+import ./plan { Reason, Snapshot }
 import ./queries { Wanted }
 import ./refusals
 import ./state { database }
@@ -15,6 +16,7 @@ pub fn add_routes(edit router: http.Router<Text>) {
   router.read("GET /telemetry", list)
   router.read("GET /telemetry/:number", show)
   router.write("POST /telemetry", create)
+  router.write("POST /telemetry/:number/acknowledgements", acknowledge)
 }
 
 data ReportList is Json { reports: List<ReportView>, next: Text? }
@@ -79,5 +81,23 @@ fn create(caller: SignedIn<Text>, request: Request, body: NewReport) -> Response
     by = access.signature(state, tx)
     report = state.add_report(body.snapshot(), by) catch e { fail refusals.to_error(e) }
     http.json_of(201, views.of_report(state.last_report, report))
+  })
+}
+
+data NewAcknowledgement is Json { rule: Rule, note: Reason }
+
+fn acknowledge(
+  caller: SignedIn<Text>,
+  request: Request,
+  number: Int,
+  body: NewAcknowledgement,
+) -> Response {
+  database.write(request, caller, (state, tx) => {
+    by = access.signature(state, tx)
+    var report = error.found(state.reports.get(number))
+    if number != state.last_report { fail refusals.to_error(:stale_report) }
+    warning = report.acknowledge(body.rule, body.note, by) catch e { fail refusals.to_error(e) }
+    state.reports.put(number, report)
+    http.json_of(200, views.of_warning(number, warning))
   })
 }

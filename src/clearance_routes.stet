@@ -92,8 +92,9 @@ fn release(caller: SignedIn<Text>, request: Request, number: Int, body: Named) -
   database.write(request, caller, (state, tx) => {
     spec had_no_lapsed_answer = state.has_no_lapsed_answer()
     is_preceding_released = state.unreleased().all(other => other >= number)
+    has_open_warnings = not state.open_warnings().is_empty()
     released = change_plan(edit state, tx, number, (plan, by) => {
-      plan.release(body.revision, is_preceding_released, by)
+      plan.release(body.revision, is_preceding_released, has_open_warnings, by)
     })
 
     // This helps to prove the rule in state.stet that each yes is from the position's holder.

@@ -1193,7 +1193,8 @@ fn acknowledge(
   )
 }
 
-test "a warning is in its owner's inbox until they acknowledge it" with scenarios {
+test "a warning is in its owner's inbox, and blocks a release, until they acknowledge it"
+    with scenarios {
   with_pass(crew => {
     cleo = enter("/login", "cleo")
     reply = report(crew.controller, 0, Craft { radio_on: true })
@@ -1205,6 +1206,8 @@ test "a warning is in its owner's inbox until they acknowledge it" with scenario
     }
 
     expect crew.power.get("/plans/2").json_at("poll.holdouts") == "[]"
+    expect refusal(release(crew.director, 2, 1)) == "409 open_warnings"
+    expect refusal(release(crew.director, 3, 1)) == "409 out_of_order"
     expect refusal(acknowledge(crew.power, 2, "low_battery")) == "404 not_found"
     expect refusal(acknowledge(crew.power, 1, "low_battery")) == "404 no_such_warning"
     expect refusal(acknowledge(crew.power, 1, "radio_off_earth")) == "403 wrong_position"
@@ -1241,5 +1244,39 @@ test "an acknowledgement is for one warning in one report, and is no waiver" wit
     expect warnings(crew.power.get("/inbox"))
       == ["2 low_battery power 1 5900 100", "2 flat_battery power 1 5900 1"]
     expect refusal(acknowledge(crew.thermal, 1, "hot_camera")) == "409 stale_report"
+  })
+}
+
+test "a forecast runs across released plans, and changes neither" with scenarios {
+  with_pass(crew => {
+    _ = report(crew.controller, 1_000, weak_battery)
+    expect refusal(release(crew.director, 2, 2)) == "409 no_poll"
+    clear_idle(crew, 2, 2)
+    expect refusal(release(crew.director, 2, 2)) == "409 open_warnings"
+    expect acknowledge(crew.power, 1, "low_battery").status() == 200
+    expect release(crew.director, 2, 2).status() == 200
+
+    reply = report(crew.controller, 5_900, Craft { battery_joules: 100_000 })
+    expect reply.json_at("end") == snapshot(6_600, Craft { battery_joules: 212_000 })
+    expect reply.json_at("rechecked") == "[3]"
+    expect warnings(reply) == ["2 low_battery power 1 5900 700"]
+      and not reply.contains("acknowledgement")
+
+    (second, third) =
+      (crew.power.get("/plans/2"), json.decode<PlanView>(crew.power.get("/plans/3").body))
+    expect third.revision == 2
+      and third.violations.map(it => (it.rule, it.from, it.until)) == [(:low_battery, 0, 25)]
+    expect second.int_at("start.craft.battery_joules") == 663_400
+      and second.json_at("end") == snapshot(6_600)
+    expect refusal(acknowledge(crew.power, 1, "low_battery")) == "409 stale_report"
+
+    everything = ["/plans/1", "/plans/2", "/plans/3", "/telemetry/1", "/telemetry/2"]
+    before = bodies(crew.power, everything)
+    kill()
+    start([])
+    expect bodies(crew.power, everything) == before
+
+    expect crew.controller.delete("/plans/3?revision=2").status() == 204
+    expect crew.power.get("/telemetry/2").body == reply.body
   })
 }

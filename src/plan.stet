@@ -28,6 +28,7 @@ pub type Refusal =
   | not_polled
   | not_ready
   | out_of_order
+  | open_warnings
   | released
   | too_new
   | too_old
@@ -320,11 +321,18 @@ pub fn Plan.holdouts(self) -> List<Position> {
 }
 
 // Until the preceding plan is released, the state that this one starts from could still change.
-pub fn Plan.release(edit self, revision: Int, is_preceding_released: Bool, by: Signature) {
+pub fn Plan.release(
+  edit self,
+  revision: Int,
+  is_preceding_released: Bool,
+  has_open_warnings: Bool,
+  by: Signature,
+) {
   claim succeeds
     == ((old self).is_open_at(revision)
       and by.position is :director
       and is_preceding_released
+      and not has_open_warnings
       and @poll is not none
       and every position in @findings.affected { @answer_of(position)?.vote == :yes })
 
@@ -338,6 +346,7 @@ pub fn Plan.release(edit self, revision: Int, is_preceding_released: Bool, by: S
   if @poll is none { fail Refusal.no_poll }
   if not @holdouts().is_empty() { fail Refusal.not_ready }
   if not is_preceding_released { fail Refusal.out_of_order }
+  if has_open_warnings { fail Refusal.open_warnings }
   @released = by
 }
 

@@ -262,6 +262,17 @@ pub State is saved_state.Stored {
       is_crew_agreed,
     )
 
+    is_acknowledged = plans.all_changes(before.plans, (_, _, plan) => {
+      if plan?.released is none { return true }
+      (after.latest_report() else return true).warnings.all(warning => {
+        warning.acknowledgement?.signed.position == warning.owner
+      })
+    })
+
+    kept_is_acknowledged =
+      tx.keeps_rule("nothing is released while a warning is open", is_acknowledged)
+    proved require kept_is_acknowledged
+
     // By these two rules, a number and a revision never stand for two different plans.
     is_new_number = last_number >= before.last_number
       and plans.all_changes(before.plans, (number, old_plan, _) => {

@@ -131,7 +131,7 @@ fn polled_mission() -> State {
 }
 
 fn release(edit state: State, number: Int) {
-  edit_plan(edit state, number, plan => plan.release(plan.revision, true, signed(:director)))
+  edit_plan(edit state, number, plan => plan.release(plan.revision, true, false, signed(:director)))
 }
 
 test "plans are released in order, by the director, and then never change" {
@@ -290,7 +290,7 @@ fn older_mission(drifts: [Drift], released: Int) -> State {
     for id in 0..plan.findings.violations.size { plan.waive(1, id, signed(:power)) }
     plan.open_poll(1, signed(:director))
     for position in copy plan.findings.affected { plan.answer(1, :yes, none, signed(position)) }
-    if at < released { plan.release(1, true, signed(:director)) }
+    if at < released { plan.release(1, true, false, signed(:director)) }
     add_plan(edit state, plan)
   }
 
@@ -424,4 +424,18 @@ test "an acknowledgement is its signer's own, and is never changed or carried ov
     after.reports.put(2, state.latest_report() else panic("there's a report"))
     after.last_report = 2
   }) == own_signature
+}
+
+test "nothing is released while a warning is open" {
+  var state = warned_mission()
+  edit_plan(edit state, 2, plan => {
+    plan.waive(2, 0, signed(:power))
+    plan.open_poll(2, signed(:director))
+    plan.answer(2, :yes, none, signed(:power))
+  })
+
+  expect broken_rule(state, "director", after => release(edit after, 2))
+    == "nothing is released while a warning is open"
+  acknowledge(edit state)
+  expect broken_rule(state, "director", after => release(edit after, 2)) is none
 }

@@ -719,6 +719,7 @@ test "someone who has no position can't tell that there's a plan or a report" wi
         _ = release(outsider, 1, 1)
         _ = outsider.delete("/plans/1?revision=1")
         _ = report(outsider, 0)
+        _ = preview(outsider, 0)
         _ = acknowledge(outsider, 1, "low_battery")
       }
     },
@@ -1000,6 +1001,10 @@ fn report(by: TestClient, mission_time: Int, craft: Craft = Craft {}) -> Reply {
   by.post("/telemetry", snapshot(mission_time, craft))
 }
 
+fn preview(by: TestClient, mission_time: Int, craft: Craft = Craft {}) -> Reply {
+  by.post("/telemetry/preview", snapshot(mission_time, craft))
+}
+
 // Each warning's report, rule, owner, plan, mission time and seconds.
 fn warnings(reply: Reply) -> List<Text> {
   json.decode<List<WarningView>>(reply.json_at("warnings")).map(it => {
@@ -1125,14 +1130,17 @@ test "a report has to be a controller's, whole, in range and in order" with scen
     ] {
       body = snapshot(0).replace(part, replacement)
       expect crew.controller.post("/telemetry", body).status() == 400
+      expect crew.director.post("/telemetry/preview", body).status() == 400
     }
 
     for time in [6_001, Int.max_value()] {
       expect refusal(report(crew.controller, time)) == "409 too_new"
+      expect refusal(preview(crew.director, time)) == "409 too_new"
     }
 
     expect report(crew.controller, 6_000).int_at("number") == 1
     expect refusal(report(crew.controller, 5_999)) == "409 too_old"
+    expect refusal(preview(crew.director, 5_999)) == "409 too_old"
   })
 }
 
@@ -1143,6 +1151,8 @@ test "someone who has no position is refused, whether or not there's a report" w
       for reply in [
         report(outsider, 0),
         report(outsider, 1),
+        preview(outsider, 0),
+        preview(outsider, 1),
         outsider.get("/telemetry"),
         outsider.get("/telemetry/1"),
         acknowledge(outsider, 1, "low_battery"),
@@ -1278,5 +1288,20 @@ test "a forecast runs across released plans, and changes neither" with scenarios
 
     expect crew.controller.delete("/plans/3?revision=2").status() == 204
     expect crew.power.get("/telemetry/2").body == reply.body
+  })
+}
+
+test "a preview shows what a report would do, and changes nothing" with scenarios {
+  with_pass(crew => {
+    everything = ["/plans/1", "/plans/2", "/plans/3", "/telemetry", "/inbox"]
+    before = bodies(crew.power, everything)
+    previewed = preview(crew.thermal, 1_000, weak_battery)
+    expect previewed.status() == 200 and warnings(previewed) == ["1 low_battery power 1 2950 254"]
+    expect bodies(crew.power, everything) == before
+
+    reply = report(crew.controller, 1_000, weak_battery)
+    for field in ["end", "warnings", "rechecked"] {
+      expect previewed.json_at(field) == reply.json_at(field)
+    }
   })
 }

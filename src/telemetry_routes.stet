@@ -1,4 +1,4 @@
-// The routes that take and show telemetry reports, and acknowledge their warnings.
+// The routes that take, preview and show telemetry reports, and acknowledge their warnings.
 import error
 import json { Json }
 import server/http { Request, Response, SignedIn }
@@ -7,14 +7,16 @@ import ./access
 import ./craft { Craft, Joules, Pointing, SlewSeconds, Temperature }
 import ./flight_rules { Rule }
 import ./plan { Reason, Snapshot }
+import ./position { Signature }
 import ./queries { Wanted }
 import ./refusals
 import ./state { database }
-import ./views { ReportView }
+import ./views { ReportView, WarningView }
 
 pub fn add_routes(edit router: http.Router<Text>) {
   router.read("GET /telemetry", list)
   router.read("GET /telemetry/:number", show)
+  router.read("POST /telemetry/preview", preview)
   router.write("POST /telemetry", create)
   router.write("POST /telemetry/:number/acknowledgements", acknowledge)
 }
@@ -81,6 +83,21 @@ fn create(caller: SignedIn<Text>, request: Request, body: NewReport) -> Response
     by = access.signature(state, tx)
     report = state.add_report(body.snapshot(), by) catch e { fail refusals.to_error(e) }
     http.json_of(201, views.of_report(state.last_report, report))
+  })
+}
+
+data Preview is Json { end: Snapshot, warnings: List<WarningView>, rechecked: List<Int> }
+
+// This makes the report in a copy of the state, which is then dropped, so the two can't disagree.
+fn preview(caller: SignedIn<Text>, request: Request, body: NewReport) -> Preview {
+  any_controller = Signature { member_id: "", name: "", position: :controller, at: Moment.epoch() }
+  access.read_as_crew(request, caller, (state, _) => {
+    var trial = copy state
+
+    // allow(lost-edit): a preview is a dry run.
+    report = trial.add_report(body.snapshot(), any_controller) catch e { fail refusals.to_error(e) }
+    ReportView { end, warnings, rechecked, .. } = views.of_report(trial.last_report, report)
+    Preview { end, warnings, rechecked }
   })
 }
 

@@ -12,6 +12,7 @@ import server/verbs { Verbs }
 import ./access
 import ./craft { Craft }
 import ./findings { Findings }
+import ./forecast { Warning }
 import ./model { Act, Model, ModelPlan }
 import ./plan { Plan, Snapshot, with_findings }
 import ./position { Position }
@@ -827,7 +828,10 @@ fn expect_same_plan(crew: Crew, plan: ModelPlan) {
 }
 
 fn expect_same_inbox(crew: Crew, model: Model, position: Position) {
-  inbox = json.decode<List<Task>>(crew.holder(position).get("/inbox").json_at("plans"))
+  reply = crew.holder(position).get("/inbox")
+  expect warnings(reply) == worded(model, model.open_warnings().filter(it => it.owner == position))
+
+  inbox = json.decode<List<Task>>(reply.json_at("plans"))
   expect inbox.map(task => (task.number, task.violations.map(it => it.id), task.needs_answer))
     == model.plans.filter_map(plan => {
       findings = plan.findings()
@@ -856,8 +860,17 @@ fn Attempt.act(self) -> Act {
   }
 }
 
+// A flat battery is soon full again, and a camera that's on stays so in every later plan.
+table Reading | craft: Craft {
+  nominal     | Craft {}
+  flat        | Craft { battery_joules: 0 }
+  heating     | Craft { heater_on: true }
+  exposed     | Craft { camera_on: true }
+}
+
 // A `Few` picks a plan. `attempt` is made by each position in turn, beginning with the one that's
-// given, and `clear` does all that a release needs.
+// given, and `clear` does all that a release needs of the plan. A report is some thirds of the way
+// through the released plans, and `acknowledge` leaves out the first few warnings.
 type Move =
   | create(Draft)
   | attempt(Few, Attempt, Seated)
@@ -865,6 +878,8 @@ type Move =
   | clear(Few)
   | release_next
   | hand_over(Seated)
+  | report(Few, Reading)
+  | acknowledge(Few)
   | crash
 
 fn make_move(crew: Crew, edit model: Model, move: Move) {
@@ -898,9 +913,43 @@ fn make_move(crew: Crew, edit model: Model, move: Move) {
 
       model.vacate(position)
     }
+    :report(thirds, reading) =>
+      report_to_both(crew, edit model, model.released_until() * thirds / 3, reading.craft)
+    :acknowledge(skipped) => for at, warning in copy model.forecast.warnings {
+      if at < skipped { continue }
+      for number in [model.reports - 1, model.reports] {
+        for by in seated {
+          expect acknowledge(crew.holder(by), number, warning.rule.name).status() / 100
+            == if model.acknowledge(number, warning.rule, by) { 2 } else { 4 }
+        }
+      }
+    }
     :crash => {
       kill()
       start([])
+    }
+  }
+}
+
+// The model's warnings, in the form that `warnings` gives a reply's.
+fn worded(model: Model, expected: [Warning]) -> List<Text> {
+  expected.map(
+    it => "{model.reports} {it.rule} {it.owner} {it.plan} {it.mission_time} {it.seconds}"
+  )
+}
+
+fn report_to_both(crew: Crew, edit model: Model, mission_time: Int, craft: Craft) {
+  rechecked = model.report(Snapshot { mission_time, craft })
+  for reply in [
+    preview(crew.payload, mission_time, craft),
+    report(crew.controller, mission_time, craft),
+  ] {
+    if rechecked is some(numbers) {
+      expect reply.json_at("rechecked") == json.encode(numbers)
+      expect reply.json_at("end") == json.encode(model.forecast.end)
+      expect warnings(reply) == worded(model, model.forecast.warnings)
+    } else {
+      expect refusal(reply) == "409 too_old"
     }
   }
 }
@@ -972,6 +1021,27 @@ test "however a waiver ends, its reason goes with it, and the others stay" with 
     attempt = each(Attempt.discard, :revise(:idle), :revise(:heater), :withdraw(0))
     moves: List<Move> = [:release_next, :attempt(1, attempt, :controller)]
     expect_agreement(crew, [:images, :images, :images], moves)
+  })
+}
+
+test "the server agrees with the model as reports, releases and discards follow each other"
+    with scenarios {
+  with_crew(crew => {
+    moves: List<Move> = [
+      :release_next,
+      :report(1, each(Reading.all)),
+      :attempt(1, :discard, :director),
+      :release_next,
+      :acknowledge(0),
+      :create(:short),
+      :release_next,
+      :create(:images),
+      :report(each(0, 1, 3), :nominal),
+      :crash,
+      :release_next,
+      :create(:idle),
+    ]
+    expect_agreement(crew, [:images, :idle, :cooling], moves)
   })
 }
 

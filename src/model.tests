@@ -2,6 +2,9 @@
 // server with. It shares only the checker, which findings.tests compares with a model of its own.
 import ./craft { Craft }
 import ./findings { examine, Findings }
+import ./flight_rules { Rule }
+import ./forecast { Forecast, model_forecast, Warning }
+import ./plan { Snapshot }
 import ./position { Position }
 import ./script { Script }
 
@@ -23,7 +26,15 @@ pub fn ModelPlan.owner_of(self, id: Int) -> Position? { @findings().violations.g
 
 pub type Act = revise(Script) | discard | waive(Int) | withdraw(Int) | poll | answer(Bool) | release
 
-pub data Model { plans: List<ModelPlan> = [], written: Int = 0 }
+// Until there's a report, it's as if the mission's first state had been reported.
+pub data Model {
+  plans: List<ModelPlan> = [],
+  written: Int = 0,
+  reports: Int = 0,
+  reported_time: Int = 0,
+  forecast: Forecast = Forecast { end: Snapshot {}, warnings: [] },
+  acknowledged: Set<Rule> = Set(),
+}
 
 pub fn Model.create(edit self, script: Script) {
   @written += 1
@@ -31,12 +42,12 @@ pub fn Model.create(edit self, script: Script) {
   @plans.push(ModelPlan { number: @written, script, start_time, start })
 }
 
-// Flies the first `count` plans from the beginning of the mission.
+// Where the first `count` plans end. It flies those that come after the forecast.
 fn Model.end_of(self, count: Int) -> (Int, Craft) {
-  var time = 0, craft = Craft {}
+  var time = 0, craft = @forecast.end.craft
   for plan in @plans[..count] {
     time += plan.script.duration
-    craft = examine(plan.script, craft).end
+    if time > @forecast.end.mission_time { craft = examine(plan.script, craft).end }
   }
 
   (time, craft)
@@ -56,6 +67,7 @@ pub fn Model.apply(edit self, at: Int, revision: Int, by: Position, act: Act) ->
     :release => by is :director
       and findings.affected.all(position => plan.said_yes.get(position) == true)
       and @plans[..at].all(earlier => earlier.is_released)
+      and @open_warnings().is_empty()
   }
 
   if plan.is_released or revision != plan.revision or not is_allowed { return false }
@@ -80,6 +92,7 @@ pub fn Model.apply(edit self, at: Int, revision: Int, by: Position, act: Act) ->
 // Starts the plan afresh if this isn't its script, or if the flight no longer leads to its start.
 fn Model.settle(edit self, at: Int, script: Script) {
   plan = copy @plans[at]
+  if plan.is_released { return }
   (start_time, start) = @end_of(at)
   if (script, start_time, start) == (plan.script, plan.start_time, plan.start) { return }
   @plans[at] = ModelPlan {
@@ -95,4 +108,33 @@ pub fn Model.vacate(edit self, position: Position) {
   for edit plan in @plans {
     if not plan.is_released { _ = plan.said_yes.swap_remove(position) }
   }
+}
+
+pub fn Model.released_until(self) -> Int {
+  @plans.filter(plan => plan.is_released).sum(plan => plan.script.duration)
+}
+
+// Returns the plans that get a new revision, or none if the report is refused.
+pub fn Model.report(edit self, reported: Snapshot) -> List<Int>? {
+  if not (@reported_time <= reported.mission_time <= @released_until()) { return none }
+  released = @plans.filter(plan => plan.is_released)
+  @forecast =
+    model_forecast(released.map(it => (it.number, it.script, it.findings().violations)), reported)
+  @reports += 1
+  @reported_time = reported.mission_time
+  @acknowledged = Set()
+
+  before = copy @plans
+  for at, plan in before { @settle(at, plan.script) }
+  @plans.filter(plan => not before.has(plan)).map(plan => plan.number)
+}
+
+pub fn Model.open_warnings(self) -> List<Warning> {
+  @forecast.warnings.filter(warning => not @acknowledged.has(warning.rule))
+}
+
+pub fn Model.acknowledge(edit self, number: Int, rule: Rule, by: Position) -> Bool {
+  is_allowed = number == @reports and @open_warnings().any(it => it.rule == rule and it.owner == by)
+  if is_allowed { _ = @acknowledged.add(rule) }
+  is_allowed
 }

@@ -1375,3 +1375,64 @@ test "a preview shows what a report would do, and changes nothing" with scenario
     }
   })
 }
+
+test "a release that races with a report is either refused or in its forecast" with scenarios {
+  with_pass(crew => {
+    craft = each(weak_battery, Craft { pointing: :target, radio_on: true })
+    replies = simulate(only: [], () => tasks.map_index(2, i => {
+      if i == 0 { release(crew.director, 2, 1) } else { report(crew.controller, 1_000, craft) }
+    }))
+
+    expect (replies[0].status(), replies[1].int_at("end.mission_time")) is (200, 6_600)
+      | (409, 6_000)
+  })
+}
+
+test "an acknowledgement that races with newer reports never counts for them" with scenarios {
+  with_pass(crew => {
+    _ = report(crew.controller, 1_000, weak_battery)
+    _ = simulate(only: [], () => tasks.map_index(3, i => {
+      if i == 0 {
+        acknowledge(crew.power, 1, "low_battery")
+      } else {
+        report(crew.controller, 1_000, weak_battery)
+      }
+    }))
+
+    expect warnings(crew.power.get("/inbox")) == ["3 low_battery power 1 2950 254"]
+  })
+}
+
+test "whatever fails, a report is saved once, and together with its rechecks" with scenarios {
+  with_pass(crew => {
+    controller = crew.controller.with_header("idempotency-key", "a")
+    reply = simulate(() => report(controller, 1_000, weak_battery))
+
+    is_saved = crew.power.get("/telemetry/1").status() == 200
+    if reply.end is :status(201) { expect is_saved }
+    expect crew.power.get("/plans/2").int_at("revision") == if is_saved { 2 } else { 1 }
+
+    again = report(controller, 1_000, weak_battery)
+    expect again.int_at("number") == 1 and again.json_at("rechecked") == "[2]"
+  })
+}
+
+test "someone who has left can't see a report again by repeating a request" with scenarios {
+  with_pass(crew => {
+    (controller, power, thermal) = (
+      crew.controller.with_header("idempotency-key", "a"),
+      crew.power.with_header("idempotency-key", "b"),
+      crew.thermal.with_header("idempotency-key", "c"),
+    )
+    expect report(controller, 1_000, weak_battery).status() == 201
+    expect acknowledge(power, 1, "low_battery").status() == 200
+    expect preview(thermal, 1_000).status() == 200
+    for name in ["cora", "pia", "theo"] {
+      _ = crew.admin.delete("/crew/{enter("/login", name).id}")
+    }
+
+    expect refusal(report(controller, 1_000, weak_battery)) == "409 already_done"
+    expect refusal(acknowledge(power, 1, "low_battery")) == "409 already_done"
+    expect refusal(preview(thermal, 1_000)) == "403 no_position"
+  })
+}

@@ -10,7 +10,7 @@ pub data Violation { rule: Rule, owner: Position, from: Seconds, until: Seconds 
 
 pub data Findings { violations: List<Violation>, affected: List<Position>, end: Craft }
 
-spec fn covers(violations: [Violation], rule: Rule, second: Int) -> Bool {
+pub spec fn covers(violations: [Violation], rule: Rule, second: Int) -> Bool {
   any violation in violations {
     violation.rule == rule and violation.from <= second < violation.until
   }

@@ -22,6 +22,8 @@ pub data Script { duration: Length, commands: Commands }
 // What's left as this second begins, with its times counted from then.
 pub fn Script.rest_from(self, second: Seconds) -> Script {
   require second < @duration
+  claim result.duration == @duration - second
+  claim every later: Seconds { result.action_at(later) == @action_at(second + later) }
 
   first = @commands.find_where(command => command.at >= second) else @commands.size
   Script {

@@ -9,26 +9,59 @@ spec fn State.has_none_between(self, low: Int, high: Int) -> Bool {
   }
 }
 
-// This is where the last plan before `number` ends, or where the mission begins if there's none.
-spec fn State.is_start_for(self, number: Int, start: Snapshot) -> Bool {
+// This is when the last plan before `number` ends, or 0 if there's none.
+spec fn State.is_time_for(self, number: Int, mission_time: Int) -> Bool {
   (every earlier: Int {
     if earlier < number
         and @plans.row(earlier) is some(plan)
         and @has_none_between(earlier, number) {
-      start.mission_time == plan.start.mission_time + plan.script.duration
-        and start.craft == plan.findings.end
+      mission_time == plan.start.mission_time + plan.script.duration
     }
   })
     and if every earlier: Int { earlier >= number or @plans.row(earlier) is none } {
-      start == Snapshot {}
+      mission_time == 0
     }
 }
 
-spec fn State.starts_right(self, number: Int) -> Bool {
-  if @plans.row(number) is some(plan) { @is_start_for(number, plan.start) }
+// This is how the last plan before `number` leaves the craft, or how the mission begins.
+spec fn State.is_predicted_for(self, number: Int, craft: Craft) -> Bool {
+  (every earlier: Int {
+    if earlier < number
+        and @plans.row(earlier) is some(plan)
+        and @has_none_between(earlier, number) {
+      craft == plan.findings.end
+    }
+  })
+    and if every earlier: Int { earlier >= number or @plans.row(earlier) is none } {
+      craft == Craft {}
+    }
 }
 
-// Every plan starts where the preceding one ends.
+spec fn State.is_start_for(self, number: Int, start: Snapshot) -> Bool {
+  @is_time_for(number, start.mission_time)
+    and if @reports.row(@last_report) is some(report)
+        and report.next_plan <= number
+        and @has_none_between(report.next_plan - 1, number) {
+          start.craft == report.end.craft
+        } else {
+          @is_predicted_for(number, start.craft)
+        }
+}
+
+// A plan with this number was released before the latest report, so it may have started from the
+// forecast of an earlier one.
+spec fn State.is_history(self, number: Int) -> Bool {
+  @reports.row(@last_report) is some(report) and number < report.next_plan
+}
+
+spec fn State.starts_right(self, number: Int) -> Bool {
+  if @plans.row(number) is some(plan) {
+    @is_time_for(number, plan.start.mission_time)
+      and (@is_history(number) or @is_start_for(number, plan.start))
+  }
+}
+
+// Every plan starts where the preceding one ends, unless a report has corrected that.
 spec fn State.is_chained(self) -> Bool {
   every number: Int { @starts_right(number) }
 }
@@ -40,16 +73,64 @@ spec fn State.is_chained_but_after(self, changed: Int) -> Bool {
   }
 }
 
-// Where the preceding plan ends, or where the mission begins if there's none. The next plan after
-// those that the latest report flew starts where its forecast ends instead.
+// A change to one plan can only spoil the start of that plan, and of the one that follows it.
+proof fn other_starts_stay_right(was: State, state: State, changed: Int) {
+  require state.plans.differs_only_at(was.plans, changed)
+  require identical(state.reports, was.reports) and state.last_report == was.last_report
+  claim every number: Int {
+    if number != changed
+        and was.starts_right(number)
+        and not (changed < number and state.has_none_between(changed, number)) {
+      state.starts_right(number)
+    }
+  } by {
+    prove every earlier: Int {
+      state.has_none_between(earlier, number) == was.has_none_between(earlier, number)
+    }
+
+    if was.plans.row(number) is some(plan) {
+      prove state.is_time_for(number, plan.start.mission_time)
+      prove if was.is_predicted_for(number, plan.start.craft) {
+        state.is_predicted_for(number, plan.start.craft)
+      }
+    }
+  }
+
+  claim if state.plans.row(changed) is some(plan) and was.is_start_for(changed, plan.start) {
+    state.starts_right(changed)
+  } by {
+    prove every earlier: Int {
+      state.has_none_between(earlier, changed) == was.has_none_between(earlier, changed)
+    }
+  }
+}
+
+// The next plan after those in the latest report's forecast starts where that ends.
 pub fn State.start_of(self, number: Int) -> Snapshot {
   claim @is_start_for(number, result)
-  claim if @plans.row(number) is some(plan) and @starts_right(number) { plan.start == result }
+  claim if @plans.row(number) is some(plan) and @starts_right(number) and not @is_history(number) {
+    plan.start == result
+  }
 
-  if @latest_report() is some(report)
-      and report.next_plan <= number
-      and @plans.all().from(report.next_plan).before(number).limit(1).count() == 0 {
-    return report.end
+  predicted = @end_before(number)
+  report = @latest_report() else return predicted
+  if number < report.next_plan { return predicted }
+  for row in @plans.all().from(report.next_plan).before(number) {
+    prove report.next_plan <= row.key() < number and @plans.row(row.key()) is not none
+    return predicted
+  }
+
+  prove @has_none_between(report.next_plan - 1, number)
+  Snapshot { ..predicted, craft: report.end.craft }
+}
+
+// Where the preceding plan ends, or where the mission begins if there's none.
+fn State.end_before(self, number: Int) -> Snapshot {
+  claim @is_time_for(number, result.mission_time) and @is_predicted_for(number, result.craft)
+  claim if @plans.row(number) is some(plan) {
+    (if @is_time_for(number, plan.start.mission_time) {
+      plan.start.mission_time == result.mission_time
+    }) and if @is_predicted_for(number, plan.start.craft) { plan.start.craft == result.craft }
   }
 
   for row in @plans.all().before(number).reversed() {
@@ -65,6 +146,7 @@ pub fn State.start_of(self, number: Int) -> Snapshot {
 // This is the next revision of the same script, checked afresh.
 spec fn is_rechecked(old_plan: Plan, plan: Plan) -> Bool {
   not old_plan.is_released()
+    and not plan.is_released()
     and plan.revision == old_plan.revision + 1
     and plan.cause is :rechecked
     and (plan.title, plan.script, plan.written)
@@ -99,6 +181,9 @@ fn State.recheck_after(edit self, number: Int) -> List<Int> {
   claim identical(@plans.row(number), (old @plans).row(number))
   claim @has_only_rechecked_after(old self, number)
   claim if (old self).is_chained_but_after(number) { @is_chained() }
+  claim every other: Int {
+    result.has(other) == (@plans.row(other)?.start != (old @plans).row(other)?.start)
+  }
 
   numbers = @plans.all().after(number).keys()
   prove every j in 0..numbers.size {
@@ -119,8 +204,20 @@ fn State.recheck_after(edit self, number: Int) -> List<Int> {
     }
 
     start = @start_of(later)
+    prove @plans.row(later) is not none
+      and @has_none_between(if done == 0 { number } else { numbers[done - 1] }, later)
+    prove if (old self).is_chained_but_after(number) {
+      every other: Int { other == later or @starts_right(other) }
+    }
+
     if @plans.read(later, plan => plan.start) == start { return numbers[..done] }
+    spec was = self
     _ = @plans.update(later, plan => plan.start_from(start))
+    proof other_starts_stay_right(was, self, later)
+  }
+
+  prove every other: Int {
+    if other > (numbers.last() else number) { @plans.row(other) is none }
   }
 
   numbers
@@ -138,14 +235,7 @@ pub fn State.add_plan(edit self, take plan: Plan) -> Int {
   number = @last_number + 1
   @plans.insert(number, plan)
   @last_number = number
-  prove if (old self).is_valid() and (old self).is_start_for(number, (old plan).start) {
-    every other: Int { @starts_right(other) }
-  } by {
-    prove every other: Int {
-      if other < number { @starts_right(other) }
-    }
-  }
-
+  proof other_starts_stay_right(old self, self, number)
   number
 }
 
@@ -155,21 +245,13 @@ pub fn State.replace_plan(edit self, number: Int, take plan: Plan) {
   claim @has_only_rechecked_after(old self, number)
   claim if (old self).is_valid()
       and (old plan).is_checked()
-      and (old @plans).row(number)?.start == (old plan).start {
+      and (old @plans).row(number)?.start == (old plan).start
+      and (old @plans).row(number)?.is_released() == false {
     @is_valid()
   }
 
   @plans.put(number, plan)
-  prove if (old self).is_chained() and (old @plans).row(number)?.start == (old plan).start {
-    @is_chained_but_after(number)
-  } by {
-    prove every other: Int {
-      @starts_right(other) or (number < other and @has_none_between(number, other))
-    } by {
-      prove (old self).starts_right(other)
-    }
-  }
-
+  proof other_starts_stay_right(old self, self, number)
   _ = @recheck_after(number)
 }
 
@@ -179,14 +261,7 @@ pub fn State.remove_plan(edit self, number: Int) {
   claim if (old self).is_valid() { @is_valid() }
 
   @plans.remove(number)
-  prove if (old self).is_chained() { @is_chained_but_after(number) } by {
-    prove every other: Int {
-      @starts_right(other) or (number < other and @has_none_between(number, other))
-    } by {
-      prove (old self).starts_right(other)
-    }
-  }
-
+  proof other_starts_stay_right(old self, self, number)
   _ = @recheck_after(number)
 }
 
@@ -218,6 +293,7 @@ fn State.recheck(edit self, number: Int) {
   start = @start_of(number)
   if @plans.read(number, plan => plan.start == start and plan.is_checked()) == true { return }
   _ = @plans.update(number, plan => plan.start_from(start))
+  proof other_starts_stay_right(old self, self, number)
 }
 
 // The server calls this as it starts, since a build with another spacecraft or other rules may have

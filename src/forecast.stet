@@ -27,8 +27,19 @@ pub data Forecast { end: Snapshot, warnings: List<Warning> }
 // count from then, and those in `waived` from the plan's start.
 pub data Leg { plan: Int, flown: Seconds, script: Script, waived: List<Violation> }
 
+// The leg is all that the plan still has to do at this time.
+pub spec fn Leg.is_rest_of(self, plan: Plan, mission_time: Int) -> Bool {
+  @flown == max(mission_time - plan.start.mission_time, 0)
+    and @flown + @script.duration == plan.script.duration
+    and @waived == plan.findings.violations
+    and every second: Seconds {
+      @script.action_at(second) == plan.script.action_at(@flown + second)
+    }
+}
+
 pub fn Leg.new(number: Int, plan: Plan, mission_time: Int) -> Leg {
   require mission_time < plan.end().mission_time
+  claim result.plan == number and result.is_rest_of(plan, mission_time)
 
   flown = max(mission_time - plan.start.mission_time, 0)
   Leg {

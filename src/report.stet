@@ -16,6 +16,20 @@ pub data Report {
 
 // Returns the warning, with its acknowledgement.
 pub fn Report.acknowledge(edit self, rule: Rule, note: Reason, by: Signature) -> Warning {
+  spec found = (old @warnings).first_where(warning => warning.rule == rule)
+  claim succeeds
+    == (found is some(warning) and warning.owner == by.position and warning.acknowledgement is none)
+  claim if succeeds {
+    @warnings.has(result)
+      and result.rule == rule
+      and result.acknowledgement == Acknowledgement { note, signed: by }
+  }
+
+  claim @only_acknowledges(old self)
+  claim every at, warning in @warnings {
+    warning == (old @warnings)[at] or (succeeds and warning == result)
+  }
+
   at = @warnings.find_where(warning => warning.rule == rule) else fail Refusal.no_such_warning
   if @warnings[at].owner != by.position { fail Refusal.wrong_position }
   if @warnings[at].acknowledgement is not none { fail Refusal.already_acknowledged }

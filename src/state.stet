@@ -3,6 +3,7 @@ part chain, telemetry
 
 import server/saved_state { Tx }
 import server/store
+import ./craft { Craft }
 import ./forecast { Forecast, Leg, Warning }
 import ./plan { Plan, Reason, Refusal, Snapshot }
 import ./position { Position, Signature }
@@ -65,8 +66,15 @@ fn State.may_sign(self, member_id: Str, signed: Signature) -> Bool {
 // What's proved of the stored data as a whole. It's true of a new store, and every change keeps it
 // true. Nothing tests it as the server runs.
 spec fn State.is_valid(self) -> Bool {
-  @is_chained() and @is_checked() and every number: Int {
+  @is_chained() and @is_checked() and @has_only_released_history() and every number: Int {
     if @plans.row(number) is not none { number <= @last_number }
+  }
+}
+
+// So every plan that's waiting, or is written later, follows on from the latest report.
+spec fn State.has_only_released_history(self) -> Bool {
+  not @is_history(@last_number + 1) and every number: Int {
+    if @is_history(number) { @plans.row(number)?.is_released() != false }
   }
 }
 
@@ -262,12 +270,10 @@ pub State is saved_state.Stored {
       is_crew_agreed,
     )
 
-    is_acknowledged = plans.all_changes(before.plans, (_, _, plan) => {
-      if plan?.released is none { return true }
-      (after.latest_report() else return true).warnings.all(warning => {
-        warning.acknowledgement?.signed.position == warning.owner
-      })
-    })
+    has_open_warning = after.latest_report() is some(latest)
+      and latest.warnings.any(warning => warning.acknowledgement?.signed.position != warning.owner)
+    is_acknowledged = not has_open_warning
+      or plans.all_changes(before.plans, (_, _, plan) => plan?.released is none)
 
     kept_is_acknowledged =
       tx.keeps_rule("nothing is released while a warning is open", is_acknowledged)

@@ -1,6 +1,8 @@
 // How a report corrects the plans that haven't been released.
 part of state
 
+import ./findings
+
 // One change has to fly all of them.
 const max_legs = 100
 
@@ -12,13 +14,93 @@ pub fn State.open_warnings(self) -> List<Warning> {
 }
 
 // Every plan with a lower number has been released.
-fn State.next_to_release(self) -> Int { @unreleased().min() else (@last_number + 1) }
+fn State.next_to_release(self) -> Int {
+  claim @plans.row(result)?.is_released() == false or result == @last_number + 1
+  claim every number: Int {
+    number >= result or @plans.row(number)?.is_released() != false
+  }
+
+  @unreleased().min() else (@last_number + 1)
+}
+
+proof fn ends_are_in_order(state: State, earlier: Int, number: Int, mission_time: Int) {
+  require state.is_chained() and earlier < number and state.is_time_for(number, mission_time)
+  claim if state.plans.row(earlier) is some(plan) {
+    plan.start.mission_time + plan.script.duration <= mission_time
+  }
+
+  decreases number - earlier
+
+  if earlier < number - 1 {
+    prove state.starts_right(number - 1)
+    ends_are_in_order(
+      state,
+      earlier,
+      number - 1,
+      state.plans.row(number - 1)?.start.mission_time else mission_time,
+    )
+  }
+}
 
 // What's left at this time of the plans before `next_plan`, in order.
 fn State.legs_from(self, mission_time: Int, next_plan: Int) -> List<Leg> {
+  claim if succeeds {
+    every at, leg in result {
+      leg.plan < next_plan
+        and @plans.row(leg.plan) is some(plan)
+        and leg.is_rest_of(plan, mission_time)
+        and every earlier in 0..at { result[earlier].plan < leg.plan }
+    }
+  }
+
+  claim if succeeds and @is_chained() {
+    every number: Int {
+      if number < next_plan
+          and @plans.row(number) is some(plan)
+          and plan.start.mission_time + plan.script.duration > mission_time {
+        any leg in result { leg.plan == number }
+      }
+    }
+  }
+
   var legs = List<Leg>()
   for row in @plans.all().before(next_plan).reversed() {
-    if row.value().end().mission_time <= mission_time { break }
+    invariant every leg in legs {
+      leg.plan < next_plan
+        and @plans.row(leg.plan) is some(plan)
+        and leg.is_rest_of(plan, mission_time)
+    }
+
+    invariant every at, leg in legs {
+      every earlier in 0..at { legs[earlier].plan > leg.plan }
+    }
+
+    invariant every leg in legs {
+      every number: Int {
+        if _rest.rows_left().has(number) { number < leg.plan }
+      }
+    }
+
+    invariant every number: Int {
+      if number < next_plan and @plans.row(number) is not none {
+        legs.any(leg => leg.plan == number) or _rest.rows_left().has(number)
+      }
+    }
+
+    prove identical(@plans.row(row.key()), some(row.value()))
+    if row.value().end().mission_time <= mission_time {
+      prove every number: Int {
+        if @is_chained() and number < row.key() and @plans.row(number) is some(plan) {
+          plan.start.mission_time + plan.script.duration <= mission_time
+        }
+      } by {
+        prove @starts_right(row.key())
+        ends_are_in_order(self, number, row.key(), row.value().start.mission_time)
+      }
+
+      break
+    }
+
     if legs.size == max_legs { fail Refusal.too_old }
     legs.push(Leg(row.key(), row.value(), mission_time))
   }
@@ -29,6 +111,40 @@ fn State.legs_from(self, mission_time: Int, next_plan: Int) -> List<Leg> {
 
 // Saves a report with its forecast, rechecks the plans whose start that changes, and returns it.
 pub fn State.add_report(edit self, reported: Snapshot, by: Signature) -> Report {
+  claim if fails { identical(self, old self) }
+  claim if succeeds {
+    @last_report == old @last_report + 1
+      and @reports.row(@last_report) == result
+      and (old @reports).row(@last_report) is none
+      and @reports.differs_only_at(old @reports, @last_report)
+  }
+
+  claim if succeeds {
+    result.reported == reported
+      and result.signed == by
+      and result.next_plan == (old self).next_to_release()
+      and every warning in result.warnings { warning.acknowledgement is none }
+  }
+
+  claim if succeeds {
+    forecast.fly((old self).legs_from(reported.mission_time, result.next_plan), reported)
+      == Forecast { end: result.end, warnings: result.warnings }
+  }
+
+  // Just the plans whose start changes get a new revision, and those are the ones that it lists.
+  claim every number: Int {
+    is_kept_or_rechecked((old @plans).row(number), @plans.row(number))
+  }
+
+  claim if succeeds {
+    every number: Int {
+      result.rechecked.has(number)
+        == (@plans.row(number)?.revision != (old @plans).row(number)?.revision)
+    }
+  }
+
+  claim if (old self).is_valid() { @is_valid() }
+
   if by.position is not :controller { fail Refusal.wrong_position }
   next_plan = @next_to_release()
   if reported.mission_time > @start_of(next_plan).mission_time { fail Refusal.too_new }
@@ -45,4 +161,56 @@ pub fn State.add_report(edit self, reported: Snapshot, by: Signature) -> Report 
   report.rechecked = @recheck_after(next_plan - 1)
   @reports.put(@last_report, report)
   report
+}
+
+// Lives through every second of the plans from the end of a forecast up to `number`.
+spec fn State.craft_since(self, report: Report, number: Int) -> Craft {
+  decreases number - report.next_plan
+
+  if number <= report.next_plan { return report.end.craft }
+  craft = @craft_since(report, number - 1)
+  plan = @plans.row(number - 1) else return craft
+  plan.script.craft_at(craft, plan.script.duration)
+}
+
+// The harm that reports are there to stop, stated without any plan's saved start or end: nothing is
+// cleared against a state other than the one that the forecast and the later commands lead to.
+pub proof fn plans_follow_from_the_latest_report(state: State, report: Report, number: Int) {
+  require state.is_valid() and state.reports.row(state.last_report) == report
+
+  // A plan that has been released since keeps its end, even if an upgrade changes the spacecraft.
+  require every since: Int {
+    since < report.next_plan or state.plans.row(since)?.is_checked() != false
+  }
+
+  claim if state.plans.row(number) is some(plan) and not plan.is_released() {
+    plan.findings == findings.examine(plan.script, state.craft_since(report, number))
+  }
+
+  if state.plans.row(number) is some(plan) and not plan.is_released() {
+    prove state.starts_right(number)
+    start_follows_from(state, report, number, plan.start)
+  }
+}
+
+proof fn start_follows_from(state: State, report: Report, number: Int, start: Snapshot) {
+  require state.is_chained() and state.reports.row(state.last_report) == report
+  require every since: Int {
+    since < report.next_plan or state.plans.row(since)?.is_checked() != false
+  }
+
+  require report.next_plan <= number and state.is_start_for(number, start)
+  claim start.craft == state.craft_since(report, number)
+  decreases number - report.next_plan
+
+  if number > report.next_plan {
+    prove state.starts_right(number - 1)
+    prove if state.plans.row(number - 1) is none {
+      every earlier: Int {
+        state.has_none_between(earlier, number) == state.has_none_between(earlier, number - 1)
+      }
+    }
+
+    start_follows_from(state, report, number - 1, state.plans.row(number - 1)?.start else start)
+  }
 }

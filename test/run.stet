@@ -1,5 +1,6 @@
 // A check of the built server, for what a simulation can't show: real sockets and files, and speed.
 // It fills the queue with the largest plans, rechecks them all, and clears one for release.
+// Then it sends a report that has to fly 100 released plans, and recheck a full queue.
 // It's run in an empty folder, with the program's path in PROGRAM and its address in URL.
 import exec
 import json { Json }
@@ -57,6 +58,20 @@ fn check_count(client: web.Client, path: Url, field: Str, expected: Int) {
   if count != expected { panic("there are {count} items, and not {expected}") }
 }
 
+// This reports a flat battery and a radio that's on, which no plan switches off.
+fn check_report(client: web.Client, path: Url) {
+  reply = client.post_json<json.Tree>(path, `
+    {"mission_time":0,"craft":{"battery_joules":0,"camera_millicelsius":0,"pointing":"target",
+     "slew_seconds_left":0,"heater_on":false,"camera_on":false,"radio_on":true}}
+    `)
+  if reply.at("rechecked").items().count() != 100 { panic("a waiting plan wasn't checked again") }
+
+  // The first plan has been shortened by a second.
+  if reply.at("warnings").item(2).at("seconds").int() != 100 * longest_plan - 1 {
+    panic("the radio's warning doesn't cover every released plan")
+  }
+}
+
 fn main() {
   var server = start()
   (_, admin) = enter("/login", "admin")
@@ -86,7 +101,8 @@ fn main() {
   }
 
   send(director, "POST", "/plans/1/poll", `{"revision":2}`)
-  for specialist in [power, guidance, payload] {
+  specialists = [power, guidance, payload]
+  for specialist in specialists {
     send(specialist, "POST", "/plans/1/answers", `{"revision":2,"vote":"yes"}`)
   }
 
@@ -100,5 +116,21 @@ fn main() {
   check_count(director, "/plans/1", "violations", 2_000)
   check_count(director, "/plans/1/steps", "steps", 1_000)
   check_count(director, "/plans/1/release", "commands", 1_000)
+
+  // These 99 have as many commands, but need no waivers, and don't affect payload.
+  for number in reverse 3..=100 { send(director, "DELETE", "/plans/{number}?revision=3", "") }
+  for number in 101..200 {
+    send(controller, "POST", "/plans", draft.replace("take_image", "point_sun"))
+    send(director, "POST", "/plans/{number}/poll", `{"revision":1}`)
+    for specialist in specialists[..2] {
+      send(specialist, "POST", "/plans/{number}/answers", `{"revision":1,"vote":"yes"}`)
+    }
+
+    send(director, "POST", "/plans/{number}/release", `{"revision":1}`)
+  }
+
+  for _ in 0..100 { send(controller, "POST", "/plans", draft) }
+  check_report(director, "/telemetry/preview")
+  check_report(controller, "/telemetry")
   if exec.stop(server, :term, 10s) is not :exited(0) { panic("the server didn't stop cleanly") }
 }

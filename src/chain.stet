@@ -90,9 +90,6 @@ proof fn other_starts_stay_right(was: State, state: State, changed: Int) {
 
     if was.plans.row(number) is some(plan) {
       prove state.is_time_for(number, plan.start.mission_time)
-      prove if was.is_predicted_for(number, plan.start.craft) {
-        state.is_predicted_for(number, plan.start.craft)
-      }
     }
   }
 

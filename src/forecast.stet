@@ -147,17 +147,6 @@ pub fn fly(legs: [Leg], start: Snapshot) -> Forecast {
       warning.owner == warning.rule.owner and warning.acknowledgement is none
     }
 
-    invariant every warning in warnings { warning.is_at_unexpected_second(legs, start) }
-    invariant every warning in warnings {
-      warning.mission_time < now.mission_time
-        and warning.seconds == unexpected_in(legs, start.craft, warning.rule, done)
-    }
-
-    invariant every rule: Rule { misses_nothing(warnings, legs, start, rule, done) }
-    invariant every rule: Rule {
-      warnings.any(it => it.rule == rule) or unexpected_in(legs, start.craft, rule, done) == 0
-    }
-
     timeline = leg.script.step_through(now.craft)
     for tallied, rule in Rule.all {
       invariant warnings.all_distinct(warning => warning.rule)
@@ -267,7 +256,6 @@ fn Leg.tally(self, rule: Rule, steps: [Step], start: ProofOnly<Craft>) -> Tally 
       done > 0 and waived[i].until - @flown <= steps[done - 1].until
     }
 
-    proof steps_are_adjacent(steps, @script.duration, done)
     if not rule.is_broken(step.before, step.action) {
       proof counts_a_stretch(self, start, rule, step.from, step.until, false)
       continue
@@ -290,14 +278,6 @@ fn Leg.tally(self, rule: Rule, steps: [Step], start: ProofOnly<Craft>) -> Tally 
         tally = Tally { first: tally.first else now, seconds: tally.seconds + until - now }
         now = until
       } else {
-        proof counts_a_stretch(
-          self,
-          start,
-          rule,
-          now,
-          min(waived[next].until - @flown, step.until),
-          false,
-        )
         now = min(waived[next].until - @flown, step.until)
       }
     }

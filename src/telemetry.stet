@@ -32,7 +32,6 @@ proof fn ends_are_in_order(state: State, earlier: Int, number: Int, mission_time
   decreases number - earlier
 
   if earlier < number - 1 {
-    prove state.starts_right(number - 1)
     ends_are_in_order(
       state,
       earlier,
@@ -188,7 +187,6 @@ pub proof fn plans_follow_from_the_latest_report(state: State, report: Report, n
   }
 
   if state.plans.row(number) is some(plan) and not plan.is_released() {
-    prove state.starts_right(number)
     start_follows_from(state, report, number, plan.start)
   }
 }
@@ -205,11 +203,6 @@ proof fn start_follows_from(state: State, report: Report, number: Int, start: Sn
 
   if number > report.next_plan {
     prove state.starts_right(number - 1)
-    prove if state.plans.row(number - 1) is none {
-      every earlier: Int {
-        state.has_none_between(earlier, number) == state.has_none_between(earlier, number - 1)
-      }
-    }
 
     start_follows_from(state, report, number - 1, state.plans.row(number - 1)?.start else start)
   }

@@ -9,6 +9,11 @@ position, and releases a fixed command list. Plans are flown back to back, so ea
 where the preceding one ends. A change to a plan, or to its start, makes a new *revision*, which has
 no waivers and no poll.
 
+A controller's telemetry *report* says what state the spacecraft was really in. The service flies the
+rest of the released commands from there, and the next plan starts where that *forecast* ends. If the
+forecast breaks a rule in seconds that weren't waived, the rule's owner gets a *warning*. Nothing is
+released until the latest report's warnings are all acknowledged.
+
 ## Running it
 
     stet build
@@ -40,6 +45,12 @@ for position in power thermal guidance payload; do
   as $position $url/plans/1/answers --json '{"revision": 1, "vote": "yes"}'
 done
 as director $url/plans/1/release --json '{"revision": 1}'
+
+# The camera turns out a degree colder than predicted.
+as controller $url/telemetry --json '{"mission_time": 500, "craft": {"battery_joules": 667700,
+  "camera_millicelsius": -11000, "pointing": "target", "slew_seconds_left": 0,
+  "heater_on": true, "camera_on": false, "radio_on": false}}'
+as thermal $url/telemetry/1/acknowledgements --json '{"rule": "cold_camera", "note": "Still safe."}'
 ```
 
 ## Routes
@@ -54,18 +65,22 @@ as director $url/plans/1/release --json '{"revision": 1}'
 | `GET /plans/:number/steps` | crew | The spacecraft's state after each command |
 | `PUT /plans/:number` | controller, or the owner of a rule it breaks | `revision`, `duration`, `commands` |
 | `DELETE /plans/:number?revision=` | controller, director | Discards it |
-| `GET /inbox` | crew | Your open violations, and the polls that wait for you |
+| `GET /inbox` | crew | Your open violations and the polls that wait for you, and on each page your open `warnings` |
 | `POST /plans/:number/waivers` | the rule's owner | `revision`, `violation`, `reason` |
 | `DELETE /plans/:number/waivers/:violation?revision=` | the rule's owner | Withdraws the waiver |
 | `POST /plans/:number/poll` | director | `revision`. Every violation has to be waived first |
 | `POST /plans/:number/answers` | an affected position | `revision`, `vote` (`yes` or `no`), and an optional `note` |
 | `POST /plans/:number/release` | director | `revision`. Returns the command list, in mission time |
 | `GET /plans/:number/release` | crew | That list again |
+| `POST /telemetry` | controller | `mission_time`, and the whole `craft` as that second begins. Returns the report, with its forecast's `end`, its `warnings` and the plans that it `rechecked` |
+| `POST /telemetry/preview` | crew | The same body. Returns those three, and changes nothing |
+| `GET /telemetry`, `/telemetry/:number` | crew | The `reports`, newest first, or one of them |
+| `POST /telemetry/:number/acknowledgements` | the rule's owner | `rule`, `note`. Acknowledges a warning in the latest report |
 
 Times are whole seconds: `at`, `from` and `until` count from the plan's start, and `mission_time`
-from the mission's. `/plans` and `/inbox` come in pages, so pass a page's `next` as `?from=`. A
-refusal looks like `{"error": "stale_revision", "message": "…"}`. A write that's repeated under the
-same `idempotency-key` header is only done once.
+from the mission's. `/plans`, `/inbox` and `/telemetry` come in pages, so pass a page's `next` as
+`?from=`. A refusal looks like `{"error": "stale_revision", "message": "…"}`. A write that's repeated
+under the same `idempotency-key` header is only done once.
 
 ## The spacecraft
 
@@ -108,9 +123,21 @@ everything off, a full battery and a camera at −20 °C.
 These proofs share the spacecraft's numbers and the rules' conditions and owners with the checker.
 That those are as described above is only tested, by examples and against a separate model.
 
+**Proved of making a report,** with the same numbers and rules
+- Its forecast flies what's left of each released plan that ends after it, in order, and ends in the
+  state that stepping through every second would.
+- A rule gets a warning just if the forecast breaks it in a second that no violation of that rule in
+  the released plan covers. That's one warning, for the rule's owner and unacknowledged, with the
+  first such second and their exact number. Warnings are in order of time.
+- `rechecked` has just the plans that got a new revision.
+
+Which reports are refused, the order of `rechecked` and of warnings that tie, and that the routes make
+a report or a preview in this way, are only tested.
+
 **Proved of one plan**
 - Writing, revising, discarding, waiving, withdrawing, polling, answering and releasing are each
-  allowed just when the position, the revision and the plan's stage are right.
+  allowed just when the position, the revision and the plan's stage are right, and for a release,
+  when the preceding plan is released and no warning is open.
 - A waiver is signed for the violation's owner, and waiving adds just that one, to the revision
   that was named. Nothing is polled or released with a violation that isn't waived.
 - A release is signed for the director, and has a yes from every affected position.
@@ -121,13 +148,19 @@ That each route asks the plan about what its caller sent, and replies with the r
 tested.
 
 **Proved of the stored data,** for every route, including any that's added
-- Each plan starts where the preceding one ends, and the first where the mission begins. Up to and
-  at its release, its findings (violations, affected positions and end) are the checker's, for its
-  commands and that start.
+- Up to and at its release, each plan starts where the preceding one ends, and the first where the
+  mission begins. The exception is the next plan after the latest report's forecast, which starts at
+  that time too, but in the forecast's state. For as long, a plan's findings (violations, affected
+  positions and end) are the checker's, for its commands and that start.
+- So each waiting plan is checked from the state that the latest forecast and all the commands since
+  lead to, unless an upgrade has changed the findings of a plan that was released since that report.
+  Such a plan keeps the end that it was cleared with.
+- Nothing is released while the latest report has a warning that its owner hasn't acknowledged.
+- Reports are numbered in order. None is removed, and none changes except to gain an acknowledgement.
 - A plan gets a higher revision just when its commands, duration, start or findings change, and then
   has no waivers and no poll. So a change reaches every later plan whose start it moves, and no other.
 - A plan's number is never used again, so a number and a revision never stand for two plans.
-- Plans are released in order, and no route changes or removes a released one.
+- Plans are released in order, and no route changes or removes a released one, not even a report.
 - People sign only for themselves, in a position that they hold, and only an admin assigns those.
   Discarding a plan and withdrawing a waiver leave no signature, so this doesn't cover them.
 - An unreleased plan has no answer from someone who has left the position, and each yes in a
@@ -139,21 +172,23 @@ of these are checked on every write too, except that an unreleased plan has the 
 and no such answer.
 
 **Proved of the recheck at startup,** whatever findings an earlier build saved: it leaves every
-unreleased plan with this build's, still starting where the preceding one ends. It changes no plan
-that's released, or whose start and findings are the same. That the server runs it is only tested.
+unreleased plan with this build's, still starting as above. It changes no report, and no plan that's
+released, or whose start and findings are the same. That the server runs it is only tested.
 
-**Proved of reading plans:** someone without a position gets the same refusal, whatever is stored.
-That covers the one function through which the routes read plans, and not writes or timing. The
-crew's routes can read the store without it, and it's only tested that they show no plan.
+**Proved of reading plans and reports:** someone without a position gets the same refusal, whatever is
+stored. That covers the one function through which the routes read them, and not writes or timing.
+The crew's routes can read the store without it, and it's only tested that they show neither.
 
 **Only checked on every write,** which is refused otherwise
 - A waiver's reason is saved and withdrawn with it, and is never reworded.
+- A report is signed for a controller, and an acknowledgement for its warning's owner.
 
 **Only tested**
 - That the server accepts, refuses and shows what a plain model does, over generated requests. That
-  includes waivers, polls, inboxes and command lists.
-- That no reply to someone without a position, even to a write, shows whether there's a plan.
-- That someone who has left isn't shown a plan by repeating a write.
+  includes waivers, polls, inboxes, command lists, reports, previews and acknowledgements.
+- That no reply to someone without a position, even to a write, shows whether there's a plan or a
+  report.
+- That someone who has left isn't shown a plan or a report by repeating a write.
 - That a revision's reasons are removed along with it.
 - The limits on sizes, paging, and that one person holds each position apart from controller.
-- Races, crashes and a full disk, in simulation, and the largest plans, on the built server.
+- Races, crashes and a full disk, in simulation, and the largest plans and report, on the built server.

@@ -4,6 +4,7 @@ part chain, telemetry
 import server/saved_state { Tx }
 import server/store
 import ./craft { Craft }
+import ./findings
 import ./forecast { Forecast, Leg, Warning }
 import ./plan { Plan, Reason, Refusal, Snapshot }
 import ./position { Position, Signature }

@@ -1,9 +1,7 @@
 // How a report corrects the plans that haven't been released.
 part of state
 
-import ./findings
-
-// One change has to fly all of them.
+// How many released plans may end after a report. One change has to fly all of them.
 const max_legs = 100
 
 pub fn State.latest_report(self) -> Report? { @reports.get(@last_report) }

@@ -1,13 +1,17 @@
 # Notes
 
 ## Open questions for the owner
-These are the answers that the program gives today.
+This is the answer that the program gives today.
 
-- **May a controller end a warning that its owner never saw?** Yes. The latest report alone counts,
-  so a newer one without the warning lets releases go on, even if it only comes after the bad
-  seconds. The alternative is that an open warning outlasts its report.
-- **Should a waived violation warn when it gets deeper, but no longer?** It doesn't. A camera that
-  was waived at −2 °C and is now forecast at −15 °C, in the same seconds, gets no warning.
+- **May a report be retracted once a released plan depends on it?** No: that gets 409
+  `released_since`, after the other refusals. Say that a plan is released from a mistaken forecast,
+  and ends with 212,000 J where it would otherwise end full. After a retraction, rule 5 would start
+  the next plan from 212,000 J and rule 11 from a full battery, and rule 13 fixes the released plan.
+  So a retraction is refused just if the released commands, flown from the earlier report or the
+  mission's start, would end in another state, or break a rule in a second that has no waiver and
+  isn't in that report's forecast (rule 1). Only another report, for the same second or a later one,
+  corrects the mistake then. The alternative is a second exception to rule 5, by which a retraction
+  makes a forecast and warnings of its own.
 
 ## Rules that must always hold
 1. Every broken operating rule is found, and goes to the specialist who owns it.
@@ -26,6 +30,10 @@ These are the answers that the program gives today.
     is one, and the commands since.
 12. Nothing is released while the latest report has a warning that its owner hasn't acknowledged.
 13. A report changes nothing in a released plan, not even its start or end.
+14. A retraction is signed by a controller, and is never changed or undone.
+15. A retracted report's warnings are in no inbox, and block no release.
+
+"The latest report" is the newest that isn't retracted.
 
 ## Other rules
 - Anyone who can reach the server may make an account, up to 600 an hour from one address. Names can
@@ -61,7 +69,12 @@ These are the answers that the program gives today.
   at most 200 bytes, and a reason or a note 2,000.
 - Accounts can't be deleted, since their names are on waivers and releases.
 - A report can't be for a time after the released plans end, before the latest report's, or with over
-  100 released plans ending after it. A mistake is corrected by another report for the same second.
+  100 released plans ending after it. A mistake is corrected by retracting it, or by another report
+  for the same second.
+- Any controller may retract the latest report. The one before it then counts again, with the
+  acknowledgements that it had, however old it is. A retracted report's number is never reused.
+- A retraction gives a new revision to just the waiting plans whose start it changes, so the waivers
+  and answers that the report ended don't return. It stands if its signer leaves.
 - A report gives a new revision to just the plans whose start it changes. Its `rechecked` stays as it
   was first given, and so does its forecast, even after an upgrade.
 - A rule gets one warning if the forecast breaks it in any second that the plan wasn't released with

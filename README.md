@@ -12,7 +12,11 @@ no waivers and no poll.
 A controller's telemetry *report* says what state the spacecraft was really in. The service flies the
 rest of the released commands from there, and the next plan starts where that *forecast* ends. If the
 forecast breaks a rule in seconds that weren't waived, the rule's owner gets a *warning*. Nothing is
-released until the latest report's warnings are all acknowledged.
+released until the latest report's warnings are all acknowledged. Warnings have two limits:
+- A controller can end a warning that its owner never saw. The latest report alone counts, so a newer
+  one without the warning lets releases go on, even if it only comes after the bad seconds.
+- A waived violation that gets deeper, but no longer, gives no warning. So there's none for a camera
+  that was waived at −2 °C and is now forecast at −15 °C, in the same seconds.
 
 ## Running it
 

@@ -32,7 +32,7 @@ fn inbox(caller: SignedIn<Text>, request: Request, wanted: Wanted) -> Inbox {
     )
     warnings = state.open_warnings()
       .filter(warning => warning.owner == position)
-      .map(warning => views.of_warning(state.last_report, warning))
+      .map(warning => views.of_warning(state.latest_number(), warning))
     Inbox { plans: page.items, warnings, next: page.next }
   })
 }

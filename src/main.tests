@@ -663,6 +663,7 @@ fn set_up_customer(name: Str) -> Customer {
   _ = release(director, number, 2)
   reported = report(controller, 0, Craft { battery_joules: 100_000 })
   _ = acknowledge(power, reported.int_at("number"), "low_battery")
+  _ = retract(controller, reported.int_at("number"))
   _ = report(controller, 0)  // This gives the next customer's plan a full battery again.
   _ = controller.delete("/plans/{create(controller, image).int_at("number")}?revision=1")
 
@@ -722,6 +723,7 @@ test "someone who has no position can't tell that there's a plan or a report" wi
         _ = report(outsider, 0)
         _ = preview(outsider, 0)
         _ = acknowledge(outsider, 1, "low_battery")
+        _ = retract(outsider, 1)
       }
     },
     except: ["PUT /crew/:id"],
@@ -1226,6 +1228,7 @@ test "someone who has no position is refused, whether or not there's a report" w
         outsider.get("/telemetry"),
         outsider.get("/telemetry/1"),
         acknowledge(outsider, 1, "low_battery"),
+        retract(outsider, 1),
       ] {
         expect refusal(reply) == "403 no_position"
       }
@@ -1434,5 +1437,137 @@ test "someone who has left can't see a report again by repeating a request" with
     expect refusal(report(controller, 1_000, weak_battery)) == "409 already_done"
     expect refusal(acknowledge(power, 1, "low_battery")) == "409 already_done"
     expect refusal(preview(thermal, 1_000)) == "403 no_position"
+  })
+}
+
+fn retract(by: TestClient, number: Int, reason: Str = "Mistyped.") -> Reply {
+  by.post("/telemetry/{number}/retraction", json.object().put("reason", reason).finish())
+}
+
+// A plan's revision, its cause, and the charge that it starts with.
+fn basis(crew: Crew, number: Int) -> (Int, Text, Int) {
+  plan = crew.power.get("/plans/{number}")
+  (plan.int_at("revision"), plan.text_at("cause"), plan.int_at("start.craft.battery_joules"))
+}
+
+test "any controller may retract a report with the wrong time, so that the true one is taken"
+    with scenarios {
+  with_pass(crew => {
+    wrong = report(crew.controller, 4_000, weak_battery)
+    expect wrong.json_at("rechecked") == "[2,3]" and not wrong.contains("retraction")
+    expect warnings(wrong) == ["1 low_battery power 1 5950 50"]
+    expect refusal(report(crew.controller, 1_000, weak_battery)) == "409 too_old"
+
+    retracted = retract(seat(crew.admin, "carl", "controller"), 1, "It was 1000.")
+    expect retracted.status() == 200 and retracted.text_at("retraction.reason") == "It was 1000."
+    expect retracted.text_at("retraction.signed.name") == "carl"
+    expect retracted.json_at("retraction.rechecked") == "[2,3]"
+    expect retracted.body.replace(`,"retraction":` + retracted.json_at("retraction"), "")
+      == wrong.body
+    for number in [2, 3] { expect basis(crew, number) == (3, "rechecked", 720_000) }
+    expect warnings(crew.power.get("/inbox")) == []
+
+    right = report(crew.controller, 1_000, weak_battery)
+    expect right.int_at("number") == 2 and right.json_at("rechecked") == "[2]"
+    expect crew.power.get("/telemetry").json_at("reports") == "[{right.body},{retracted.body}]"
+  })
+}
+
+test "a retraction brings back the earlier report's open warning" with scenarios {
+  with_pass(crew => {
+    _ = report(crew.controller, 1_000, weak_battery)
+    _ = report(crew.controller, 6_000)
+    expect warnings(crew.power.get("/inbox")) == []
+
+    expect retract(crew.controller, 2).json_at("retraction.rechecked") == "[2]"
+    expect basis(crew, 2) == (4, "rechecked", 663_400) and basis(crew, 3) == (1, "written", 720_000)
+    expect crew.power.get("/plans/3").json_at("poll.holdouts") == "[]"
+    expect warnings(crew.power.get("/inbox")) == ["1 low_battery power 1 2950 254"]
+
+    clear_idle(crew, 2, 4)
+    expect refusal(release(crew.director, 2, 4)) == "409 open_warnings"
+    expect acknowledge(crew.power, 1, "low_battery").status() == 200
+    expect release(crew.director, 2, 4).status() == 200
+  })
+}
+
+test "the earlier report counts again, with its acknowledgements, until it's retracted in turn"
+    with scenarios {
+  with_pass(crew => {
+    _ = report(crew.controller, 1_000, weak_battery)
+    _ = acknowledge(crew.power, 1, "low_battery")
+    _ = report(crew.controller, 5_900, Craft { battery_joules: 100_000 })
+    expect retract(crew.controller, 2).json_at("retraction.rechecked") == "[2,3]"
+    for specialist in [crew.power, crew.thermal, crew.guidance, crew.payload, log_in("cleo")] {
+      expect warnings(specialist.get("/inbox")) == []
+    }
+
+    expect refusal(acknowledge(crew.power, 2, "low_battery")) == "409 stale_report"
+    expect refusal(acknowledge(crew.power, 1, "low_battery")) == "409 already_acknowledged"
+    expect refusal(preview(crew.power, 999, weak_battery)) == "409 too_old"
+    same = preview(crew.power, 1_000, weak_battery)
+    expect same.json_at("rechecked") == "[]"
+      and warnings(same) == ["3 low_battery power 1 2950 254"]
+
+    expect retract(crew.controller, 1).json_at("retraction.rechecked") == "[2]"
+    expect basis(crew, 2) == (5, "rechecked", 720_000)
+    expect preview(crew.power, 999, weak_battery).status() == 200
+
+    everything = ["/plans/1", "/plans/2", "/plans/3", "/telemetry/1", "/telemetry/2", "/inbox"]
+    before = bodies(crew.power, everything)
+    kill()
+    start([])
+    expect bodies(crew.power, everything) == before
+  })
+}
+
+test "a retracted report keeps its warning, which is in no inbox and blocks no release"
+    with scenarios {
+  with_pass(crew => {
+    _ = report(crew.controller, 0, Craft { radio_on: true })
+    expect refusal(release(crew.director, 2, 1)) == "409 open_warnings"
+    expect retract(crew.controller, 1).json_at("retraction.rechecked") == "[]"
+
+    shown = crew.power.get("/telemetry/1")
+    expect warnings(shown) == ["1 radio_off_earth comms 1 0 120"]
+      and not shown.contains("acknowledgement")
+    expect warnings(log_in("cleo").get("/inbox")) == []
+    expect release(crew.director, 2, 1).status() == 200
+  })
+}
+
+test "a retraction rechecks a plan that was written after the report" with scenarios {
+  with_crew(crew => {
+    _ = report(crew.controller, 0, Craft { battery_joules: 500_000 })
+    _ = create(crew.controller, "[]", 600)
+    retracted = retract(crew.controller, 1)
+    expect retracted.json_at("retraction.rechecked") == "[1]"
+      and retracted.json_at("rechecked") == "[]"
+    expect basis(crew, 1) == (2, "rechecked", 720_000)
+  })
+}
+
+test "a retraction has to be a controller's, of the latest report, with a reason" with scenarios {
+  with_pass(crew => {
+    for _ in 0..2 { _ = report(crew.controller, 1_000, weak_battery) }
+    for number in [2, 9] {
+      expect refusal(retract(crew.admin, number)) == "403 no_position"
+    }
+
+    expect refusal(retract(crew.director, 9)) == "404 not_found"
+    for number in [1, 2] {
+      expect refusal(retract(crew.director, number)) == "403 wrong_position"
+    }
+
+    expect refusal(retract(crew.controller, 1)) == "409 stale_report"
+    expect crew.controller.post("/telemetry/2/retraction", `{}`).status() == 400
+    for reason in ["", " ", "r".repeat(2_001)] {
+      expect retract(crew.controller, 2, reason).status() == 400
+    }
+
+    expect retract(crew.controller, 2, "Sent twice.").status() == 200
+    expect refusal(retract(crew.controller, 2, "Reworded.")) == "409 already_retracted"
+    expect refusal(retract(crew.director, 2)) == "403 wrong_position"
+    expect crew.power.get("/telemetry/2").text_at("retraction.reason") == "Sent twice."
   })
 }

@@ -35,6 +35,7 @@ pub type Refusal =
   | stale_report
   | no_such_warning
   | already_acknowledged
+  | already_retracted
 
 // Why the current revision was made: someone wrote its script, or its start or the checker changed.
 pub type Cause = written | rechecked

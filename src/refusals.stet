@@ -23,7 +23,8 @@ table answer_to(refusal: Refusal) -> (u16, error.Sentence) {
   :released             => (409, "This plan has been released, and can't change.")
   :too_new              => (409, "That time is after the released plans end.")
   :too_old              => (409, "That time is before the latest report's, or over 100 released plans back.")
-  :stale_report         => (409, "There's a newer report, and only the latest counts.")
+  :stale_report         => (409, "Only the latest report counts, which is the newest that isn't retracted.")
   :no_such_warning      => (404, "This report has no warning for that rule.")
   :already_acknowledged => (409, "That warning is already acknowledged.")
+  :already_retracted    => (409, "That report is already retracted.")
 }

@@ -1,8 +1,14 @@
 // One telemetry report: what the spacecraft really did, and what was made of that at the time.
+import json { Json }
 import ./flight_rules { Rule }
 import ./forecast { Acknowledgement, Warning }
 import ./plan { Reason, Refusal, Snapshot }
 import ./position { Signature }
+
+pub data Retraction { reason: Reason, signed: Signature, rechecked: List<Int> }
+  where signed.position is :controller
+
+pub Retraction is Json
 
 pub data Report {
   reported: Snapshot,
@@ -12,6 +18,7 @@ pub data Report {
   end: Snapshot,
   warnings: List<Warning>,
   rechecked: List<Int>,
+  retraction: Retraction? = none,
 } where signed.position is :controller
 
 // Returns the warning, with its acknowledgement.
@@ -45,4 +52,10 @@ pub fn Report.only_acknowledges(self, was: Report) -> Bool {
       warning == was.warnings[at]
         or Warning { ..warning, acknowledgement: none } == was.warnings[at]
     }
+}
+
+// A report may gain acknowledgements, or a retraction, after which it never changes.
+pub fn Report.may_replace(self, was: Report) -> Bool {
+  if was.retraction is not none { return self == was }
+  @only_acknowledges(was) or Report { ..self, retraction: none } == was
 }

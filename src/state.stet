@@ -8,7 +8,7 @@ import ./findings
 import ./forecast { Forecast, Leg, Warning }
 import ./plan { Plan, Reason, Refusal, Snapshot }
 import ./position { Position, Signature }
-import ./report { Report }
+import ./report { Report, Retraction }
 
 pub const admin_role = 1
 
@@ -31,6 +31,12 @@ pub PlanIndexes is store.Indexes<Int, Plan> {
   }
 }
 
+// What a retraction went back to.
+pub data Fallback {
+  report: Int,     // the one that counts again, or 0 if none is left
+  next_plan: Int,  // The plans with lower numbers had been released.
+}
+
 pub type State {
   pub crew: store.Table<Text, Seat, store.InMemory, SeatIndexes> = store.Table(),  // by member id
   // by number, which is the order they're flown in
@@ -40,7 +46,8 @@ pub type State {
   pub reasons: store.Table<(Int, Int, Int), Reason> = store.Table(),
   pub last_number: Int = 0,  // A discarded plan's number isn't used again.
   pub reports: store.Table<Int, Report> = store.Table(),  // by number, from 1
-  pub last_report: Int = 0,
+  pub last_report: Int = 0,  // A retracted report's number isn't used again.
+  pub fallback: Fallback? = none,  // from the last retraction, until there's a new report
 }
 
 pub State is store.Tables
@@ -174,7 +181,7 @@ pub State is saved_state.Stored {
   // This runs after every change, whichever route made it. If a rule is broken, nothing is saved.
   fn rules(before: State, after: State, edit tx: Tx) {
     // A new table won't compile until it's listed here.
-    State { crew, plans, reasons, last_number, reports, last_report } = after
+    State { crew, plans, reasons, last_number, reports, last_report, fallback: _ } = after
 
     by_admin = crew.all_changes(before.crew, (_, _, _) => tx.role >= admin_role)
     kept_by_admin = tx.keeps_rule("only an admin assigns positions", by_admin)
@@ -187,9 +194,10 @@ pub State is saved_state.Stored {
 
     tx.guard_rule("a plan starts where the preceding one ends", is_chained)
 
-    is_corrected = last_report == before.last_report or after.unreleased().all(number => {
-      plans.read(number, plan => plan.start) == after.start_of(number)
-    })
+    is_corrected = after.latest_number() == before.latest_number()
+      or after.unreleased().all(number => {
+        plans.read(number, plan => plan.start) == after.start_of(number)
+      })
 
     tx.guard_rule("the waiting plans follow on from the latest report", is_corrected)
 
@@ -198,7 +206,7 @@ pub State is saved_state.Stored {
     is_report_kept = is_next_report
       and reports.all_changes(before.reports, (number, old_report, new_report) => {
         was = old_report else return before.last_report < number <= last_report
-        (new_report else return false).only_acknowledges(was)
+        (new_report else return false).may_replace(was)
       })
 
     kept_is_report_kept =
@@ -348,6 +356,12 @@ fn all_new_report_signatures(
   passes: fn(Signature) -> Bool,
 ) -> Bool {
   if old_report is none and not passes(report.signed) { return false }
+  if report.retraction is some(retraction)
+      and old_report?.retraction != retraction
+      and not passes(retraction.signed) {
+    return false
+  }
+
   for at, warning in report.warnings {
     given = warning.acknowledgement else continue
     if old_report?.warnings.get(at) != warning and not passes(given.signed) { return false }

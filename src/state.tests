@@ -439,3 +439,35 @@ test "nothing is released while a warning is open" {
   acknowledge(edit state)
   expect broken_rule(state, "director", after => release(edit after, 2)) is none
 }
+
+fn retract(edit state: State) {
+  _ = state.retract_report(state.latest_number(), "Mistyped.", signed(:controller))
+}
+
+test "a retraction is its signer's own, and then the report never changes" {
+  var state = warned_mission()
+  expect broken_rule(state, "controller", after => retract(edit after)) is none
+  expect broken_rule(state, "power", after => retract(edit after)) == own_signature
+  expect broken_rule(state, "controller", after => {
+    retract(edit after)
+    _ = after.reports.update(1, report => report.warnings.clear())
+  }) == reports_are_kept
+
+  retract(edit state)
+  reworded = Retraction { reason: "Reworded.", signed: signed(:controller), rechecked: [2] }
+  for retraction in [none, some(reworded)] {
+    expect broken_rule(state, "controller", after => {
+      _ = after.reports.update(1, report => { report.retraction = retraction })
+    }) == reports_are_kept
+  }
+
+  expect broken_rule(state, "power", after => acknowledge(edit after)) == reports_are_kept
+}
+
+test "the waiting plans don't go on following a retracted report" {
+  expect broken_rule(reported_mission(), "controller", after => {
+    plans = copy after.plans
+    retract(edit after)
+    after.plans = plans
+  }) == "the waiting plans follow on from the latest report"
+}

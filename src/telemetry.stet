@@ -1,10 +1,13 @@
-// How a report corrects the plans that haven't been released.
+// How a report, or its retraction, corrects the plans that haven't been released.
 part of state
 
 // How many released plans may end after a report. One change has to fly all of them.
 const max_legs = 100
 
-pub fn State.latest_report(self) -> Report? { @reports.get(@last_report) }
+// The latest report is the newest that isn't retracted. This is 0 if there's none.
+pub fn State.latest_number(self) -> Int { @fallback?.report else @last_report }
+
+pub fn State.latest_report(self) -> Report? { @reports.get(@latest_number()) }
 
 // The latest report's warnings that haven't been acknowledged.
 pub fn State.open_warnings(self) -> List<Warning> {
@@ -154,9 +157,33 @@ pub fn State.add_report(edit self, reported: Snapshot, by: Signature) -> Report 
 
   // The plans take their start from the stored report, so it has to be there first.
   @last_report += 1
+  @fallback = none
   @reports.insert(@last_report, report)
   report.rechecked = @recheck_after(next_plan - 1)
   @reports.put(@last_report, report)
+  report
+}
+
+// The number of the newest report before this one that isn't retracted, or 0 if there's none.
+fn State.standing_before(self, number: Int) -> Int {
+  for row in @reports.all().before(number).reversed() {
+    if row.value().retraction is none { return row.key() }
+  }
+
+  0
+}
+
+// Retracts the latest report, rechecks the plans whose start that changes, and returns the report.
+pub fn State.retract_report(edit self, number: Int, reason: Reason, by: Signature) -> Report {
+  var report = @reports.get(number) else panic("the caller has found the report")
+  if by.position is not :controller { fail Refusal.wrong_position }
+  if report.retraction is not none { fail Refusal.already_retracted }
+  if number != @latest_number() { fail Refusal.stale_report }
+
+  (earlier, next_plan) = (@standing_before(number), @next_to_release())
+  @fallback = Fallback { report: earlier, next_plan }
+  report.retraction = Retraction { reason, signed: by, rechecked: @recheck_after(next_plan - 1) }
+  @reports.put(number, report)
   report
 }
 

@@ -1,4 +1,5 @@
-// The routes that take, preview and show telemetry reports, and acknowledge their warnings.
+// The routes that take, preview, show and retract telemetry reports, and acknowledge their
+// warnings.
 import error
 import json { Json }
 import server/http { Request, Response, SignedIn }
@@ -19,11 +20,12 @@ pub fn add_routes(edit router: http.Router<Text>) {
   router.read("POST /telemetry/preview", preview)
   router.write("POST /telemetry", create)
   router.write("POST /telemetry/:number/acknowledgements", acknowledge)
+  router.write("POST /telemetry/:number/retraction", retract)
 }
 
 data ReportList is Json { reports: List<ReportView>, next: Text? }
 
-// The latest report comes first.
+// The newest report comes first.
 fn list(caller: SignedIn<Text>, request: Request, wanted: Wanted) -> ReportList {
   access.read_as_crew(request, caller, (state, _) => {
     page = state.reports.all()
@@ -112,9 +114,20 @@ fn acknowledge(
   database.write(request, caller, (state, tx) => {
     by = access.signature(state, tx)
     var report = error.found(state.reports.get(number))
-    if number != state.last_report { fail refusals.to_error(:stale_report) }
+    if number != state.latest_number() { fail refusals.to_error(:stale_report) }
     warning = report.acknowledge(body.rule, body.note, by) catch e { fail refusals.to_error(e) }
     state.reports.put(number, report)
     http.json_of(200, views.of_warning(number, warning))
+  })
+}
+
+data NewRetraction is Json { reason: Reason }
+
+fn retract(caller: SignedIn<Text>, request: Request, number: Int, body: NewRetraction) -> Response {
+  database.write(request, caller, (state, tx) => {
+    by = access.signature(state, tx)
+    if not state.reports.has(number) { fail error.not_found() }
+    report = state.retract_report(number, body.reason, by) catch e { fail refusals.to_error(e) }
+    http.json_of(200, views.of_report(number, report))
   })
 }

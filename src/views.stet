@@ -6,7 +6,7 @@ import ./flight_rules { Rule }
 import ./forecast { Acknowledgement, Warning }
 import ./plan { Answer, Cause, Plan, Snapshot, Status }
 import ./position { Position, Signature }
-import ./report { Report }
+import ./report { Report, Retraction }
 import ./script { Command }
 import ./state { State }
 
@@ -208,6 +208,7 @@ pub data ReportView is Json {
   end: Snapshot,
   warnings: List<WarningView>,
   rechecked: List<Int>,
+  retraction: Retraction?,
 }
 
 pub fn of_report(number: Int, report: Report) -> ReportView {
@@ -219,5 +220,6 @@ pub fn of_report(number: Int, report: Report) -> ReportView {
     end: report.end,
     warnings: report.warnings.map(warning => of_warning(number, warning)),
     rechecked: report.rechecked,
+    retraction: report.retraction,
   }
 }

@@ -205,6 +205,14 @@ pub fn fly(legs: [Leg], start: Snapshot) -> Forecast {
   Forecast { end: now, warnings }
 }
 
+// How a released plan leaves the craft if it's flown from another start. This is none if it would
+// then break a rule in a second that it has no waiver for.
+pub fn safe_end(number: Int, plan: Plan, start: Craft) -> Craft? {
+  leg = Leg { plan: number, flown: 0, script: plan.script, waived: plan.findings.violations }
+  Forecast { end, warnings } = fly([leg], Snapshot { ..plan.start, craft: start })
+  if warnings.is_empty() { end.craft } else { none }
+}
+
 data Tally { first: Int? = none, seconds: Int = 0 }
 
 // It's the tally of the seconds before `until`.

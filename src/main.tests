@@ -1571,3 +1571,88 @@ test "a retraction has to be a controller's, of the latest report, with a reason
     expect crew.power.get("/telemetry/2").text_at("retraction.reason") == "Sent twice."
   })
 }
+
+// Releases a plan that affects only power, which waives whatever it breaks.
+fn release_idle(crew: Crew, number: Int) {
+  plan = crew.power.get("/plans/{number}")
+  revision = plan.int_at("revision")
+  for id in 0..plan.int_at("violations.size") { _ = waive(crew.power, number, revision, id) }
+  clear_idle(crew, number, revision)
+  expect release(crew.director, number, revision).status() == 200
+}
+
+test "a report isn't retracted if a released plan would carry its mistake into the next"
+    with scenarios {
+  with_pass(crew => {
+    if each(true, false) { _ = report(crew.controller, 1_000, weak_battery) }
+    wrong = report(crew.controller, 6_000, Craft { battery_joules: 300_000 }).int_at("number")
+    release_idle(crew, 2)
+
+    // A plan that's written later would start from the mistake too.
+    if each(true, false) {
+      expect crew.director.delete("/plans/3?revision=2").status() == 204
+    }
+
+    everything = ["/plans/2", "/plans/3", "/telemetry", "/inbox"]
+    before = bodies(crew.power, everything)
+    expect refusal(retract(crew.controller, wrong)) == "409 released_since"
+    expect bodies(crew.power, everything) == before
+    expect report(crew.controller, 6_000).json_at("end") == snapshot(6_600)
+  })
+}
+
+test "a report is retracted if the plans released since end the same without it" with scenarios {
+  with_pass(crew => {
+    if each(true, false) { _ = report(crew.controller, 1_000, weak_battery) }
+    wrong = report(crew.controller, 6_000, Craft { battery_joules: 600_000 }).int_at("number")
+    _ = create(crew.controller, "[]", 600)
+
+    // It takes two plans to fill the battery.
+    release_idle(crew, 2)
+    expect refusal(retract(crew.controller, wrong)) == "409 released_since"
+    release_idle(crew, 3)
+
+    plans = ["/plans/2", "/plans/2/release", "/plans/3", "/plans/4"]
+    before = bodies(crew.power, plans)
+    expect retract(crew.controller, wrong).json_at("retraction.rechecked") == "[]"
+    expect bodies(crew.power, plans) == before
+  })
+}
+
+test "a report isn't retracted if a released plan would then break a rule without a waiver"
+    with scenarios {
+  with_crew(crew => {
+    // The plan ends with a full battery from any of these. Only a waiver for the lowest covers all
+    // that it breaks from the first.
+    joules = each(720_000, 200_000, 50_000)
+    for battery_joules in [100_000, joules] {
+      _ = report(crew.controller, 0, Craft { battery_joules })
+    }
+
+    _ = create(crew.controller, "[]", 9_000)
+    release_idle(crew, 1)
+
+    reply = retract(crew.controller, 2)
+    if joules == 50_000 {
+      expect reply.status() == 200
+    } else {
+      expect refusal(reply) == "409 released_since"
+    }
+  })
+}
+
+test "a retraction goes back past retracted reports, and past plans released before the mistake"
+    with scenarios {
+  with_pass(crew => {
+    _ = report(crew.controller, 6_000, Craft { battery_joules: 300_000 })
+    release_idle(crew, 2)
+    for number in [2, 3] {
+      _ = report(crew.controller, 6_600)
+      expect retract(crew.controller, number).json_at("retraction.rechecked") == "[3]"
+    }
+
+    expect basis(crew, 3) == (6, "rechecked", 396_000)
+    expect refusal(preview(crew.power, 5_999)) == "409 too_old"
+    expect refusal(retract(crew.controller, 1)) == "409 released_since"
+  })
+}

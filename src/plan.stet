@@ -36,6 +36,7 @@ pub type Refusal =
   | no_such_warning
   | already_acknowledged
   | already_retracted
+  | released_since
 
 // Why the current revision was made: someone wrote its script, or its start or the checker changed.
 pub type Cause = written | rechecked

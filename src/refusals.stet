@@ -27,4 +27,5 @@ table answer_to(refusal: Refusal) -> (u16, error.Sentence) {
   :no_such_warning      => (404, "This report has no warning for that rule.")
   :already_acknowledged => (409, "That warning is already acknowledged.")
   :already_retracted    => (409, "That report is already retracted.")
+  :released_since       => (409, "A plan that has been released depends on this report. Send another report instead.")
 }

@@ -471,3 +471,12 @@ test "the waiting plans don't go on following a retracted report" {
     after.plans = plans
   }) == "the waiting plans follow on from the latest report"
 }
+
+test "a retraction after an upgrade keeps the end that a plan was released with" {
+  var state = older_mission([:end, :same], 1)
+  start = state.start_of(2)
+  report_drain(edit state)
+  expect state.start_of(2) != start
+  retract(edit state)
+  expect state.plans.get(2)?.start == start
+}

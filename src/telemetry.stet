@@ -173,6 +173,38 @@ fn State.standing_before(self, number: Int) -> Int {
   0
 }
 
+// The first plan from `next_plan` on starts with `craft`.
+data Origin { next_plan: Int, craft: Craft }
+
+// Where this report's forecast ends, or where the mission begins if there's no such report.
+fn State.origin_of(self, number: Int) -> Origin {
+  report = @reports.get(number) else return Origin { next_plan: 1, craft: Craft {} }
+  Origin { next_plan: report.next_plan, craft: report.end.craft }
+}
+
+// How the released plans from the origin up to `next_plan` leave the craft, or none if they'd break
+// a rule without a waiver. Only those that were cleared from another start are flown again.
+fn State.safe_end_from(self, origin: Origin, next_plan: Int) -> Craft? {
+  var craft = origin.craft
+  for row in @plans.all().from(origin.next_plan).before(next_plan) {
+    plan = row.value()
+    craft = if plan.start.craft == craft {
+      plan.findings.end
+    } else {
+      try forecast.safe_end(row.key(), plan, craft)
+    }
+  }
+
+  craft
+}
+
+// A plan that was released from a mistaken forecast can't be checked again, and the next one has to
+// start where it ends. So that has to be where the origin leads too, with no rule broken unawares.
+fn State.can_fall_back_to(self, origin: Origin, next_plan: Int) -> Bool {
+  @plans.all().from(origin.next_plan).before(next_plan).keys().is_empty()
+    or @safe_end_from(origin, next_plan) == @end_before(next_plan).craft
+}
+
 // Retracts the latest report, rechecks the plans whose start that changes, and returns the report.
 pub fn State.retract_report(edit self, number: Int, reason: Reason, by: Signature) -> Report {
   var report = @reports.get(number) else panic("the caller has found the report")
@@ -181,6 +213,8 @@ pub fn State.retract_report(edit self, number: Int, reason: Reason, by: Signatur
   if number != @latest_number() { fail Refusal.stale_report }
 
   (earlier, next_plan) = (@standing_before(number), @next_to_release())
+  if not @can_fall_back_to(@origin_of(earlier), next_plan) { fail Refusal.released_since }
+
   @fallback = Fallback { report: earlier, next_plan }
   report.retraction = Retraction { reason, signed: by, rechecked: @recheck_after(next_plan - 1) }
   @reports.put(number, report)

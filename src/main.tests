@@ -872,7 +872,8 @@ table Reading | craft: Craft {
 
 // A `Few` picks a plan. `attempt` is made by each position in turn, beginning with the one that's
 // given, and `clear` does all that a release needs of the plan. A report is some thirds of the way
-// through the released plans, and `acknowledge` leaves out the first few warnings.
+// through the released plans, and `acknowledge` leaves out the first few warnings. `retract` tries
+// each report from the oldest, and so retracts one at most.
 type Move =
   | create(Draft)
   | attempt(Few, Attempt, Seated)
@@ -882,6 +883,7 @@ type Move =
   | hand_over(Seated)
   | report(Few, Reading)
   | acknowledge(Few)
+  | retract
   | crash
 
 fn make_move(crew: Crew, edit model: Model, move: Move) {
@@ -917,14 +919,17 @@ fn make_move(crew: Crew, edit model: Model, move: Move) {
     }
     :report(thirds, reading) =>
       report_to_both(crew, edit model, model.released_until() * thirds / 3, reading.craft)
-    :acknowledge(skipped) => for at, warning in copy model.forecast.warnings {
+    :acknowledge(skipped) => for at, warning in model.latest().forecast.warnings {
       if at < skipped { continue }
-      for number in [model.reports - 1, model.reports] {
+      for number in Set.of([model.latest().number, model.reports.size - 1, model.reports.size]) {
         for by in seated {
           expect acknowledge(crew.holder(by), number, warning.rule.name).status() / 100
             == if model.acknowledge(number, warning.rule, by) { 2 } else { 4 }
         }
       }
+    }
+    :retract => for number in 0..=model.reports.size + 1 {
+      for by in seated.reversed() { retract_in_both(crew, edit model, number, by) }
     }
     :crash => {
       kill()
@@ -936,7 +941,7 @@ fn make_move(crew: Crew, edit model: Model, move: Move) {
 // The model's warnings, in the form that `warnings` gives a reply's.
 fn worded(model: Model, expected: [Warning]) -> List<Text> {
   expected.map(
-    it => "{model.reports} {it.rule} {it.owner} {it.plan} {it.mission_time} {it.seconds}"
+    it => "{model.latest().number} {it.rule} {it.owner} {it.plan} {it.mission_time} {it.seconds}"
   )
 }
 
@@ -948,11 +953,20 @@ fn report_to_both(crew: Crew, edit model: Model, mission_time: Int, craft: Craft
   ] {
     if rechecked is some(numbers) {
       expect reply.json_at("rechecked") == json.encode(numbers)
-      expect reply.json_at("end") == json.encode(model.forecast.end)
-      expect warnings(reply) == worded(model, model.forecast.warnings)
+      expect reply.json_at("end") == json.encode(model.latest().forecast.end)
+      expect warnings(reply) == worded(model, model.latest().forecast.warnings)
     } else {
       expect refusal(reply) == "409 too_old"
     }
+  }
+}
+
+fn retract_in_both(crew: Crew, edit model: Model, number: Int, by: Position) {
+  reply = retract(crew.holder(by), number)
+  if model.retract(number, by) is some(rechecked) {
+    expect reply.json_at("retraction.rechecked") == json.encode(rechecked)
+  } else {
+    expect reply.status() / 100 == 4
   }
 }
 
@@ -1042,6 +1056,29 @@ test "the server agrees with the model as reports, releases and discards follow 
       :crash,
       :release_next,
       :create(:idle),
+    ]
+    expect_agreement(crew, [:images, :idle, :cooling], moves)
+  })
+}
+
+test "the server agrees with the model as reports are retracted, before and after releases"
+    with scenarios {
+  with_crew(crew => {
+    moves: List<Move> = [
+      :release_next,
+      :report(1, each(Reading.nominal, :heating)),
+      :acknowledge(0),
+      :report(3, each(Reading.all)),
+      :report(3, :flat),
+      :retract,
+      :release_next,
+      :retract,
+      :release_next,
+      :create(:idle),
+      :retract,
+      :crash,
+      :retract,
+      :report(0, :flat),
     ]
     expect_agreement(crew, [:images, :idle, :cooling], moves)
   })

@@ -26,14 +26,19 @@ pub fn ModelPlan.owner_of(self, id: Int) -> Position? { @findings().violations.g
 
 pub type Act = revise(Script) | discard | waive(Int) | withdraw(Int) | poll | answer(Bool) | release
 
-// Until there's a report, it's as if the mission's first state had been reported.
-pub data Model {
-  plans: List<ModelPlan> = [],
-  written: Int = 0,
-  reports: Int = 0,
-  reported_time: Int = 0,
+pub data ModelReport {
+  number: Int = 0,
+  reported: Snapshot = Snapshot {},
   forecast: Forecast = Forecast { end: Snapshot {}, warnings: [] },
   acknowledged: Set<Rule> = Set(),
+  is_retracted: Bool = false,
+}
+
+pub data Model { plans: List<ModelPlan> = [], written: Int = 0, reports: List<ModelReport> = [] }
+
+// If no report counts, it's as if the mission's first state had been reported.
+pub fn Model.latest(self) -> ModelReport {
+  @reports.last_where(report => not report.is_retracted) else ModelReport {}
 }
 
 pub fn Model.create(edit self, script: Script) {
@@ -44,10 +49,11 @@ pub fn Model.create(edit self, script: Script) {
 
 // Where the first `count` plans end. It flies those that come after the forecast.
 fn Model.end_of(self, count: Int) -> (Int, Craft) {
-  var time = 0, craft = @forecast.end.craft
+  forecast_end = @latest().forecast.end
+  var time = 0, craft = forecast_end.craft
   for plan in @plans[..count] {
     time += plan.script.duration
-    if time > @forecast.end.mission_time { craft = examine(plan.script, craft).end }
+    if time > forecast_end.mission_time { craft = examine(plan.script, craft).end }
   }
 
   (time, craft)
@@ -114,27 +120,63 @@ pub fn Model.released_until(self) -> Int {
   @plans.filter(plan => plan.is_released).sum(plan => plan.script.duration)
 }
 
-// Returns the plans that get a new revision, or none if the report is refused.
-pub fn Model.report(edit self, reported: Snapshot) -> List<Int>? {
-  if not (@reported_time <= reported.mission_time <= @released_until()) { return none }
+fn Model.forecast_from(self, reported: Snapshot) -> Forecast {
   released = @plans.filter(plan => plan.is_released)
-  @forecast =
-    model_forecast(released.map(it => (it.number, it.script, it.findings().violations)), reported)
-  @reports += 1
-  @reported_time = reported.mission_time
-  @acknowledged = Set()
+  model_forecast(released.map(it => (it.number, it.script, it.findings().violations)), reported)
+}
 
+// Returns the plans that get a new revision.
+fn Model.settle_all(edit self) -> List<Int> {
   before = copy @plans
   for at, plan in before { @settle(at, plan.script) }
   @plans.filter(plan => not before.has(plan)).map(plan => plan.number)
 }
 
+// Returns the plans that get a new revision, or none if the report is refused.
+pub fn Model.report(edit self, reported: Snapshot) -> List<Int>? {
+  if not (@latest().reported.mission_time <= reported.mission_time <= @released_until()) {
+    return none
+  }
+
+  @reports.push(ModelReport {
+    number: @reports.size + 1,
+    reported,
+    forecast: @forecast_from(reported),
+  })
+
+  @settle_all()
+}
+
+// The same for a retraction.
+pub fn Model.retract(edit self, number: Int, by: Position) -> List<Int>? {
+  if by is not :controller or number < 1 or number != @latest().number { return none }
+  @reports[number - 1].is_retracted = true
+  if @agrees_with_released_plans() { return @settle_all() }
+  @reports[number - 1].is_retracted = false
+  none
+}
+
+// If the latest report were sent again now, it would warn of nothing more, and would start the next
+// plan where rule 5 does.
+fn Model.agrees_with_released_plans(self) -> Bool {
+  latest = @latest()
+  var expected = latest.forecast
+  if @plans.last_where(plan => plan.is_released) is some(last)
+      and @released_until() > expected.end.mission_time {
+    expected.end = Snapshot { mission_time: @released_until(), craft: last.findings().end }
+  }
+
+  @forecast_from(latest.reported) == expected
+}
+
 pub fn Model.open_warnings(self) -> List<Warning> {
-  @forecast.warnings.filter(warning => not @acknowledged.has(warning.rule))
+  latest = @latest()
+  latest.forecast.warnings.filter(warning => not latest.acknowledged.has(warning.rule))
 }
 
 pub fn Model.acknowledge(edit self, number: Int, rule: Rule, by: Position) -> Bool {
-  is_allowed = number == @reports and @open_warnings().any(it => it.rule == rule and it.owner == by)
-  if is_allowed { _ = @acknowledged.add(rule) }
+  is_allowed =
+    number == @latest().number and @open_warnings().any(it => it.rule == rule and it.owner == by)
+  if is_allowed { _ = @reports[number - 1].acknowledged.add(rule) }
   is_allowed
 }

@@ -1693,3 +1693,65 @@ test "a retraction goes back past retracted reports, and past plans released bef
     expect refusal(retract(crew.controller, 1)) == "409 released_since"
   })
 }
+
+test "when a retraction races with another, or with a release from its report, just one happens"
+    with scenarios {
+  with_pass(crew => {
+    carl = seat(crew.admin, "carl", "controller")
+    for battery_joules in [720_000, 300_000] {
+      _ = report(crew.controller, 6_000, Craft { battery_joules })
+    }
+
+    clear_idle(crew, 2, 2)
+    is_release = each(true, false)
+    statuses = simulate(only: [], () => tasks.map_index(2, i => {
+      if i == 0 { return retract(crew.controller, 2).status() }
+      if is_release { release(crew.director, 2, 2).status() } else { retract(carl, 2).status() }
+    }))
+
+    expect statuses.sorted() == [200, 409]
+    expect not crew.power.get("/telemetry/1").contains("retraction")
+  })
+}
+
+test "a report that races with a retraction is the one that counts" with scenarios {
+  with_pass(crew => {
+    _ = report(crew.controller, 0, Craft { radio_on: true })
+    _ = simulate(only: [], () => tasks.map_index(2, i => {
+      if i == 0 {
+        retract(crew.controller, 1)
+      } else {
+        report(crew.controller, 1_000, weak_battery)
+      }
+    }))
+
+    expect warnings(crew.power.get("/inbox")) == ["2 low_battery power 1 2950 254"]
+    expect basis(crew, 2) == (2, "rechecked", 663_400)
+  })
+}
+
+test "whatever fails, a retraction is saved once, and together with its rechecks" with scenarios {
+  with_pass(crew => {
+    _ = report(crew.controller, 1_000, weak_battery)
+    controller = crew.controller.with_header("idempotency-key", "a")
+    reply = simulate(() => retract(controller, 1))
+
+    is_saved = crew.power.get("/telemetry/1").contains("retraction")
+    if reply.end is :status(200) { expect is_saved }
+    expect crew.power.get("/plans/2").int_at("revision") == if is_saved { 3 } else { 2 }
+    expect warnings(crew.power.get("/inbox")).is_empty() == is_saved
+    expect retract(controller, 1).json_at("retraction.rechecked") == "[2]"
+  })
+}
+
+test "a retraction stands if its signer leaves, and they can't see it by repeating it"
+    with scenarios {
+  with_pass(crew => {
+    _ = report(crew.controller, 1_000, weak_battery)
+    controller = crew.controller.with_header("idempotency-key", "a")
+    retracted = retract(controller, 1)
+    expect crew.admin.delete("/crew/{enter("/login", "cora").id}").status() == 204
+    expect crew.power.get("/telemetry/1").body == retracted.body
+    expect refusal(retract(controller, 1)) == "409 already_done"
+  })
+}

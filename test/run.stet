@@ -1,6 +1,7 @@
 // A check of the built server, for what a simulation can't show: real sockets and files, and speed.
 // It fills the queue with the largest plans, rechecks them all, and clears one for release.
-// Then it sends a report that has to fly 100 released plans, and recheck a full queue.
+// Then it sends a report that has to fly 100 released plans, and recheck a full queue, and
+// retracts it.
 // It's run in an empty folder, with the program's path in PROGRAM and its address in URL.
 import exec
 import json { Json }
@@ -72,6 +73,14 @@ fn check_report(client: web.Client, path: Url) {
   }
 }
 
+fn check_retraction(controller: web.Client) {
+  body = json.object().put("reason", "r".repeat(2_000)).finish()
+  reply = controller.post_json<json.Tree>("/telemetry/1/retraction", body)
+  if reply.at("retraction").at("rechecked").items().count() != 100 {
+    panic("a waiting plan still follows the retracted report")
+  }
+}
+
 fn main() {
   var server = start()
   (_, admin) = enter("/login", "admin")
@@ -132,5 +141,7 @@ fn main() {
   for _ in 0..100 { send(controller, "POST", "/plans", draft) }
   check_report(director, "/telemetry/preview")
   check_report(controller, "/telemetry")
+  check_retraction(controller)
+  for specialist in specialists { check_count(specialist, "/inbox?limit=1", "warnings", 0) }
   if exec.stop(server, :term, 10s) is not :exited(0) { panic("the server didn't stop cleanly") }
 }

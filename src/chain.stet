@@ -37,22 +37,27 @@ spec fn State.is_predicted_for(self, number: Int, craft: Craft) -> Bool {
     }
 }
 
-spec fn State.is_start_for(self, number: Int, start: Snapshot) -> Bool {
-  @is_time_for(number, start.mission_time)
-    and if @reports.row(@last_report) is some(report)
-        and report.next_plan <= number
-        and @has_none_between(report.next_plan - 1, number) {
-          start.craft == report.end.craft
-        } else {
-          @is_predicted_for(number, start.craft)
-        }
+spec fn State.is_craft_for(self, number: Int, craft: Craft) -> Bool {
+  if @reports.row(@latest_number()) is some(report)
+      and report.next_plan <= number
+      and @has_none_between(report.next_plan - 1, number) {
+    craft == report.end.craft
+  } else {
+    @is_predicted_for(number, craft)
+  }
 }
 
-// A plan with this number was released before the latest report, so it may have started from the
-// forecast of an earlier one.
-spec fn State.is_history(self, number: Int) -> Bool {
-  @reports.row(@last_report) is some(report) and number < report.next_plan
+spec fn State.is_start_for(self, number: Int, start: Snapshot) -> Bool {
+  @is_time_for(number, start.mission_time) and @is_craft_for(number, start.craft)
 }
+
+spec fn State.history_end(self) -> Int {
+  @fallback?.next_plan else @reports.row(@last_report)?.next_plan else 1
+}
+
+// A plan with this number was released before the last report or retraction, so it may have started
+// from a forecast that no longer counts.
+spec fn State.is_history(self, number: Int) -> Bool { number < @history_end() }
 
 spec fn State.starts_right(self, number: Int) -> Bool {
   if @plans.row(number) is some(plan) {
@@ -76,7 +81,7 @@ spec fn State.is_chained_but_after(self, changed: Int) -> Bool {
 // A change to one plan can only spoil the start of that plan, and of the one that follows it.
 proof fn other_starts_stay_right(was: State, state: State, changed: Int) {
   require state.plans.differs_only_at(was.plans, changed)
-  require identical(state.reports, was.reports) and state.last_report == was.last_report
+  require state.has_reports_of(was)
   claim every number: Int {
     if number != changed
         and was.starts_right(number)
@@ -128,6 +133,10 @@ fn State.end_before(self, number: Int) -> Snapshot {
     (if @is_time_for(number, plan.start.mission_time) {
       plan.start.mission_time == result.mission_time
     }) and if @is_predicted_for(number, plan.start.craft) { plan.start.craft == result.craft }
+  }
+
+  claim every craft: Craft {
+    if @is_predicted_for(number, craft) { craft == result.craft }
   }
 
   for row in @plans.all().before(number).reversed() {
@@ -233,6 +242,7 @@ pub fn State.add_plan(edit self, take plan: Plan) -> Int {
   @plans.insert(number, plan)
   @last_number = number
   proof other_starts_stay_right(old self, self, number)
+  proof history_stays_sound(old self, self)
   number
 }
 
@@ -250,16 +260,20 @@ pub fn State.replace_plan(edit self, number: Int, take plan: Plan) {
   @plans.put(number, plan)
   proof other_starts_stay_right(old self, self, number)
   _ = @recheck_after(number)
+  proof history_stays_sound(old self, self)
 }
 
 // Removes a plan, and rechecks those that follow.
 pub fn State.remove_plan(edit self, number: Int) {
   claim @plans.row(number) is none and @has_only_rechecked_after(old self, number)
-  claim if (old self).is_valid() { @is_valid() }
+  claim if (old self).is_valid() and (old @plans).row(number)?.is_released() == false {
+    @is_valid()
+  }
 
   @plans.remove(number)
   proof other_starts_stay_right(old self, self, number)
   _ = @recheck_after(number)
+  proof history_stays_sound(old self, self)
 }
 
 // A row is left just as it was, unless its plan's start or findings have changed.

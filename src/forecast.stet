@@ -205,9 +205,21 @@ pub fn fly(legs: [Leg], start: Snapshot) -> Forecast {
   Forecast { end: now, warnings }
 }
 
+// From this start, the plan breaks a rule only in seconds that it has a violation of it for.
+pub spec fn is_waived_from(plan: Plan, start: Craft) -> Bool {
+  every rule: Rule {
+    every second in 0..plan.script.duration {
+      if plan.script.breaks(start, rule, second) { covers(plan.findings.violations, rule, second) }
+    }
+  }
+}
+
 // How a released plan leaves the craft if it's flown from another start. This is none if it would
 // then break a rule in a second that it has no waiver for.
 pub fn safe_end(number: Int, plan: Plan, start: Craft) -> Craft? {
+  claim (result is not none) == is_waived_from(plan, start)
+  claim if result is some(craft) { craft == plan.script.craft_at(start, plan.script.duration) }
+
   leg = Leg { plan: number, flown: 0, script: plan.script, waived: plan.findings.violations }
   Forecast { end, warnings } = fly([leg], Snapshot { ..plan.start, craft: start })
   if warnings.is_empty() { end.craft } else { none }

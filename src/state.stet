@@ -74,16 +74,38 @@ fn State.may_sign(self, member_id: Str, signed: Signature) -> Bool {
 // What's proved of the stored data as a whole. It's true of a new store, and every change keeps it
 // true. Nothing tests it as the server runs.
 spec fn State.is_valid(self) -> Bool {
-  @is_chained() and @is_checked() and @has_only_released_history() and every number: Int {
-    if @plans.row(number) is not none { number <= @last_number }
-  }
+  @is_chained()
+    and @is_checked()
+    and @has_only_released_history()
+    and @has_right_latest()
+    and @has_sound_history()
+    and every number: Int {
+      if @plans.row(number) is not none { 1 <= number <= @last_number }
+    }
 }
 
 // So every plan that's waiting, or is written later, follows on from the latest report.
 spec fn State.has_only_released_history(self) -> Bool {
-  not @is_history(@last_number + 1) and every number: Int {
-    if @is_history(number) { @plans.row(number)?.is_released() != false }
-  }
+  1 <= @history_end() <= @last_number + 1
+    and (every number: Int {
+      if @is_history(number) { @plans.row(number)?.is_released() != false }
+    })
+    and every number: Int {
+      if @reports.row(number) is some(report) { report.next_plan <= @history_end() }
+    }
+}
+
+// The report that counts is the newest that isn't retracted.
+spec fn State.has_right_latest(self) -> Bool {
+  0 <= @latest_number() <= @last_report
+    and (@latest_number() == 0
+      or (@reports.row(@latest_number()) is some(latest) and latest.retraction is none))
+    and every number: Int {
+      if @reports.row(number) is some(report) {
+        1 <= number <= @last_report
+          and (number <= @latest_number() or report.retraction is not none)
+      }
+    }
 }
 
 // Every plan that may still be released has this build's findings. One that has been released keeps
@@ -162,6 +184,16 @@ pub fn State.vacate(edit self, member_id: Str) {
       _ = @plans.update(number, plan => plan.strike_answer(position))
     }
   }
+
+  prove every number: Int {
+    if (old @plans).row(number)?.is_released() != false {
+      identical(@plans.row(number), (old @plans).row(number))
+    }
+  }
+
+  proof history_stays_sound(old self, self)
+  prove if (old self).is_valid() { @has_sound_history() }
+  prove if (old self).is_chained() { @is_chained() }
 }
 
 pub State is saved_state.Stored {

@@ -114,7 +114,10 @@ fn acknowledge(
   database.write(request, caller, (state, tx) => {
     by = access.signature(state, tx)
     var report = error.found(state.reports.get(number))
-    if number != state.latest_number() { fail refusals.to_error(:stale_report) }
+    if report.retraction is not none or number != state.latest_number() {
+      fail refusals.to_error(:stale_report)
+    }
+
     warning = report.acknowledge(body.rule, body.note, by) catch e { fail refusals.to_error(e) }
     state.reports.put(number, report)
     http.json_of(200, views.of_warning(number, warning))

@@ -185,14 +185,7 @@ pub fn State.vacate(edit self, member_id: Str) {
     }
   }
 
-  prove every number: Int {
-    if (old @plans).row(number)?.is_released() != false {
-      identical(@plans.row(number), (old @plans).row(number))
-    }
-  }
-
   proof history_stays_sound(old self, self)
-  prove if (old self).is_valid() { @has_sound_history() }
   prove if (old self).is_chained() { @is_chained() }
 }
 

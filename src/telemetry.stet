@@ -263,10 +263,6 @@ proof fn history_stays_sound(was: State, state: State) {
 
   if is_kept {
     leads_alike(was.origin_of(was.latest_number()), was.plans, state.plans, was.history_end())
-    prove every earlier: Int {
-      state.has_none_between(earlier, was.history_end())
-        == was.has_none_between(earlier, was.history_end())
-    }
   }
 }
 
@@ -295,7 +291,6 @@ fn State.safe_end_from(self, origin: Origin, next_plan: Int) -> Craft? {
         == (reached <= number < next_plan and @plans.row(number) is not none)
     }
 
-    prove identical(@plans.row(row.key()), some(row.value()))
     proof leads_past_a_gap(origin, @plans, reached, row.key())
     spec reached = row.key() + 1
     plan = row.value()

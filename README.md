@@ -18,6 +18,12 @@ released until the latest report's warnings are all acknowledged. Warnings have 
 - A waived violation that gets deeper, but no longer, gives no warning. So there's none for a camera
   that was waived at −2 °C and is now forecast at −15 °C, in the same seconds.
 
+Any controller may *retract* a mistaken report. "The latest report" is the newest that isn't
+retracted, so the one before it counts again, with the acknowledgements that it had. It's too late
+once a released plan depends on the mistake: if the plans released since would end in another state
+without it, or break a rule with no waiver, the retraction gets 409 `released_since`. Send another
+report then, for the same second or a later one.
+
 ## Running it
 
     stet build
@@ -80,6 +86,7 @@ as thermal $url/telemetry/1/acknowledgements --json '{"rule": "cold_camera", "no
 | `POST /telemetry/preview` | crew | The same body. Returns those three, and changes nothing |
 | `GET /telemetry`, `/telemetry/:number` | crew | The `reports`, newest first, or one of them |
 | `POST /telemetry/:number/acknowledgements` | the rule's owner | `rule`, `note`. Acknowledges a warning in the latest report |
+| `POST /telemetry/:number/retraction` | controller | `reason`. Retracts the latest report, and returns it with a `retraction`: the `reason`, `signed` and the plans that this `rechecked` |
 
 Times are whole seconds: `at`, `from` and `until` count from the plan's start, and `mission_time`
 from the mission's. `/plans`, `/inbox` and `/telemetry` come in pages, so pass a page's `next` as
@@ -138,6 +145,16 @@ That those are as described above is only tested, by examples and against a sepa
 Which reports are refused, the order of `rechecked` and of warnings that tie, and that the routes make
 a report or a preview in this way, are only tested.
 
+**Proved of retracting a report,** with the same numbers and rules
+- It's allowed just for a controller and the latest report, and when the plans released since the
+  report before it (or since the mission began) still lead from there to the same state, and break no
+  rule without a waiver. A plan that was cleared from the right start is taken at its saved findings.
+- The report gains the reason and the signature, and is otherwise unchanged. A refusal changes nothing.
+- Just the plans whose start changes get a new revision, and `rechecked` has just those.
+
+Which refusal is given, the order of `rechecked`, and that the route retracts in this way, are only
+tested.
+
 **Proved of one plan**
 - Writing, revising, discarding, waiving, withdrawing, polling, answering and releasing are each
   allowed just when the position, the revision and the plan's stage are right, and for a release,
@@ -157,10 +174,14 @@ tested.
   that time too, but in the forecast's state. For as long, a plan's findings (violations, affected
   positions and end) are the checker's, for its commands and that start.
 - So each waiting plan is checked from the state that the latest forecast and all the commands since
-  lead to, unless an upgrade has changed the findings of a plan that was released since that report.
-  Such a plan keeps the end that it was cleared with.
+  lead to, even after a retraction. If no report counts, that's from the mission's start. The exception
+  is where an upgrade has changed the findings of a plan that was released since. Such a plan keeps
+  the end that it was cleared with.
+- The report that counts is the newest that isn't retracted, and no open warning is from a retracted
+  one. That inboxes and releases heed no other warning is only tested.
 - Nothing is released while the latest report has a warning that its owner hasn't acknowledged.
-- Reports are numbered in order. None is removed, and none changes except to gain an acknowledgement.
+- Reports are numbered in order. None is removed, and none changes except to gain an acknowledgement
+  or a retraction. A retracted one never changes, so a retraction is never reworded or undone.
 - A plan gets a higher revision just when its commands, duration, start or findings change, and then
   has no waivers and no poll. So a change reaches every later plan whose start it moves, and no other.
 - A plan's number is never used again, so a number and a revision never stand for two plans.
@@ -171,9 +192,10 @@ tested.
   release is from the person who holds that position then.
 
 These proofs trust the store's library, and sign-in to say who is calling. Those about starts,
-findings, order and answers begin from an empty store, and show that each change keeps them true. All
-of these are checked on every write too, except that an unreleased plan has the checker's findings
-and no such answer.
+findings, order, answers and which report counts begin from an empty store, and show that each change
+keeps them true. All of these are checked on every write too, except which report counts, and that an
+unreleased plan has the checker's findings and no such answer. That a retraction leaves no mistake in
+the next plan's start is checked by each retraction.
 
 **Proved of the recheck at startup,** whatever findings an earlier build saved: it leaves every
 unreleased plan with this build's, still starting as above. It changes no report, and no plan that's
@@ -185,14 +207,15 @@ The crew's routes can read the store without it, and it's only tested that they 
 
 **Only checked on every write,** which is refused otherwise
 - A waiver's reason is saved and withdrawn with it, and is never reworded.
-- A report is signed for a controller, and an acknowledgement for its warning's owner.
+- A report or a retraction is signed for a controller, and an acknowledgement for its warning's owner.
 
 **Only tested**
 - That the server accepts, refuses and shows what a plain model does, over generated requests. That
-  includes waivers, polls, inboxes, command lists, reports, previews and acknowledgements.
+  includes waivers, polls, inboxes, command lists, reports, previews, acknowledgements and retractions.
 - That no reply to someone without a position, even to a write, shows whether there's a plan or a
   report.
 - That someone who has left isn't shown a plan or a report by repeating a write.
 - That a revision's reasons are removed along with it.
 - The limits on sizes, paging, and that one person holds each position apart from controller.
-- Races, crashes and a full disk, in simulation, and the largest plans and report, on the built server.
+- Races, crashes and a full disk, in simulation, and the largest plans and report, and its retraction,
+  on the built server.

@@ -121,7 +121,7 @@ everything off, a full battery and a camera at −20 °C.
 
 **Proved of the checker,** for every script and starting state
 - It skips over quiet stretches, yet flags exactly the seconds and rules that stepping through every
-  second would, and ends in the same state. Each violation goes to its rule's owner.
+  second would, and ends in the same state. Each violation names its rule's owner.
 - Each bad image or slew is a violation of its own, even in consecutive seconds. Each unbroken
   stretch of a bad condition is exactly one violation.
 - In any second without a violation, the battery ends at 30% or more, and the camera at 40 °C or
@@ -129,10 +129,12 @@ everything off, a full battery and a camera at −20 °C.
   is settled on the Earth, an image has the camera on and settled on the target, and no slew is cut
   short.
 - The affected positions are power, each violation's owner, and each specialist whose equipment is
-  commanded or was left running, and nobody else. So nothing runs without its specialist being polled.
+  commanded or was left running, and nobody else. So a specialist is affected if their equipment runs
+  at any time in the plan, going by the start that it's checked from. If a report or a retraction later
+  shows other equipment running in a released plan, that specialist isn't polled.
 
-These proofs share the spacecraft's numbers and the rules' conditions and owners with the checker.
-That those are as described above is only tested, by examples and against a separate model.
+These proofs share the spacecraft's numbers and commands, and the rules' conditions and owners, with
+the checker. That those are as described above is only tested, by examples and against a separate model.
 
 **Proved of making a report,** with the same numbers and rules
 - Its forecast flies what's left of each released plan that ends after it, in order, and ends in the
@@ -146,9 +148,10 @@ Which reports are refused, the order of `rechecked` and of warnings that tie, an
 a report or a preview in this way, are only tested.
 
 **Proved of retracting a report,** with the same numbers and rules
-- It's allowed just for a controller and the latest report, and when the plans released since the
-  report before it (or since the mission began) still lead from there to the same state, and break no
-  rule without a waiver. A plan that was cleared from the right start is taken at its saved findings.
+- Only a controller can retract, and only the latest report.
+- That's allowed just if no released plan depends on it. Flown from the earlier report's forecast (or
+  the mission's start), the plans released since then have to end in the same state, and break no rule
+  in a second that has no waiver.
 - The report gains the reason and the signature, and is otherwise unchanged. A refusal changes nothing.
 - Just the plans whose start changes get a new revision, and `rechecked` has just those.
 
@@ -169,16 +172,17 @@ That each route asks the plan about what its caller sent, and replies with the r
 tested.
 
 **Proved of the stored data,** for every route, including any that's added
-- Up to and at its release, each plan starts where the preceding one ends, and the first where the
-  mission begins. The exception is the next plan after the latest report's forecast, which starts at
-  that time too, but in the forecast's state. For as long, a plan's findings (violations, affected
-  positions and end) are the checker's, for its commands and that start.
+- Up to its release, each plan starts where the preceding one ends, and the first where the mission
+  begins. The exception is the next plan after the latest report's forecast, which starts in the state
+  that the forecast ends in.
+- Up to its release, a plan's findings (violations, affected positions and end) are what the checker
+  finds for its commands and its start.
 - So each waiting plan is checked from the state that the latest forecast and all the commands since
-  lead to, even after a retraction. If no report counts, that's from the mission's start. The exception
-  is where an upgrade has changed the findings of a plan that was released since. Such a plan keeps
-  the end that it was cleared with.
+  lead to. If no report counts, they lead from the mission's start. Each retraction checks this for
+  itself, and is refused if it would break it.
 - The report that counts is the newest that isn't retracted, and no open warning is from a retracted
-  one. That inboxes and releases heed no other warning is only tested.
+  one. That inboxes show the open warnings, and that no other is shown there or blocks a release, is
+  only tested.
 - Nothing is released while the latest report has a warning that its owner hasn't acknowledged.
 - Reports are numbered in order. None is removed, and none changes except to gain an acknowledgement
   or a retraction. A retracted one never changes, so a retraction is never reworded or undone.
@@ -191,15 +195,18 @@ tested.
 - An unreleased plan has no answer from someone who has left the position, and each yes in a
   release is from the person who holds that position then.
 
-These proofs trust the store's library, and sign-in to say who is calling. Those about starts,
-findings, order, answers and which report counts begin from an empty store, and show that each change
-keeps them true. All of these are checked on every write too, except which report counts, and that an
-unreleased plan has the checker's findings and no such answer. That a retraction leaves no mistake in
-the next plan's start is checked by each retraction.
+These proofs trust the store's library, and trust sign-in to say who is calling. Most of the rules are
+also checked on every write.
 
-**Proved of the recheck at startup,** whatever findings an earlier build saved: it leaves every
-unreleased plan with this build's, still starting as above. It changes no report, and no plan that's
-released, or whose start and findings are the same. That the server runs it is only tested.
+**Proved of an upgrade that changes the spacecraft or its rules:** the recheck at startup gives every
+waiting plan this build's findings, starting from the saved end of the preceding plan or forecast. It
+changes no plan that's released, or whose start and findings are the same. That the server runs it, and
+that it leaves the reports alone, are only tested.
+
+Released plans and forecasts keep the ends that the old build gave them, so until there's a new report,
+waiting plans may follow from a state that this build wouldn't predict. The proofs above about stored
+starts, findings, the order of releases and which report counts begin from an empty store, and don't
+reach across such an upgrade.
 
 **Proved of reading plans and reports:** someone without a position gets the same refusal, whatever is
 stored. That covers the one function through which the routes read them, and not writes or timing.

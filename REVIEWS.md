@@ -40,3 +40,40 @@ Each follows NOTES.md as it's written. "The pass" and "the weak state" are from 
 
 The two limits on warnings that the owner has settled behave as README.md says. The second applies to
 retractions too: one was allowed, with no warning, that took a camera waived at −2 °C back to −20 °C.
+
+## 2027-01-08, a second review, at 50cd7cd: no bug found
+The first was mostly about reports, so this one is about the crew, waivers, polls and a full server.
+
+### What was tried, on the built server
+- 29,500 random moves (seating and relieving people, plans, corrections, discards, waivers, withdrawals,
+  polls, answers and releases), many by the wrong person or for an old revision, against a new model, with
+  79 kills and restarts. What was allowed, and the plans, steps, paged inboxes and command lists, always agreed.
+- 450 releases that raced with a specialist's removal, their move to another position, or a withdrawn
+  waiver. None went through without every yes.
+- Odd names, ids, titles, votes and cursors. An `idempotency-key` used again with another body, path or
+  caller, after a logout, and for a reply of 300 KB. Repeating a yes doesn't undo a later no.
+- The first build's data, and going back to older builds, which refuse to start if they'd lose a report
+  or a retraction.
+- Full memory, and a journal that couldn't grow. Writes got 507, and a restart kept the accepted plans.
+- 100 polled plans of 1,000 commands, with 200,000 waivers of the longest names and reasons. Relieving a
+  specialist, a revision, a discard and a report each took about 0.6 s at most, and a restart 2 s.
+  An inbox of 100,000 violations came whole, in 20 pages.
+
+### Gaps for the owner to decide, worst first
+1. **An admin can never be removed.** NOTES.md says that the admin is trusted and that a password can't be
+   changed, but not that a replaced admin keeps their power. Restart with a new `ADMIN_PASSWORD`: it's
+   ignored, the log doesn't say so, and the old one still works. Restart with a new `ADMIN_NAME` too, and
+   there are two admins, with no route to remove either. The old one then logged in, relieved power (who had
+   said no) and the director, took power's seat, and released the plan through a new account. So a leaked
+   password, or an admin who has left, can't be shut out.
+2. **When memory is full, reports can be refused while releases go on.** With `STET_MEMORY=64M`, set up the
+   pass's first two plans, and add other plans and long waivers until one gets 507. A report of time 0
+   with the radio on gets 507 too, though its preview warns of `radio_off_earth`. Releasing plan 2, which
+   that warning would have blocked, gets 200, and `/healthz` says `ok`. Only the controller is told.
+3. **Any controller can erase someone else's cleared plan, and the crew can't see who did.** README.md says
+   that a discard leaves no signature. With plans 1 and 2 polled and every yes given, a second controller
+   discards plan 1. It then gets 404, so its commands and waivers can't be got back. Plan 2 moves to time 0
+   and loses its poll, and every inbox is empty. Only the server's log names the caller.
+4. **A stranger who shares the director's address can keep them from logging in.** While four connections
+   sent wrong passwords for `director`, the right one got 429 in four tries of five. A session that was
+   already open went on working. This is the server library's way of holding off a guesser.

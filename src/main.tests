@@ -1755,3 +1755,53 @@ test "a retraction stands if its signer leaves, and they can't see it by repeati
     expect refusal(retract(controller, 1)) == "409 already_done"
   })
 }
+
+// Restarts the server with this ADMIN_NAME, and the password that `enter` uses for it.
+fn start_naming(name: Str, build: Str = "new") {
+  start(["BUILD={build}", "ADMIN_NAME={name}", "ADMIN_PASSWORD={name} password"])
+}
+
+test "a replaced admin keeps their position, and can't seat or relieve anyone" with scenarios {
+  scenarios.run(either_build, settings: admin_settings, () => {
+    crew = seat_crew()
+    (first, pia) = (enter("/login", "admin"), enter("/login", "pia"))
+    expect assign(crew.admin, first, "controller").status() == 200
+    written = create(crew.admin, "[]")
+
+    // An earlier build would have saved them both as admins.
+    if each(false, true) { start_naming("second", "old") }
+    start_naming("second")
+    for replaced in [crew.admin, log_in("admin")] {
+      expect refusal(assign(replaced, pia, "comms")) == "403 forbidden"
+      expect refusal(replaced.delete("/crew/{pia.id}")) == "403 forbidden"
+      expect create(replaced, "[]").status() == 201
+    }
+
+    expect log_in("second").delete("/crew/{first.id}").status() == 204
+    expect refusal(crew.admin.get("/crew")) == "403 no_position"
+    expect crew.power.get("/plans/1").body == written.body
+  })
+}
+
+// Only an admin gets as far as being told that there's no such member.
+fn is_admin(client: TestClient) -> Bool {
+  status = client.delete("/crew/nobody").status()
+  expect status is 403 | 404
+  status == 404
+}
+
+test "a start that neither adds nor names an admin leaves the admin alone" with scenarios {
+  with_crew(crew => {
+    start_naming("second")
+    for (name, password) in [
+      ("", "second password"),
+      ("admin", "admin password"),
+      ("theo", "theo password"),
+      ("third", "short"),
+      ("second", "another password"),
+    ] {
+      start(["ADMIN_NAME={name}", "ADMIN_PASSWORD={password}"])
+      expect [log_in("second"), crew.admin, crew.thermal].map(is_admin) == [true, false, false]
+    }
+  })
+}

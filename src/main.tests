@@ -1805,3 +1805,55 @@ test "a start that neither adds nor names an admin leaves the admin alone" with 
     }
   })
 }
+
+table AdminName | text: Str {
+  unset         | ""
+  first         | "admin"
+  second        | "second"
+  capitals      | "SECOND"
+  address       | "ops@example.com"
+  ordinary      | "ann"
+  invalid       | "a/b"
+}
+
+data Restart { name: AdminName, has_good_password: Bool, is_old_build: Bool }
+type Restarts = List<Restart> where it.size <= 6
+
+test "after any starts, the admins are just those whom the starts have left" (restarts: Restarts)
+    with scenarios {
+  set_time_limit(2m)
+  scenarios.run(either_build, settings: admin_settings, () => {
+    var sessions = Map<Text, TestClient>(), admins: List<Text> = ["admin"]
+    sessions["admin"] = log_in("admin")
+    sessions["ann"] = join("ann").client
+    for Restart { name, has_good_password, is_old_build } in restarts {
+      account = name.text.lower_ascii()
+      start([
+        "BUILD={if is_old_build { "old" } else { "new" }}",
+        "ADMIN_NAME={name.text}",
+        "ADMIN_PASSWORD={if has_good_password { "{account} password" } else { "short" }}",
+      ])
+
+      if has_good_password and name is not :unset | :invalid and not sessions.has(account) {
+        sessions[account] = log_in(account)
+        admins.push(account)
+      }
+
+      if admins.has(account) and not is_old_build { admins = [account] }
+      expect sessions.any((_, session) => is_admin(session))
+      for member, session in sessions { expect is_admin(session) == admins.has(member) }
+    }
+  })
+}
+
+test "whatever fails as an admin is replaced, there's exactly one" with scenarios {
+  with_server(() => {
+    first = log_in("admin")
+    simulate(() => start_naming("second"))
+    start(["ADMIN_NAME="])
+    reply = anonymous().post("/login", "name=second&password=second+password", :form)
+    is_added = reply.status() == 200
+    expect is_admin(first) != is_added
+    if is_added { expect is_admin(as_user("second").with_login(reply)) }
+  })
+}

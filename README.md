@@ -63,6 +63,14 @@ as controller $url/telemetry --json '{"mission_time": 500, "craft": {"battery_jo
 as thermal $url/telemetry/1/acknowledgements --json '{"rule": "cold_camera", "note": "Still safe."}'
 ```
 
+**To replace the admin,** restart with an `ADMIN_NAME` that no account has, and an `ADMIN_PASSWORD`
+for it. A start whose `ADMIN_NAME` adds an admin, or names a current one, makes them the only admin.
+Every other admin becomes an ordinary account, in open sessions too. It keeps its signatures, and its
+position until the new admin relieves it. Any other start leaves the admins alone, such as one that
+names an ordinary account, or gives a new name a password that's too short. So check that the new
+admin can log in and use `GET /crew`. A new `ADMIN_PASSWORD` alone changes nothing, so if the password
+leaks, replace the admin.
+
 ## Routes
 
 | Route | Who | Body, and what it does |

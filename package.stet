@@ -10,3 +10,5 @@ limits src/main.stet
   nobody may use saved_state.Tx.skip_proof
   // Other modules read through `access.read_as_crew`, which refuses anyone without a position.
   only src/access, src/crew_routes may use saved_state.Database.state
+  // Only a start changes who is an admin.
+  only src/accounts may use members.allowed_by_app

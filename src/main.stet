@@ -43,7 +43,7 @@ fn main() {
   http_config.validate(host)
   with saved_state.Store = database.open() {
     database.change(rules.no_caller(), (state, _) => state.recheck_unreleased())
-    members.add_admin_from_env("ADMIN_NAME", "ADMIN_PASSWORD", database, admin_role)
+    accounts.set_admin_from_env()
     cores.each(config.core_count(port), _ => {
       http.serve(
         host,

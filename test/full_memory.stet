@@ -6,8 +6,14 @@ import web
 import ./driver { Command, enter, seat, send, start }
 
 // The status, and a refusal's code, as in "409 not_ready".
-fn outcome(client: web.Client, method: Literal, path: Url, body: Str) -> Text {
-  request = web.Request { method, body: :bytes("application/json", copy body.bytes) }
+fn outcome(
+  client: web.Client,
+  method: Literal,
+  path: Url,
+  body: Str,
+  headers: [(Str, Str)] = [],
+) -> Text {
+  request = web.Request { method, headers, body: :bytes("application/json", copy body.bytes) }
   :response(reply) = client.send(path, request) else panic("the server didn't respond")
   if reply.status != 409 { return "{reply.status}" }
   "409 {json.parse(reply.full_body()).at("error").text()}"
@@ -45,6 +51,13 @@ const radio_left_on = `
    "slew_seconds_left":0,"heater_on":false,"camera_on":false,"radio_on":true}}
   `
 
+table BadNews | status: Str {
+  report      | "201"
+  retraction  | "200"
+  no          | "200"
+  withdrawal  | "204"
+}
+
 fn main() {
   server = start([exec.EnvVar { name: "STET_MEMORY", value: "64M" }])
   (_, admin) = enter("/login", "admin")
@@ -81,6 +94,7 @@ fn main() {
   fill(owners, edit in_large)
   fill(owners, edit in_small)
 
+  check(controller, "POST", "/plans", images(40), "507")
   check(controller, "POST", "/telemetry", radio_left_on, "201")
   inbox = json.parse(comms.get("/inbox?limit=1").full_body())
   if inbox.at("warnings").json()
@@ -94,5 +108,30 @@ fn main() {
   check(power, "POST", "/plans/2/answers", no, "200")
   check(director, "POST", "/plans/2/release", first_revision, "409 not_ready")
 
+  // Each kind of bad news is sent at its largest, to a server that has just been filled again. An
+  // idempotency key has to be saved too, and plan 74 has 2,000 waivers.
+  reason = json.object().put("reason", "r".repeat(2_000)).finish()
+  var refused = List<Text>()
+  for round in 1..=4 {
+    for news in BadNews.all {
+      if news is :no { _ = outcome(power, "POST", "/plans/3/answers", yes) }
+      fill(owners, edit in_large)
+      fill(owners, edit in_small)
+      key = "{news}-{round}"
+      headers: List<(Str, Str)> = if round % 2 == 0 { [("idempotency-key", key)] } else { [] }
+      got = match news {
+        :report => outcome(controller, "POST", "/telemetry", radio_left_on, headers)
+        :retraction =>
+          outcome(controller, "POST", "/telemetry/{round + 1}/retraction", reason, headers)
+        :no => outcome(power, "POST", "/plans/3/answers", no, headers)
+        :withdrawal =>
+          outcome(owners[round % 2], "DELETE", "/plans/74/waivers/{round}?revision=1", "", headers)
+      }
+
+      if got != news.status { refused.push("{key} got {got}") }
+    }
+  }
+
+  if not refused.is_empty() { panic("bad news was refused: {refused.join(", ")}") }
   if exec.stop(server, :term, 10s) is not :exited(0) { panic("the server didn't stop cleanly") }
 }

@@ -7,6 +7,7 @@ import ./access
 import ./changes { change_plan }
 import ./plan { Reason, Vote }
 import ./queries { Seen, Wanted }
+import ./reserve
 import ./state { database }
 import ./views { CommandList, Task, WarningView }
 
@@ -40,11 +41,13 @@ fn inbox(caller: SignedIn<Text>, request: Request, wanted: Wanted) -> Inbox {
 data NewWaiver is Json { revision: Int, violation: Int, reason: Reason }
 
 fn waive(caller: SignedIn<Text>, request: Request, number: Int, body: NewWaiver) -> Response {
+  is_full = reserve.is_reached()
   database.write(request, caller, (state, tx) => {
     waived = change_plan(edit state, tx, number, (plan, by) => {
       plan.waive(body.revision, body.violation, by)
     })
 
+    if is_full { fail reserve.no_room() }
     state.reasons.insert((number, body.revision, body.violation), body.reason)
     http.json_of(200, views.of_violation(state, number, waived, body.violation))
   })
@@ -58,6 +61,7 @@ fn withdraw_waiver(
   seen: Seen,
 ) -> Response {
   database.write(request, caller, (state, tx) => {
+    tx.allow_when_full()
     _ = change_plan(edit state, tx, number, (plan, by) => {
       plan.withdraw_waiver(seen.revision, violation, by)
     })
@@ -79,11 +83,14 @@ fn open_poll(caller: SignedIn<Text>, request: Request, number: Int, body: Named)
 data NewAnswer is Json { revision: Int, vote: Vote, note: Reason? }
 
 fn answer(caller: SignedIn<Text>, request: Request, number: Int, body: NewAnswer) -> Response {
+  is_full = reserve.is_reached()
   database.write(request, caller, (state, tx) => {
+    if body.vote is :no { tx.allow_when_full() }
     polled = change_plan(edit state, tx, number, (plan, by) => {
       plan.answer(body.revision, body.vote, body.note, by)
     })
 
+    if is_full and body.vote is :yes and body.note is not none { fail reserve.no_room() }
     http.json_of(200, views.of_poll(polled) else panic("the poll was just answered"))
   })
 }

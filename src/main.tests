@@ -1,6 +1,7 @@
 // These tests run the real server on a simulated network, disk and clock.
 import error
 import json
+import runtime
 import tasks
 import server/access_test { Customer }
 import server/request_search
@@ -1855,5 +1856,32 @@ test "whatever fails as an admin is replaced, there's exactly one" with scenario
     is_added = reply.status() == 200
     expect is_admin(first) != is_added
     if is_added { expect is_admin(as_user("second").with_login(reply)) }
+  })
+}
+
+test "a report that can't fit even in the reserve is refused whole" with scenarios {
+  with_pass(crew => {
+    everything = ["/plans/2", "/plans/3", "/telemetry", "/inbox"]
+    before = bodies(crew.power, everything)
+    runtime.simulate_memory_shortage(true)
+    expect refusal(report(crew.controller, 4_000, weak_battery)) == "507 memory"
+    expect bodies(crew.power, everything) == before
+  })
+}
+
+test "a full server refuses a plan, but still answers a repeat, and gives other refusals first"
+    with scenarios {
+  with_crew(crew => {
+    controller = crew.controller.with_header("idempotency-key", "a")
+    created = create(controller, early_camera)
+    runtime.simulate_memory_shortage(true)
+    refused = report(crew.controller, 0)
+    for reply in [create(crew.controller, "[]"), waive(crew.thermal, 1, 1, 0)] {
+      expect reply.status() == 507 and reply.body == refused.body
+    }
+
+    expect create(controller, early_camera).body == created.body
+    expect refusal(create(crew.admin, "[]")) == "403 no_position"
+    expect refusal(waive(crew.power, 1, 1, 0)) == "403 wrong_position"
   })
 }

@@ -8,6 +8,7 @@ import ./changes { change_plan }
 import ./plan { Plan, Title }
 import ./queries { Seen, Wanted }
 import ./refusals
+import ./reserve
 import ./script { Commands, Length, Script }
 import ./state { database }
 import ./views { PlanSummary, PlanView, StepView }
@@ -64,6 +65,7 @@ data NewPlan is Json { title: Title, duration: Length, commands: Commands }
 
 fn create(caller: SignedIn<Text>, request: Request, body: NewPlan) -> Response {
   script = script_of(body.duration, body.commands)
+  is_full = reserve.is_reached()
   database.write(request, caller, (state, tx) => {
     by = access.signature(state, tx)
     if state.unreleased().size >= max_unreleased {
@@ -75,6 +77,7 @@ fn create(caller: SignedIn<Text>, request: Request, body: NewPlan) -> Response {
 
     start = state.start_of(state.last_number + 1)
     plan = Plan(body.title, script, start, by) catch e { fail refusals.to_error(e) }
+    if is_full { fail reserve.no_room() }
     number = state.add_plan(plan)
     http.json_of(201, views.of_plan(state, number, plan))
   })
@@ -84,9 +87,13 @@ data Revised is Json { revision: Int, duration: Length, commands: Commands }
 
 fn revise(caller: SignedIn<Text>, request: Request, number: Int, body: Revised) -> Response {
   script = script_of(body.duration, body.commands)
+  is_full = reserve.is_reached()
   database.write(request, caller, (state, tx) => {
+    adds_commands =
+      state.plans.read(number, plan => plan.script.commands.size < script.commands.size) == true
     revised =
       change_plan(edit state, tx, number, (plan, by) => plan.revise(body.revision, script, by))
+    if is_full and adds_commands { fail reserve.no_room() }
     http.json_of(200, views.of_plan(state, number, revised))
   })
 }

@@ -82,6 +82,7 @@ fn NewReport.snapshot(self) -> Snapshot {
 
 fn create(caller: SignedIn<Text>, request: Request, body: NewReport) -> Response {
   database.write(request, caller, (state, tx) => {
+    tx.allow_when_full()
     by = access.signature(state, tx)
     report = state.add_report(body.snapshot(), by) catch e { fail refusals.to_error(e) }
     http.json_of(201, views.of_report(state.last_report, report))
@@ -128,6 +129,7 @@ data NewRetraction is Json { reason: Reason }
 
 fn retract(caller: SignedIn<Text>, request: Request, number: Int, body: NewRetraction) -> Response {
   database.write(request, caller, (state, tx) => {
+    tx.allow_when_full()
     by = access.signature(state, tx)
     if not state.reports.has(number) { fail error.not_found() }
     report = state.retract_report(number, body.reason, by) catch e { fail refusals.to_error(e) }

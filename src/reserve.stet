@@ -1,0 +1,27 @@
+// Some memory is kept for what would stop a release: a report, a retraction, a no or a withdrawal.
+// Those call `tx.allow_when_full` too, but the store's own reserve only takes a few KB at a time.
+import error
+import runtime
+import serving
+
+// The store itself refuses to grow at 75%.
+const percent_for_plans = 70
+
+// A change can't ask this, so ask just before it.
+pub fn is_reached() -> Bool {
+  code_pages = (runtime.read(:code_memory) else 0) / 4_096  // The store counts these too.
+  serving.lasts_past(percent_for_plans, code_pages)
+}
+
+// Fail with this at the end of a change, so that a repeat or another refusal gets its usual reply.
+pub fn no_room() -> error.Error {
+  error.with_client_message(
+    error.new_with_cause(
+      507,
+      "the rest of memory is kept for what would stop a release",
+      :no_memory,
+      code: "memory",
+    ),
+    "there's no room to save it",
+  )
+}

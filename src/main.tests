@@ -18,6 +18,7 @@ import ./model { Act, Model, ModelPlan }
 import ./plan { Plan, Snapshot, with_findings }
 import ./position { Position }
 import ./script { Command, Commands, Script }
+import ./sunnier { Cleared }
 import ./views { CommandList, PlanView, Task, WarningView }
 
 const admin_settings: List<Text> = ["ADMIN_NAME=admin", "ADMIN_PASSWORD=admin password"]
@@ -546,6 +547,9 @@ fn create_unflagged(caller: http.SignedIn<Text>, request: http.Request) -> http.
 fn either_build() -> u8 {
   if Env.get("BUILD") == "old" {
     older_main() catch _ { return 1 }
+    0
+  } else if Env.get("BUILD") == "sunnier" {
+    sunnier.serve() catch _ { return 1 }
     0
   } else {
     main()
@@ -1883,5 +1887,75 @@ test "a full server refuses a plan, but still answers a repeat, and gives other 
     expect create(controller, early_camera).body == created.body
     expect refusal(create(crew.admin, "[]")) == "403 no_position"
     expect refusal(waive(crew.power, 1, 1, 0)) == "403 wrong_position"
+  })
+}
+
+// Plays the scene on this build, after the one in sunnier.tests has saved these plans.
+fn after_upgrade(plans: [Cleared], scene: fn(Crew)) {
+  scenarios.run(either_build, settings: admin_settings + ["BUILD=sunnier"], () => {
+    for at, name in ["cora", "dina", "pia", "theo", "gus", "paul", "cleo"] {
+      _ = join(name).client.post("/seat", json.object().put("position", Position.all[at]).finish())
+    }
+
+    sender = join("sam").client
+    for plan in plans {
+      expect sender.post("/cleared", json.encode(plan)).status() == 201
+    }
+
+    start(["BUILD=new"])
+    scene(Crew {
+      admin: log_in("admin"),
+      controller: log_in("cora"),
+      director: log_in("dina"),
+      power: log_in("pia"),
+      thermal: log_in("theo"),
+      guidance: log_in("gus"),
+      payload: log_in("paul"),
+    })
+  })
+}
+
+const two_passes = `
+  [{"at":0,"action":"point_earth"},{"at":120,"action":"radio_on"},{"at":3120,"action":"radio_off"},
+   {"at":3121,"action":"point_sun"},{"at":4241,"action":"point_earth"},
+   {"at":4361,"action":"radio_on"},{"at":7000,"action":"radio_off"}]
+  `
+
+test "a plan isn't released from an earlier build's prediction, until there's a report"
+    with scenarios {
+  commands = json.decode<Commands>(two_passes)
+  plans = [
+    Cleared { duration: 7_320, commands, end_joules: 218_880, is_released: true },
+    Cleared { duration: 60, end_joules: 216_480 },
+  ]
+  after_upgrade(plans, crew => {
+    for _ in 0..2 {
+      expect refusal(release(crew.director, 2, 1)) == "409 report_needed"
+      start([])
+    }
+
+    reply = report(crew.controller, 0)
+    expect reply.json_at("rechecked") == "[2]"
+      and warnings(reply) == ["1 low_battery power 1 6714 606"]
+    expect retract(crew.controller, 1).status() == 200
+    clear_idle(crew, 2, 3)
+    expect refusal(release(crew.director, 2, 3)) == "409 not_ready"
+    _ = answer(crew.guidance, 2, 3)
+    expect refusal(release(crew.director, 2, 3)) == "409 report_needed"
+
+    _ = report(crew.controller, 0)
+    expect acknowledge(crew.power, 2, "low_battery").status() == 200
+    expect basis(crew, 2) == (4, "rechecked", 168_880)
+    expect waive(crew.power, 2, 4, 0).text_at("rule") == "low_battery"
+    clear_idle(crew, 2, 4)
+    _ = answer(crew.guidance, 2, 4)
+    expect release(crew.director, 2, 4).status() == 200
+  })
+}
+
+test "an upgrade that moves no plan's start needs no report" with scenarios {
+  pass = Cleared { duration: 6_000, commands: json.decode<Commands>(radio_pass), is_released: true }
+  after_upgrade([pass, Cleared { duration: 600 }, Cleared { duration: 600 }], crew => {
+    expect release(crew.director, 2, 1).status() == 200
   })
 }

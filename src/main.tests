@@ -12,14 +12,14 @@ import server/two_worlds
 import server/verbs { Verbs }
 import ./access
 import ./craft { Craft }
-import ./findings { Findings }
-import ./forecast { Warning }
+import ./findings { Findings, Violation }
+import ./forecast { model_forecast, Warning }
 import ./model { Act, Model, ModelPlan }
 import ./plan { Plan, Snapshot, with_findings }
 import ./position { Position }
 import ./script { Command, Commands, Script }
-import ./sunnier { Cleared }
-import ./views { CommandList, PlanView, Task, WarningView }
+import ./sunnier { Cleared, Reported }
+import ./views { CommandList, PlanView, ReportView, Task, WarningView }
 
 const admin_settings: List<Text> = ["ADMIN_NAME=admin", "ADMIN_PASSWORD=admin password"]
 
@@ -1957,5 +1957,76 @@ test "an upgrade that moves no plan's start needs no report" with scenarios {
   pass = Cleared { duration: 6_000, commands: json.decode<Commands>(radio_pass), is_released: true }
   after_upgrade([pass, Cleared { duration: 600 }, Cleared { duration: 600 }], crew => {
     expect release(crew.director, 2, 1).status() == 200
+  })
+}
+
+// In this build, an idle minute takes the battery up by two of these steps.
+type Steps = Int where 0 <= it <= 6
+
+fn short_by(steps: Steps) -> Int { 720_000 - 4_800 * steps }
+
+// How an earlier build ended an idle minute, and any report on it and that report's forecast.
+data OlderMinute { end: Steps, report: (Steps, Steps)? }
+
+fn OlderMinute.cleared(self) -> Cleared {
+  Cleared {
+    duration: 60,
+    end_joules: short_by(@end),
+    is_released: true,
+    report: @report.map(((steps, end)) => Reported {
+      joules: short_by(steps),
+      end_joules: short_by(end),
+    }),
+  }
+}
+
+// Lives through every second of the plans before this one, from the latest report.
+fn lived_start(crew: Crew, number: Int) -> Snapshot {
+  latest = json.decode<List<ReportView>>(crew.power.get("/telemetry").json_at("reports"))
+    .first_where(it => it.retraction is none)
+    .map(it => Snapshot { mission_time: it.mission_time, craft: it.craft })
+  plans = List.filled_by(number - 1, at => {
+    plan = json.decode<PlanView>(crew.power.get("/plans/{at + 1}").body)
+    (plan.number, Script { duration: plan.duration, commands: plan.commands }, List<Violation>())
+  })
+
+  model_forecast(plans, latest else Snapshot {}).end
+}
+
+// A report is some thirds of the way through the released plans.
+type Event = release | report(Few, Steps) | retract | restart
+type Events = List<Event> where it.size <= 10
+
+test "after any upgrade, a plan is released just if the commands lead to its start" (
+  older: [OlderMinute; 3],
+  events: Events,
+) with scenarios {
+  set_time_limit(5m)
+  after_upgrade(older.map(it => it.cleared()) + [Cleared { duration: 60 }], crew => {
+    var number = 4
+    for event in events + [:release] {
+      match event {
+        :release => {
+          plan = crew.power.get("/plans/{number}")
+          revision = plan.int_at("revision")
+          _ = open_poll(crew.director, number, revision)
+          _ = answer(crew.power, number, revision)
+          reply = release(crew.director, number, revision)
+          if plan.json_at("start") == json.encode(lived_start(crew, number)) {
+            expect reply.status() == 200
+            number = create(crew.controller, "[]", 60).int_at("number")
+          } else {
+            expect reply.status() == 409 and reply.text_at("error") == "report_needed"
+          }
+        }
+        :report(thirds, steps) => _ = report(crew.controller, (number - 1) * 20 * thirds, Craft {
+          battery_joules: short_by(steps),
+        })
+        :retract => for report_number in 1..=crew.power.get("/telemetry").int_at("reports.size") {
+          _ = retract(crew.controller, report_number)
+        }
+        :restart => start([])
+      }
+    }
   })
 }

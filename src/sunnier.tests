@@ -8,7 +8,7 @@ import server/saved_state
 import server/scenarios
 import server/store
 import server/verbs { Verbs }
-import ./craft { Joules }
+import ./craft { Craft, Joules }
 import ./findings { Findings }
 import ./plan { Plan, Reason, Snapshot, Title, with_findings }
 import ./position { Position, Signature }
@@ -41,6 +41,9 @@ fn State.signed(self, position: Position) -> Signature {
   Signature { member_id, name: seat.name, position, at: Moment.epoch() }
 }
 
+// The charge halfway through a plan, and the one that that build forecast for its end.
+pub data Reported { joules: Joules, end_joules: Joules }
+
 // A plan in which that build found no violation, and that has every yes.
 pub data Cleared {
   title: Title = "Survey",
@@ -48,14 +51,25 @@ pub data Cleared {
   commands: Commands = [],
   end_joules: Joules = 720_000,
   is_released: Bool = false,
+  report: Reported? = none,  // This was made just after the release.
 }
 
 pub Cleared is Json
 
+fn charged(mission_time: Int, battery_joules: Joules) -> Snapshot {
+  Snapshot { mission_time, craft: Craft { battery_joules } }
+}
+
 fn add_cleared(caller: http.SignedIn<Text>, request: http.Request, body: Cleared) -> http.Response {
   script = Script { duration: body.duration, commands: body.commands }
   database.write(request, caller, (state, _) => {
-    start = state.plans.get(state.last_number)?.end() else Snapshot {}
+    start = if state.reports.get(state.last_report) is some(report)
+        and report.next_plan > state.last_number {
+      report.end
+    } else {
+      state.plans.get(state.last_number)?.end() else Snapshot {}
+    }
+
     {
       var plan = Plan(body.title, script, start, state.signed(:controller))
       var findings = Findings { ..plan.findings, violations: [] }
@@ -68,6 +82,18 @@ fn add_cleared(caller: http.SignedIn<Text>, request: http.Request, body: Cleared
       state.plans.insert(state.last_number, plan)
     } catch _ {
       panic("the plan was refused")
+    }
+
+    if body.report is some(Reported { joules, end_joules }) {
+      state.last_report += 1
+      state.reports.insert(state.last_report, Report {
+        reported: charged(start.mission_time + body.duration / 2, joules),
+        signed: state.signed(:controller),
+        next_plan: state.last_number + 1,
+        end: charged(start.mission_time + body.duration, end_joules),
+        warnings: [],
+        rechecked: [],
+      })
     }
 
     http.empty(201)

@@ -100,8 +100,9 @@ fn release(caller: SignedIn<Text>, request: Request, number: Int, body: Named) -
     spec had_no_lapsed_answer = state.has_no_lapsed_answer()
     is_preceding_released = state.unreleased().all(other => other >= number)
     has_open_warnings = not state.open_warnings().is_empty()
+    predicted = state.predict_next()
     released = change_plan(edit state, tx, number, (plan, by) => {
-      plan.release(body.revision, is_preceding_released, has_open_warnings, by)
+      plan.release(body.revision, is_preceding_released, has_open_warnings, predicted, by)
     })
 
     // This helps to prove the rule in state.stet that each yes is from the position's holder.

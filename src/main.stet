@@ -44,6 +44,12 @@ fn main() {
   with saved_state.Store = database.open() {
     database.change(rules.no_caller(), (state, _) => state.recheck_unreleased())
     accounts.set_admin_from_env()
+
+    // This spares the first release from flying the whole mission.
+    _ = database.change(rules.no_caller(), (state, _) => state.predict_next()) catch e {
+      Log.line("the released plans' flights weren't kept, so releases may be slow: {e}")
+    }
+
     cores.each(config.core_count(port), _ => {
       http.serve(
         host,

@@ -29,6 +29,7 @@ pub type Refusal =
   | not_ready
   | out_of_order
   | open_warnings
+  | report_needed
   | released
   | too_new
   | too_old
@@ -328,6 +329,7 @@ pub fn Plan.release(
   revision: Int,
   is_preceding_released: Bool,
   has_open_warnings: Bool,
+  predicted: Craft,
   by: Signature,
 ) {
   claim succeeds
@@ -335,6 +337,7 @@ pub fn Plan.release(
       and by.position is :director
       and is_preceding_released
       and not has_open_warnings
+      and @start.craft == predicted
       and @poll is not none
       and every position in @findings.affected { @answer_of(position)?.vote == :yes })
 
@@ -349,6 +352,7 @@ pub fn Plan.release(
   if not @holdouts().is_empty() { fail Refusal.not_ready }
   if not is_preceding_released { fail Refusal.out_of_order }
   if has_open_warnings { fail Refusal.open_warnings }
+  if @start.craft != predicted { fail Refusal.report_needed }
   @released = by
 }
 

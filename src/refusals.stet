@@ -20,6 +20,7 @@ table answer_to(refusal: Refusal) -> (u16, error.Sentence) {
   :not_ready            => (409, "An affected position hasn't said yes.")
   :out_of_order         => (409, "The preceding plan has to be released first.")
   :open_warnings        => (409, "Each warning in the latest report has to be acknowledged first.")
+  :report_needed        => (409, "This build wouldn't predict the state that the plan starts from. Send a new report.")
   :released             => (409, "This plan has been released, and can't change.")
   :too_new              => (409, "That time is after the released plans end.")
   :too_old              => (409, "That time is before the latest report's, or over 100 released plans back.")

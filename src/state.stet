@@ -1,5 +1,5 @@
 // The stored data, and the rules that every change to it has to pass.
-part chain, telemetry
+part chain, prediction, telemetry
 
 import server/saved_state { Tx }
 import server/store
@@ -48,6 +48,10 @@ pub type State {
   pub reports: store.Table<Int, Report> = store.Table(),  // by number, from 1
   pub last_report: Int = 0,  // A retracted report's number isn't used again.
   pub fallback: Fallback? = none,  // from the last retraction, until there's a new report
+  // These two only make `predict` quick. They aren't saved, so they're always this build's.
+  // by plan, from its saved start
+  flown_ends: store.Table<Int, Craft, store.Unsaved> = store.Table(),
+  predictions: store.Table<Int, Prediction, store.Unsaved> = store.Table(),  // by report, or 0
 }
 
 pub State is store.Tables
@@ -206,7 +210,17 @@ pub State is saved_state.Stored {
   // This runs after every change, whichever route made it. If a rule is broken, nothing is saved.
   fn rules(before: State, after: State, edit tx: Tx) {
     // A new table won't compile until it's listed here.
-    State { crew, plans, reasons, last_number, reports, last_report, fallback: _ } = after
+    State {
+      crew,
+      plans,
+      reasons,
+      last_number,
+      reports,
+      last_report,
+      fallback: _,
+      flown_ends: _,
+      predictions: _,
+    } = after
 
     by_admin = crew.all_changes(before.crew, (_, _, _) => tx.role >= admin_role)
     kept_by_admin = tx.keeps_rule("only an admin assigns positions", by_admin)
@@ -289,6 +303,13 @@ pub State is saved_state.Stored {
     })
 
     tx.guard_rule("a release rests on today's operating rules", is_checked_at_release)
+
+    is_predicted = plans.all_changes(before.plans, (number, _, new_plan) => {
+      plan = new_plan else return true
+      not plan.is_released() or plan.start.craft == after.predict(after.latest_number(), number)
+    })
+
+    tx.guard_rule("a release starts where this build predicts", is_predicted)
 
     is_crew_agreed = plans.all_changes(before.plans, (_, _, new_plan) => {
       plan = new_plan else return true

@@ -131,7 +131,11 @@ fn polled_mission() -> State {
 }
 
 fn release(edit state: State, number: Int) {
-  edit_plan(edit state, number, plan => plan.release(plan.revision, true, false, signed(:director)))
+  edit_plan(
+    edit state,
+    number,
+    plan => plan.release(plan.revision, true, false, plan.start.craft, signed(:director)),
+  )
 }
 
 test "plans are released in order, by the director, and then never change" {
@@ -290,7 +294,10 @@ fn older_mission(drifts: [Drift], released: Int) -> State {
     for id in 0..plan.findings.violations.size { plan.waive(1, id, signed(:power)) }
     plan.open_poll(1, signed(:director))
     for position in copy plan.findings.affected { plan.answer(1, :yes, none, signed(position)) }
-    if at < released { plan.release(1, true, false, signed(:director)) }
+    if at < released {
+      plan.release(1, true, false, plan.start.craft, signed(:director))
+    }
+
     add_plan(edit state, plan)
   }
 
@@ -479,4 +486,11 @@ test "a retraction after an upgrade keeps the end that a plan was released with"
   expect state.start_of(2) != start
   retract(edit state)
   expect state.plans.get(2)?.start == start
+}
+
+test "a release starts where this build predicts" {
+  var state = older_mission([:end, :same], 1)
+  if each(true, false) { _ = state.predict_next() }
+  expect broken_rule(state, "director", after => release(edit after, 2))
+    == "a release starts where this build predicts"
 }

@@ -77,7 +77,10 @@ fn add_cleared(caller: http.SignedIn<Text>, request: http.Request, body: Cleared
       plan = with_findings(plan, findings)
       plan.open_poll(1, state.signed(:director))
       for position in findings.affected { plan.answer(1, :yes, none, state.signed(position)) }
-      if body.is_released { plan.release(1, true, false, state.signed(:director)) }
+      if body.is_released {
+        plan.release(1, true, false, start.craft, state.signed(:director))
+      }
+
       state.last_number += 1
       state.plans.insert(state.last_number, plan)
     } catch _ {

@@ -2030,3 +2030,38 @@ test "after any upgrade, a plan is released just if the commands lead to its sta
     }
   })
 }
+
+test "a report isn't retracted if it got a released plan past a specialist's no" with scenarios {
+  with_crew(crew => {
+    _ = create(
+      crew.controller,
+      `[{"at":0,"action":"point_earth"},{"at":590,"action":"point_sun"}]`,
+      600,
+    )
+    clear_idle(crew, 1)
+    _ = answer(crew.guidance, 1, 1)
+    expect release(crew.director, 1, 1).status() == 200
+
+    is_commanded = each(false, true)
+    _ = create(
+      crew.controller,
+      if is_commanded { `[{"at":0,"action":"point_sun"}]` } else { "[]" },
+      600,
+    )
+    clear_idle(crew, 2)
+    expect answer(crew.guidance, 2, 1, "no").status() == 200
+    _ = report(crew.controller, 600)
+    clear_idle(crew, 2, 2)
+    if is_commanded { _ = answer(crew.guidance, 2, 2) }
+    expect release(crew.director, 2, 2).status() == 200
+
+    everything = ["/plans/2", "/plans/2/release", "/telemetry", "/inbox"]
+    before = bodies(crew.guidance, everything)
+    reply = retract(crew.controller, 1)
+    if is_commanded {
+      expect reply.status() == 200
+    } else {
+      expect refusal(reply) == "409 released_since" and bodies(crew.guidance, everything) == before
+    }
+  })
+}

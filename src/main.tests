@@ -867,12 +867,14 @@ fn Attempt.act(self) -> Act {
   }
 }
 
-// A flat battery is soon full again, and a camera that's on stays so in every later plan.
+// A flat battery is soon full again, and a camera that's on stays so in every later plan. A slew
+// breaks no rule and leaves no trace, but affects guidance.
 table Reading | craft: Craft {
   nominal     | Craft {}
   flat        | Craft { battery_joules: 0 }
   heating     | Craft { heater_on: true }
   exposed     | Craft { camera_on: true }
+  slewing     | Craft { slew_seconds_left: 100 }
 }
 
 // A `Few` picks a plan. `attempt` is made by each position in turn, beginning with the one that's
@@ -1086,6 +1088,25 @@ test "the server agrees with the model as reports are retracted, before and afte
       :report(0, :flat),
     ]
     expect_agreement(crew, [:images, :idle, :cooling], moves)
+  })
+}
+
+test "the server agrees with the model on retracting a report that plans were released from" (
+  drafts: [Draft; 2],
+  truth: Reading,
+  mistake: Reading,
+) with scenarios {
+  set_time_limit(5m)
+  with_crew(crew => {
+    moves: List<Move> = [
+      :report(0, truth),
+      :report(0, mistake),
+      :release_next,
+      :release_next,
+      :retract,
+      :retract,
+    ]
+    expect_agreement(crew, drafts, moves)
   })
 }
 

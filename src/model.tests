@@ -151,7 +151,10 @@ pub fn Model.report(edit self, reported: Snapshot) -> List<Int>? {
 pub fn Model.retract(edit self, number: Int, by: Position) -> List<Int>? {
   if by is not :controller or number < 1 or number != @latest().number { return none }
   @reports[number - 1].is_retracted = true
-  if @agrees_with_released_plans() { return @settle_all() }
+  if @agrees_with_released_plans() and @has_every_yes_since(@reports[number - 1]) {
+    return @settle_all()
+  }
+
   @reports[number - 1].is_retracted = false
   none
 }
@@ -167,6 +170,19 @@ fn Model.agrees_with_released_plans(self) -> Bool {
   }
 
   @forecast_from(latest.reported) == expected
+}
+
+// As they'd now be flown, the plans released since this report affect only those who said yes.
+fn Model.has_every_yes_since(self, report: ModelReport) -> Bool {
+  for at, plan in @plans {
+    if not plan.is_released or plan.start_time < report.forecast.end.mission_time { continue }
+    (_, start) = @end_of(at)
+    if examine(plan.script, start).affected.any(it => plan.said_yes.get(it) != true) {
+      return false
+    }
+  }
+
+  true
 }
 
 pub fn Model.open_warnings(self) -> List<Warning> {

@@ -34,6 +34,7 @@ This is the answer that the program gives today.
 15. A retracted report's warnings are in no inbox, and block no release.
 16. A replaced admin can't seat or relieve anyone, and no start removes the last admin.
 17. Nothing is released from a start that this build wouldn't predict.
+18. No retraction leaves a plan released since that report affecting a position that gave it no yes.
 
 "The latest report" is the newest that isn't retracted.
 

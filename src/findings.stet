@@ -106,6 +106,18 @@ pub fn examine(script: Script, start: Craft) -> Findings {
   Findings { violations, affected, end: timeline.end }
 }
 
+// This is quicker than `examine`, since it only tests the rules of the other positions.
+pub fn affects_only(script: Script, start: Craft, positions: [Position]) -> Bool {
+  claim result == every position in examine(script, start).affected { positions.has(position) }
+
+  steps = script.step_through(start).steps
+  Position.all.all(position => positions.has(position) or not is_in_use(position, start))
+    and script.commands.all(command => positions.has(operator_of(command.action)))
+    and Rule.all.all(rule => {
+      positions.has(rule.owner) or not steps.any(step => rule.is_broken(step.before, step.action))
+    })
+}
+
 spec fn is_broken_in(steps: [Step], rule: Rule, second: Int) -> Bool {
   any step in steps {
     step.from <= second < step.until and rule.is_broken(step.before, step.action)

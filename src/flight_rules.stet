@@ -25,7 +25,7 @@ const camera_maximum = 40_000
 
 // Whether the rule is broken at any moment of one second. The second begins with the craft as
 // `before`, and with the action, if there is one.
-pub fn Rule.is_broken(self, before: Craft, action: Action?) -> Bool {
+pub inline fn Rule.is_broken(self, before: Craft, action: Action?) -> Bool {
   craft = if action is some(given) { before.obey(given) } else { before }
   match self {
     :low_battery => lowest_charge(craft) < battery_reserve

@@ -2,7 +2,7 @@
 import json { Json }
 import server/store
 import ./craft { Craft }
-import ./findings { examine, Findings }
+import ./findings { affects_only, examine, Findings }
 import ./position { Position, Signature }
 import ./script { Script }
 
@@ -321,6 +321,12 @@ pub fn Plan.strike_answer(edit self, position: Position) {
 // The affected positions that have said no, or nothing.
 pub fn Plan.holdouts(self) -> List<Position> {
   @findings.affected.filter(position => @answer_of(position)?.vote != :yes)
+}
+
+// Whether a released plan has a yes from each position that it would affect from this start.
+pub fn Plan.has_every_yes_from(self, start: Craft) -> Bool {
+  start == @start.craft
+    or affects_only(@script, start, Position.all.filter(it => @answer_of(it)?.vote == :yes))
 }
 
 // Until the preceding plan is released, the state that this one starts from could still change.

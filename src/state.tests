@@ -494,3 +494,54 @@ test "a release starts where this build predicts" {
   expect broken_rule(state, "director", after => release(edit after, 2))
     == "a release starts where this build predicts"
 }
+
+fn add_released(edit state: State, take plan: Plan) {
+  plan.open_poll(1, signed(:director))
+  for position in copy plan.findings.affected { plan.answer(1, :yes, none, signed(position)) }
+  number = state.add_plan(plan)
+  release(edit state, number)
+}
+
+test "after an upgrade, a retraction goes by whom this build would have polled" {
+  // The earlier build's slews took under ten seconds.
+  commands: List<Command> = [
+    Command { at: 0, action: :point_earth },
+    Command { at: 590, action: :point_sun },
+  ]
+  turns = Plan("turns", Script { duration: 600, commands }, Snapshot {}, signed(:controller))
+  var state = State {}
+  add_released(edit state, with_findings(turns, Findings { ..turns.findings, end: Craft {} }))
+  _ = state.add_report(Snapshot { mission_time: 600 }, signed(:controller))
+  add_released(edit state, idle_plan(state.start_of(2), 600))
+  expect retract(edit state) fails :released_since
+}
+
+test "only a plan that was released since a report can lack a yes because of it" {
+  var state = State {}
+  for craft in [Craft { slew_seconds_left: 100 }, Craft {}] {
+    _ = state.add_report(Snapshot { craft }, signed(:controller))
+  }
+
+  add_released(edit state, idle_plan(Snapshot {}, 600))
+  expect retract(edit state) fails :released_since
+
+  // An earlier build would have allowed that.
+  retraction = Retraction { reason: "Mistyped.", signed: signed(:controller), rechecked: [] }
+  expect state.reports.update(2, report => { report.retraction = retraction })
+  state.fallback = Fallback { report: 1, next_plan: 2 }
+  report_drain(edit state, 600)
+  add_released(edit state, idle_plan(state.start_of(2), 600))
+  retract(edit state)
+  expect state.latest_number() == 1
+}
+
+test "from another start, a plan needs a yes from the owner of a rule that it would break" {
+  // Only payload's equipment is used, but the camera would be too cold for thermal.
+  script = Script { duration: 9, commands: [Command { at: 1, action: :camera_on }] }
+  warm = Craft { pointing: :target, camera_millicelsius: 20_000 }
+  var state = State {}
+  add_released(edit state, Plan("look", script, Snapshot { craft: warm }, signed(:controller)))
+  for (camera_millicelsius, expected) in [(10_000, true), (-10_000, false)] {
+    expect state.plans.get(1)?.has_every_yes_from(Craft { ..warm, camera_millicelsius }) == expected
+  }
+}

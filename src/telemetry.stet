@@ -321,6 +321,19 @@ fn State.can_fall_back_to(self, origin: Origin, next_plan: Int) -> Bool {
   since.is_empty() or @safe_end_from(origin, next_plan) == @end_before(next_plan).craft
 }
 
+// Flown from this report, the plans from `first` up to `next_plan` affect only those who said yes.
+fn State.has_every_yes_from(self, report: Int, first: Int, next_plan: Int) -> Bool {
+  if first >= next_plan { return true }
+  reported = @reported_in(report)
+  var craft = @predict(report, first)
+  for row in @plans.all().from(first).before(next_plan) {
+    if not row.value().has_every_yes_from(craft) { return false }
+    craft = @fly_plan(row.key(), row.value(), reported, craft)
+  }
+
+  true
+}
+
 // Retracts the latest report, rechecks the plans whose start that changes, and returns the report.
 pub fn State.retract_report(edit self, number: Int, reason: Reason, by: Signature) -> Report {
   claim if fails { identical(self, old self) }
@@ -362,6 +375,7 @@ pub fn State.retract_report(edit self, number: Int, reason: Reason, by: Signatur
 
   (earlier, next_plan) = (@standing_before(number), @next_to_release())
   if not @can_fall_back_to(@origin_of(earlier), next_plan) { fail Refusal.released_since }
+  if not @has_every_yes_from(earlier, report.next_plan, next_plan) { fail Refusal.released_since }
 
   @fallback = Fallback { report: earlier, next_plan }
   report.retraction = Retraction { reason, signed: by, rechecked: @recheck_after(next_plan - 1) }

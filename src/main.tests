@@ -2086,3 +2086,29 @@ test "a report isn't retracted if it got a released plan past a specialist's no"
     }
   })
 }
+
+fn create_titled(by: TestClient, title: Str) -> Reply {
+  by.post("/plans", "\{\"title\":{json.quote(title)},\"duration\":60,\"commands\":[]}")
+}
+
+test "a new title can't be blank, or have a control character" with scenarios {
+  with_crew(crew => {
+    for title in ["   ", "\n", "a\u{0}", "two\nlines"] {
+      reply = create_titled(crew.controller, title)
+      expect reply.status() == 400 and reply.text_at("field") == "title"
+    }
+
+    created = create_titled(crew.controller, " Día 1 ")
+    expect created.status() == 201 and created.int_at("number") == 1
+    expect crew.power.get("/plans/1").text_at("title") == " Día 1 "
+  })
+}
+
+test "a plan that was saved with a blank title keeps it, and can be revised and released"
+    with scenarios {
+  after_upgrade([Cleared { title: "   ", duration: 60 }], crew => {
+    expect revise(crew.controller, 1, 1, "[]").int_at("revision") == 2
+    release_idle(crew, 1)
+    expect crew.power.get("/plans/1").text_at("title") == "   "
+  })
+}

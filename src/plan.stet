@@ -8,6 +8,11 @@ import ./script { Script }
 
 pub type Title = Text where 1 <= it.size <= 200
 
+// A title that an earlier build saved may break this.
+pub type NewTitle = Title
+  where not it.is_blank() and every byte in it.bytes { byte >= 0x20 and byte != 0x7f },
+    "must not be blank, or have a control character"
+
 pub type Reason = Text
   where it.size <= 2_000 and not it.is_blank(), "must have 1 to 2,000 bytes, and not be blank"
 
@@ -126,7 +131,7 @@ spec fn Plan.is_open_at(self, revision: Int) -> Bool { @released is none and rev
 pub Plan is store.Row
 pub Plan is Equal
 
-pub fn Plan.new(title: Title, script: Script, start: Snapshot, by: Signature) -> Plan {
+pub fn Plan.new(title: NewTitle, script: Script, start: Snapshot, by: Signature) -> Plan {
   claim if succeeds {
     result.script == script and result.start == start and result.is_freshly_checked()
   }

@@ -2,3 +2,6 @@
 pub fn with_findings(plan: Plan, findings: Findings) -> Plan {
   Plan { ..plan, findings, waivers: Map(), poll: none, released: none }
 }
+
+// The plan with a title that an earlier build might have taken.
+pub fn with_title(plan: Plan, title: Title) -> Plan { Plan { ..plan, title } }

@@ -10,7 +10,7 @@ import server/store
 import server/verbs { Verbs }
 import ./craft { Craft, Joules }
 import ./findings { Findings }
-import ./plan { Plan, Reason, Snapshot, Title, with_findings }
+import ./plan { Plan, Reason, Snapshot, Title, with_findings, with_title }
 import ./position { Position, Signature }
 import ./report { Report }
 import ./script { Commands, Length, Script }
@@ -71,7 +71,7 @@ fn add_cleared(caller: http.SignedIn<Text>, request: http.Request, body: Cleared
     }
 
     {
-      var plan = Plan(body.title, script, start, state.signed(:controller))
+      var plan = with_title(Plan("Survey", script, start, state.signed(:controller)), body.title)
       var findings = Findings { ..plan.findings, violations: [] }
       findings.end.battery_joules = body.end_joules
       plan = with_findings(plan, findings)

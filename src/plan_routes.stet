@@ -5,7 +5,7 @@ import server/http { Request, Response, SignedIn }
 import server/verbs { Verbs }
 import ./access
 import ./changes { change_plan }
-import ./plan { Plan, Title }
+import ./plan { NewTitle, Plan }
 import ./queries { Seen, Wanted }
 import ./refusals
 import ./reserve
@@ -61,7 +61,7 @@ fn script_of(duration: Length, commands: Commands) -> Script {
   Script { duration, commands }
 }
 
-data NewPlan is Json { title: Title, duration: Length, commands: Commands }
+data NewPlan is Json { title: NewTitle, duration: Length, commands: Commands }
 
 fn create(caller: SignedIn<Text>, request: Request, body: NewPlan) -> Response {
   script = script_of(body.duration, body.commands)

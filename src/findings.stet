@@ -111,6 +111,26 @@ pub fn affects_only(script: Script, start: Craft, positions: [Position]) -> Bool
   claim result == every position in examine(script, start).affected { positions.has(position) }
 
   steps = script.step_through(start).steps
+  spec violations = examine(script, start).violations
+  prove every violation in violations {
+    any step in steps { violation.rule.is_broken(step.before, step.action) }
+  } by {
+    prove covers(violations, violation.rule, violation.from)
+    prove script.breaks(start, violation.rule, violation.from)
+  }
+
+  prove every step in steps {
+    every rule: Rule {
+      if rule.is_broken(step.before, step.action) { covers(violations, rule, step.from) }
+    }
+  }
+
+  prove every position: Position {
+    has_equipment_in(position, script, start)
+      == (is_in_use(position, start)
+        or any command in script.commands { operator_of(command.action) == position })
+  }
+
   Position.all.all(position => positions.has(position) or not is_in_use(position, start))
     and script.commands.all(command => positions.has(operator_of(command.action)))
     and Rule.all.all(rule => {

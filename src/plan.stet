@@ -328,8 +328,15 @@ pub fn Plan.holdouts(self) -> List<Position> {
   @findings.affected.filter(position => @answer_of(position)?.vote != :yes)
 }
 
-// Whether a released plan has a yes from each position that it would affect from this start.
+// A released plan was polled from this start, or has a yes from each position that it would affect.
+pub spec fn Plan.is_agreed_from(self, start: Craft) -> Bool {
+  start == @start.craft
+    or every position in examine(@script, start).affected { @answer_of(position)?.vote == :yes }
+}
+
 pub fn Plan.has_every_yes_from(self, start: Craft) -> Bool {
+  claim result == @is_agreed_from(start)
+
   start == @start.craft
     or affects_only(@script, start, Position.all.filter(it => @answer_of(it)?.vote == :yes))
 }

@@ -5,6 +5,83 @@ part of state
 // Flown from `reported`, the plans before `next_plan` leave the craft like this.
 data Prediction { reported: Snapshot, next_plan: Int, craft: Craft }
 
+// Lives through every second from the report up to this plan.
+spec fn predicted(plans: Plans, reported: Snapshot, number: Int) -> Craft {
+  if number <= 1 { return reported.craft }
+  craft = predicted(plans, reported, number - 1)
+  plan = plans.row(number - 1) else return craft
+  after_plan(plan, reported, craft)
+}
+
+spec fn after_plan(plan: Plan, reported: Snapshot, craft: Craft) -> Craft {
+  flown = max(reported.mission_time - plan.start.mission_time, 0)
+  if flown >= plan.script.duration { return reported.craft }
+  plan.script.craft_between(craft, flown, plan.script.duration)
+}
+
+proof fn predicted_past_a_gap(plans: Plans, reported: Snapshot, from: Int, until: Int) {
+  require every number in from..until { plans.row(number) is none }
+  claim until < from or predicted(plans, reported, until) == predicted(plans, reported, from)
+  decreases until - from
+
+  if from < until { predicted_past_a_gap(plans, reported, from, until - 1) }
+}
+
+proof fn predicted_alike(was: Plans, plans: Plans, reported: Snapshot, until: Int) {
+  claim if every number in 1..until { identical(plans.row(number), was.row(number)) } {
+    predicted(plans, reported, until) == predicted(was, reported, until)
+  }
+
+  if until > 1 { predicted_alike(was, plans, reported, until - 1) }
+}
+
+// The unsaved tables are right about these plans, and only cover those that can't change.
+spec fn State.has_flights_of(self, plans: Plans, last_number: Int) -> Bool {
+  last_number >= 0
+    and (every number: Int { 1 <= number <= last_number or plans.row(number) is none })
+    and (every number: Int {
+      if @flown_ends.row(number) is some(end) {
+        plans.row(number) is some(plan)
+          and plan.is_released()
+          and end == plan.script.craft_at(plan.start.craft, plan.script.duration)
+      }
+    })
+    and every report: Int {
+      if @predictions.row(report) is some(known) {
+        known.next_plan <= last_number + 1
+          and known.craft == predicted(plans, known.reported, known.next_plan)
+          and every number in 1..known.next_plan { plans.row(number)?.is_released() != false }
+      }
+    }
+}
+
+// Unlike `is_valid`, this is true after an upgrade too, since those tables are empty at each start.
+spec fn State.has_right_flights(self) -> Bool { @has_flights_of(@plans, @last_number) }
+
+proof fn flights_stay_right(was: State, state: State) {
+  spec is_kept = state.last_number >= was.last_number and every number: Int {
+    identical(state.plans.row(number), was.plans.row(number))
+      or was.plans.row(number)?.is_released() == false
+      or (was.plans.row(number) is none and was.last_number < number <= state.last_number)
+  }
+
+  claim if state.has_flights_of(was.plans, was.last_number) and is_kept {
+    state.has_right_flights()
+  }
+
+  if state.has_flights_of(was.plans, was.last_number) and is_kept {
+    prove every report: Int {
+      if state.predictions.row(report) is some(known) {
+        known.craft == predicted(state.plans, known.reported, known.next_plan)
+      }
+    } by {
+      if state.predictions.row(report) is some(known) {
+        predicted_alike(was.plans, state.plans, known.reported, known.next_plan)
+      }
+    }
+  }
+}
+
 // What this report says, or how the mission begins if there's no such report.
 fn State.reported_in(self, report: Int) -> Snapshot {
   claim result == (@reports.row(report)?.reported else Snapshot {})
@@ -14,15 +91,30 @@ fn State.reported_in(self, report: Int) -> Snapshot {
 
 // Flies what's left of a released plan after the report.
 fn State.fly_plan(self, number: Int, plan: Plan, reported: Snapshot, craft: Craft) -> Craft {
+  claim if @has_right_flights() and identical(@plans.row(number), some(plan)) {
+    result == after_plan(plan, reported, craft)
+  }
+
   flown = reported.mission_time - plan.start.mission_time
   if flown >= plan.script.duration { return reported.craft }
-  if flown > 0 { return plan.script.rest_from(flown).step_through(craft).end }
+  if flown > 0 {
+    rest = plan.script.rest_from(flown)
+    proof script.rest_flies_alike(plan.script, rest, craft, flown, rest.duration)
+    return rest.step_through(craft).end
+  }
+
+  proof script.rest_flies_alike(plan.script, plan.script, craft, 0, plan.script.duration)
   if craft == plan.start.craft and @flown_ends.get(number) is some(end) { return end }
   plan.script.step_through(craft).end
 }
 
 // How far towards this plan the flight from a report is known already.
 fn State.known_prediction(self, report: Int, number: Int) -> Prediction {
+  claim result.reported == @reported_in(report) and result.next_plan <= max(number, 1)
+  claim if @has_right_flights() {
+    result.craft == predicted(@plans, result.reported, result.next_plan)
+  }
+
   reported = @reported_in(report)
   if @predictions.get(report) is some(known)
       and known.reported == reported
@@ -30,7 +122,8 @@ fn State.known_prediction(self, report: Int, number: Int) -> Prediction {
     return known
   }
 
-  for row in @plans.all().from(1).before(number).reversed() {
+  for row in @plans.all().before(number).reversed() {
+    prove identical(@plans.row(row.key()), some(row.value()))
     if row.value().end().mission_time <= reported.mission_time {
       return Prediction { reported, next_plan: row.key() + 1, craft: reported.craft }
     }
@@ -42,21 +135,41 @@ fn State.known_prediction(self, report: Int, number: Int) -> Prediction {
 // The state that this build reaches by flying from this report, or from the mission's start if it's
 // 0, through the plans before `number`.
 fn State.predict(self, report: Int, number: Int) -> Craft {
+  claim if @has_right_flights() { result == predicted(@plans, @reported_in(report), number) }
+
   known = @known_prediction(report, number)
   var craft = known.craft
+  spec var reached = known.next_plan
   for row in @plans.all().from(known.next_plan).before(number) {
+    invariant reached <= max(number, 1)
+    invariant if @has_right_flights() { craft == predicted(@plans, known.reported, reached) }
+    invariant every other: Int {
+      _rest.rows_left().has(other) == (reached <= other < number and @plans.row(other) is not none)
+    }
+
+    proof predicted_past_a_gap(@plans, known.reported, reached, row.key())
+    spec reached = row.key() + 1
     craft = @fly_plan(row.key(), row.value(), known.reported, craft)
   }
 
+  proof predicted_past_a_gap(@plans, known.reported, reached, number)
   craft
 }
 
 // The only state that the next plan may be released from. This keeps what it works out, so that it
 // only has to fly the plans that have been released since the last call.
 pub fn State.predict_next(edit self) -> Craft {
+  claim identical(self, State { ..old self, flown_ends: @flown_ends, predictions: @predictions })
+  claim if (old self).has_right_flights() {
+    @has_right_flights()
+      and result == predicted(@plans, @reported_in(@latest_number()), @next_to_release())
+  }
+
   next_plan = @next_to_release()
   last_flown = @flown_ends.all().reversed().limit(1).keys().first() else 0
   for row in @plans.all().after(last_flown).before(next_plan) {
+    invariant if (old self).has_right_flights() { @has_right_flights() }
+
     plan = row.value()
     @flown_ends.put(row.key(), plan.script.step_through(plan.start.craft).end)
   }

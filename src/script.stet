@@ -53,6 +53,32 @@ pub spec fn Script.craft_at(self, start: Craft, second: Int) -> Craft {
   }
 }
 
+// The same for a craft that's like `start` as second `from` begins.
+pub spec fn Script.craft_between(self, start: Craft, from: Int, second: Int) -> Craft {
+  decreases second - from
+
+  if second <= from { return start }
+  before = @craft_between(start, from, second - 1)
+  if @action_at(second - 1) is some(action) {
+    before.obey(action).coast(1)
+  } else {
+    before.coast(1)
+  }
+}
+
+pub proof fn rest_flies_alike(
+  script: Script,
+  rest: Script,
+  start: Craft,
+  from: Int,
+  seconds: Seconds,
+) {
+  require every later: Seconds { rest.action_at(later) == script.action_at(from + later) }
+  claim rest.craft_at(start, seconds) == script.craft_between(start, from, from + seconds)
+
+  if seconds > 0 { rest_flies_alike(script, rest, start, from, seconds - 1) }
+}
+
 pub spec fn Script.breaks(self, start: Craft, rule: Rule, second: Int) -> Bool {
   rule.is_broken(@craft_at(start, second), @action_at(second))
 }

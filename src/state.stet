@@ -9,6 +9,7 @@ import ./forecast { Forecast, Leg, Warning }
 import ./plan { Plan, Reason, Refusal, Snapshot }
 import ./position { Position, Signature }
 import ./report { Report, Retraction }
+import ./script
 
 pub const admin_role = 1
 
@@ -145,7 +146,7 @@ pub spec fn State.has_no_lapsed_answer(self) -> Bool {
 }
 
 pub proof fn new_state_is_valid() {
-  claim State {}.is_valid() and State {}.has_no_lapsed_answer()
+  claim State {}.is_valid() and State {}.has_no_lapsed_answer() and State {}.has_right_flights()
 }
 
 spec fn is_kept_or_struck(old_row: Plan?, row: Plan?, position: Position?) -> Bool {
@@ -358,6 +359,19 @@ pub State is saved_state.Stored {
       proved require if before.has_no_lapsed_answer() { is_crew_agreed }
       proved require if before.is_valid() and before.is_released_in_order() {
         after.is_released_in_order()
+      }
+
+      proof flights_stay_right(before, after)
+      proved require if before.has_right_flights() { after.has_right_flights() }
+      proved require if before.has_right_flights() {
+        every number: Int {
+          if plans.row(number) is some(plan)
+              and plan.is_released()
+              and before.plans.row(number)?.is_released() != true {
+            plan.start.craft
+              == predicted(before.plans, after.reported_in(after.latest_number()), number)
+          }
+        }
       }
     }
   }

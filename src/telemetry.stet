@@ -323,10 +323,35 @@ fn State.can_fall_back_to(self, origin: Origin, next_plan: Int) -> Bool {
 
 // Flown from this report, the plans from `first` up to `next_plan` affect only those who said yes.
 fn State.has_every_yes_from(self, report: Int, first: Int, next_plan: Int) -> Bool {
+  claim if @has_right_flights() {
+    result == every number in first..next_plan {
+      if @plans.row(number) is some(plan) {
+        plan.is_agreed_from(predicted(@plans, @reported_in(report), number))
+      }
+    }
+  }
+
   if first >= next_plan { return true }
   reported = @reported_in(report)
   var craft = @predict(report, first)
+  spec var reached = first
   for row in @plans.all().from(first).before(next_plan) {
+    invariant first <= reached
+    invariant if @has_right_flights() {
+      craft == predicted(@plans, reported, reached) and every number in first..reached {
+        if @plans.row(number) is some(plan) {
+          plan.is_agreed_from(predicted(@plans, reported, number))
+        }
+      }
+    }
+
+    invariant every number: Int {
+      _rest.rows_left().has(number)
+        == (reached <= number < next_plan and @plans.row(number) is not none)
+    }
+
+    proof predicted_past_a_gap(@plans, reported, reached, row.key())
+    spec reached = row.key() + 1
     if not row.value().has_every_yes_from(craft) { return false }
     craft = @fly_plan(row.key(), row.value(), reported, craft)
   }
@@ -344,7 +369,22 @@ pub fn State.retract_report(edit self, number: Int, reason: Reason, by: Signatur
       and (old self).can_fall_back_to(
         (old self).origin_of((old self).standing_before(number)),
         (old self).next_to_release(),
+      )
+      and (old self).has_every_yes_from(
+        (old self).standing_before(number),
+        (old self).origin_of(number).next_plan,
+        (old self).next_to_release(),
       ))
+
+  // Nobody is left with a plan that affects them, which the mistake kept them from being asked
+  // about.
+  claim if succeeds and (old self).has_right_flights() {
+    every since in result.next_plan..(old self).next_to_release() {
+      if (old @plans).row(since) is some(plan) {
+        plan.is_agreed_from(predicted(old @plans, @reported_in(@latest_number()), since))
+      }
+    }
+  }
 
   claim if succeeds {
     @reports.row(number) == result

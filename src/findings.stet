@@ -116,7 +116,6 @@ pub fn affects_only(script: Script, start: Craft, positions: [Position]) -> Bool
     any step in steps { violation.rule.is_broken(step.before, step.action) }
   } by {
     prove covers(violations, violation.rule, violation.from)
-    prove script.breaks(start, violation.rule, violation.from)
   }
 
   prove every step in steps {

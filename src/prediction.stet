@@ -27,14 +27,6 @@ proof fn predicted_past_a_gap(plans: Plans, reported: Snapshot, from: Int, until
   if from < until { predicted_past_a_gap(plans, reported, from, until - 1) }
 }
 
-proof fn predicted_alike(was: Plans, plans: Plans, reported: Snapshot, until: Int) {
-  claim if every number in 1..until { identical(plans.row(number), was.row(number)) } {
-    predicted(plans, reported, until) == predicted(was, reported, until)
-  }
-
-  if until > 1 { predicted_alike(was, plans, reported, until - 1) }
-}
-
 // The unsaved tables are right about these plans, and only cover those that can't change.
 spec fn State.has_flights_of(self, plans: Plans, last_number: Int) -> Bool {
   last_number >= 0
@@ -67,18 +59,6 @@ proof fn flights_stay_right(was: State, state: State) {
 
   claim if state.has_flights_of(was.plans, was.last_number) and is_kept {
     state.has_right_flights()
-  }
-
-  if state.has_flights_of(was.plans, was.last_number) and is_kept {
-    prove every report: Int {
-      if state.predictions.row(report) is some(known) {
-        known.craft == predicted(state.plans, known.reported, known.next_plan)
-      }
-    } by {
-      if state.predictions.row(report) is some(known) {
-        predicted_alike(was.plans, state.plans, known.reported, known.next_plan)
-      }
-    }
   }
 }
 

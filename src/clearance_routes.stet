@@ -96,10 +96,12 @@ fn answer(caller: SignedIn<Text>, request: Request, number: Int, body: NewAnswer
 }
 
 fn release(caller: SignedIn<Text>, request: Request, number: Int, body: Named) -> Response {
+  is_full = reserve.is_reached()
   database.write(request, caller, (state, tx) => {
     spec had_no_lapsed_answer = state.has_no_lapsed_answer()
     is_preceding_released = state.unreleased().all(other => other >= number)
     has_open_warnings = not state.open_warnings().is_empty()
+    if not is_full { state.remember_flights() }
     predicted = state.predict_next()
     released = change_plan(edit state, tx, number, (plan, by) => {
       plan.release(body.revision, is_preceding_released, has_open_warnings, predicted, by)

@@ -46,7 +46,7 @@ fn main() {
     accounts.set_admin_from_env()
 
     // This spares the first release from flying the whole mission.
-    _ = database.change(rules.no_caller(), (state, _) => state.predict_next()) catch e {
+    database.change(rules.no_caller(), (state, _) => state.remember_flights()) catch e {
       Log.line("the released plans' flights weren't kept, so releases may be slow: {e}")
     }
 

@@ -2112,3 +2112,10 @@ test "a plan that was saved with a blank title keeps it, and can be revised and 
     expect crew.power.get("/plans/1").text_at("title") == "   "
   })
 }
+
+test "a cleared plan needs no room to be released" with scenarios {
+  with_pass(crew => {
+    runtime.simulate_memory_shortage(true)
+    expect release(crew.director, 2, 1).status() == 200
+  })
+}

@@ -136,14 +136,19 @@ fn State.predict(self, report: Int, number: Int) -> Craft {
   craft
 }
 
-// The only state that the next plan may be released from. This keeps what it works out, so that it
-// only has to fly the plans that have been released since the last call.
-pub fn State.predict_next(edit self) -> Craft {
-  claim identical(self, State { ..old self, flown_ends: @flown_ends, predictions: @predictions })
-  claim if (old self).has_right_flights() {
-    @has_right_flights()
-      and result == predicted(@plans, @reported_in(@latest_number()), @next_to_release())
+// The only state that the next plan may be released from.
+pub fn State.predict_next(self) -> Craft {
+  claim if @has_right_flights() {
+    result == predicted(@plans, @reported_in(@latest_number()), @next_to_release())
   }
+
+  @predict(@latest_number(), @next_to_release())
+}
+
+// Flies the plans that have been released since the last call, so that `predict` needn't.
+pub fn State.remember_flights(edit self) {
+  claim identical(self, State { ..old self, flown_ends: @flown_ends, predictions: @predictions })
+  claim if (old self).has_right_flights() { @has_right_flights() }
 
   next_plan = @next_to_release()
   last_flown = @flown_ends.all().reversed().limit(1).keys().first() else 0
@@ -157,5 +162,4 @@ pub fn State.predict_next(edit self) -> Craft {
   latest = @latest_number()
   craft = @predict(latest, next_plan)
   @predictions.put(latest, Prediction { reported: @reported_in(latest), next_plan, craft })
-  craft
 }

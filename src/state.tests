@@ -490,7 +490,7 @@ test "a retraction after an upgrade keeps the end that a plan was released with"
 
 test "a release starts where this build predicts" {
   var state = older_mission([:end, :same], 1)
-  if each(true, false) { _ = state.predict_next() }
+  if each(true, false) { state.remember_flights() }
   expect broken_rule(state, "director", after => release(edit after, 2))
     == "a release starts where this build predicts"
 }

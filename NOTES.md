@@ -3,15 +3,10 @@
 ## Open questions for the owner
 This is the answer that the program gives today.
 
-- **May a report be retracted once a released plan depends on it?** No: that gets 409
-  `released_since`, after the other refusals. Say that a plan is released from a mistaken forecast,
-  and ends with 212,000 J where it would otherwise end full. After a retraction, rule 5 would start
-  the next plan from 212,000 J and rule 11 from a full battery, and rule 13 fixes the released plan.
-  So a retraction is refused just if the released commands, flown from the earlier report or the
-  mission's start, would end in another state, or break a rule in a second that has no waiver and
-  isn't in that report's forecast (rule 1). Only another report, for the same second or a later one,
-  corrects the mistake then. The alternative is a second exception to rule 5, by which a retraction
-  makes a forecast and warnings of its own.
+- **May plans and waivers stop at 70% of memory?** They do, though the store would take them up to
+  75%. Its own reserve is too small for a retraction with a long reason, a long no with an idempotency
+  key, or, at 64 MB, a withdrawal from a plan of 2,000 waivers. The alternative holds about 8% more
+  waivers, and refuses those.
 
 ## Rules that must always hold
 1. Every broken operating rule is found, and goes to the specialist who owns it.
@@ -86,4 +81,10 @@ This is the answer that the program gives today.
   waiver nor a yes, and never carries over to another report.
 - An open warning blocks only a release that would otherwise succeed, even if nobody holds its
   owner's position.
+- `report_needed` comes after every other refusal of a release, and ends no waiver or answer.
+- A retraction goes by the plans' saved ends to see how they'd end and what they'd break, and by this
+  build's flight to see whom they'd affect. The two only differ after an upgrade.
+- A title is blank if it has only Unicode spaces and zero-width characters, as a reason is.
+- `ADMIN_NAME` names an account whatever its case. A replaced admin's account can't be made an admin
+  again.
 - A preview's warnings have the number that the report would get.

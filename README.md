@@ -21,8 +21,14 @@ released until the latest report's warnings are all acknowledged. Warnings have 
 Any controller may *retract* a mistaken report. "The latest report" is the newest that isn't
 retracted, so the one before it counts again, with the acknowledgements that it had. It's too late
 once a released plan depends on the mistake: if the plans released since would end in another state
-without it, or break a rule with no waiver, the retraction gets 409 `released_since`. Send another
-report then, for the same second or a later one.
+without it, break a rule with no waiver, or affect a position that gave them no yes, the retraction
+gets 409 `released_since`. That doesn't recall the plan, or tell that specialist. Send another report
+then, for the same second or a later one. A mistyped time stands, so no report can be for an earlier one.
+
+After an upgrade that changes the spacecraft, released plans and forecasts keep the ends that the old
+build gave them. So a release gets 409 `report_needed` if this build, flying the released commands from
+the latest report or else the mission's start, wouldn't reach the plan's start. A new report ends that,
+and nothing else is blocked.
 
 ## Running it
 
@@ -89,7 +95,7 @@ A refused one stops no release, so tell the director. Then raise `STET_MEMORY`, 
 | `POST /join`, `/login` | anyone | `name`, `password`. Returns `id` and `token`. `POST /logout` ends the session |
 | `PUT /crew/:id` | admin | `position`. `DELETE` takes it away |
 | `GET /crew` | admin, crew | Who holds each position |
-| `POST /plans` | controller | `title`, `duration`, `commands`. Adds a plan after the last |
+| `POST /plans` | controller | `title`, `duration`, `commands`. Adds a plan after the last. The title can't be blank, or have a control character |
 | `GET /plans`, `/plans/:number` | crew | The plans, or one with its violations, waivers and poll |
 | `GET /plans/:number/steps` | crew | The spacecraft's state after each command |
 | `PUT /plans/:number` | controller, or the owner of a rule it breaks | `revision`, `duration`, `commands` |
@@ -170,7 +176,8 @@ a report or a preview in this way, are only tested.
 - Only a controller can retract, and only the latest report.
 - That's allowed just if no released plan depends on it. Flown from the earlier report's forecast (or
   the mission's start), the plans released since then have to end in the same state, and break no rule
-  in a second that has no waiver.
+  in a second that has no waiver. And if this build would then fly one of those released since the
+  retracted report from another start, it has to have a yes from each position that it would affect.
 - The report gains the reason and the signature, and is otherwise unchanged. A refusal changes nothing.
 - Just the plans whose start changes get a new revision, and `rechecked` has just those.
 
@@ -180,7 +187,7 @@ tested.
 **Proved of one plan**
 - Writing, revising, discarding, waiving, withdrawing, polling, answering and releasing are each
   allowed just when the position, the revision and the plan's stage are right, and for a release,
-  when the preceding plan is released and no warning is open.
+  when the preceding plan is released, no warning is open and its start is the predicted one.
 - A waiver is signed for the violation's owner, and waiving adds just that one, to the revision
   that was named. Nothing is polled or released with a violation that isn't waived.
 - A release is signed for the director, and has a yes from every affected position.
@@ -222,10 +229,11 @@ waiting plan this build's findings, starting from the saved end of the preceding
 changes no plan that's released, or whose start and findings are the same. That the server runs it, and
 that it leaves the reports alone, are only tested.
 
-Released plans and forecasts keep the ends that the old build gave them, so until there's a new report,
-waiting plans may follow from a state that this build wouldn't predict. The proofs above about stored
-starts, findings, the order of releases and which report counts begin from an empty store, and don't
-reach across such an upgrade.
+Until there's a new report, waiting plans may follow from a state that this build wouldn't predict. But
+whatever ends were saved, no route releases a plan unless it starts in the state that this build reaches
+by stepping through every second since the latest report, or the mission's start. That no other release
+gets `report_needed` is only tested. The proofs above about stored starts, findings, the order of
+releases and which report counts begin from an empty store, and don't reach across such an upgrade.
 
 **Proved of reading plans and reports:** someone without a position gets the same refusal, whatever is
 stored. That covers the one function through which the routes read them, and not writes or timing.
@@ -242,6 +250,9 @@ The crew's routes can read the store without it, and it's only tested that they 
   report.
 - That someone who has left isn't shown a plan or a report by repeating a write.
 - That a revision's reasons are removed along with it.
-- The limits on sizes, paging, and that one person holds each position apart from controller.
+- Who is an admin after each start, even one that's cut short, and that there's always one.
+- That the built server, with its memory full of plans and waivers, still saves a report, a retraction,
+  a no and a withdrawal.
+- The limits on sizes and titles, paging, and that one person holds each position apart from controller.
 - Races, crashes and a full disk, in simulation, and the largest plans and report, and its retraction,
   on the built server.

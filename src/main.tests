@@ -1873,6 +1873,7 @@ test "after any starts, the admins are just those whom the starts have left" (re
 }
 
 test "whatever fails as an admin is replaced, there's exactly one" with scenarios {
+  set_time_limit(2m)
   with_server(() => {
     first = log_in("admin")
     simulate(() => start_naming("second"))

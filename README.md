@@ -88,6 +88,9 @@ can't fit even so is refused whole, with 507 or 503:
 
 A refused one stops no release, so tell the director. Then raise `STET_MEMORY`, and send it again.
 
+These shares count buffers and pages of code too, which come and go by a few MB. So near 70%, a plan
+or a waiver may be saved just after another got 507.
+
 ## Routes
 
 | Route | Who | Body, and what it does |

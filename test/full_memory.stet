@@ -44,6 +44,7 @@ fn fill(owners: [web.Client], edit open: Deque<(Int, Int)>) {
   }
 }
 
+const max_fills = 5
 const first_revision = `{"revision":1}`
 const yes = `{"revision":1,"vote":"yes"}`
 const radio_left_on = `
@@ -90,11 +91,17 @@ fn main() {
     for id in 0..2 * count { open.push_back((number, id)) }
   }
 
+  // Memory includes buffers and pages of code, which come and go, so room can open between two
+  // requests. If a plan gets in that way, the server is filled again.
   owners = [guidance, payload]
-  fill(owners, edit in_large)
-  fill(owners, edit in_small)
+  for attempt in 1..=max_fills {
+    fill(owners, edit in_large)
+    fill(owners, edit in_small)
+    got = outcome(controller, "POST", "/plans", images(40))
+    if got == "507" { break }
+    if got != "201" or attempt == max_fills { panic("after fill {attempt}, a plan got {got}") }
+  }
 
-  check(controller, "POST", "/plans", images(40), "507")
   check(controller, "POST", "/telemetry", radio_left_on, "201")
   inbox = json.parse(comms.get("/inbox?limit=1").full_body())
   if inbox.at("warnings").json()

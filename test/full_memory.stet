@@ -2,6 +2,7 @@
 // filled its memory. A simulation has no memory limit, so it can't show this.
 import exec
 import json
+import tasks
 import web
 import ./driver { Command, enter, seat, send, start }
 
@@ -114,6 +115,13 @@ fn main() {
   no = json.object().put("revision", 1).put("vote", "no").put("note", "n".repeat(2_000)).finish()
   check(power, "POST", "/plans/2/answers", no, "200")
   check(director, "POST", "/plans/2/release", first_revision, "409 not_ready")
+
+  // An idle server gives back the memory that it works in. Small plans' waivers need little of that,
+  // so they can take its place, which leaves the server at its fullest.
+  for _ in 0..3 {
+    _ = tasks.sleep(1500ms)
+    fill(owners, edit in_small)
+  }
 
   // Each kind of bad news is sent at its largest, to a server that has just been filled again. An
   // idempotency key has to be saved too, and plan 74 has 2,000 waivers.

@@ -3,10 +3,10 @@
 ## Open questions for the owner
 This is the answer that the program gives today.
 
-- **May plans and waivers stop at 70% of memory?** They do, though the store would take them up to
-  75%. Its own reserve is too small for a retraction with a long reason, a long no with an idempotency
-  key, or, at 64 MB, a withdrawal from a plan of 2,000 waivers. The alternative holds about 8% more
-  waivers, and refuses those.
+- **May plans and waivers stop 5 MB short of 70% of memory?** They do, though the store would take them
+  up to 75%. Its own reserve is too small for a retraction with a long reason, a long no with an
+  idempotency key, or, at 64 MB, a withdrawal from a plan of 2,000 waivers. The alternative holds about
+  7% more on a large server, or up to 20% more at 64 MB, and refuses those.
 
 ## Rules that must always hold
 1. Every broken operating rule is found, and goes to the specialist who owns it.

@@ -77,19 +77,19 @@ names an ordinary account, or gives a new name a password that's too short. So c
 admin can log in and use `GET /crew`. A new `ADMIN_PASSWORD` alone changes nothing, so if the password
 leaks, replace the admin.
 
-**When memory is full.** At 70% of its limit (`STET_MEMORY`, or else the machine's), the server
-gives 507 to a new plan, a revision that adds commands, a waiver and a yes with a note. The rest is
-kept so that a report, a retraction, a no and a waiver's withdrawal are still saved. One of those that
-can't fit even so is refused whole, with 507 or 503:
+**When memory is full.** From 5 MB short of 70% of its limit (`STET_MEMORY`, or else the machine's),
+the server gives 507 to a new plan, a revision that adds commands, a waiver and a yes with a note. The
+rest is kept so that a report, a retraction, a no and a waiver's withdrawal are still saved. One of
+those that can't fit even so is refused whole, with 507 or 503:
 - While it's being made, it has the room that's left below 75%, or about 1.4% of the limit if that's
-  more. At 64 MB that's 3 MB at most, which is too little for a report or a retraction that rechecks
-  a dozen plans with 2,000 waivers each.
+  more. At 64 MB that's 3 to 8 MB, which may be too little for a report or a retraction that rechecks
+  many plans with 2,000 violations each. Below 48 MB, even a withdrawal from one may not fit.
 - From 75%, it can only add a few KB, and from about 77% nothing.
 
 A refused one stops no release, so tell the director. Then raise `STET_MEMORY`, and send it again.
 
-These shares count buffers and pages of code too, which come and go by a few MB. So near 70%, a plan
-or a waiver may be saved just after another got 507.
+These shares count buffers and pages of code too, which come and go by a few MB. So a plan or a waiver
+may be saved just after another got 507.
 
 ## Routes
 

@@ -92,8 +92,8 @@ fn main() {
     for id in 0..2 * count { open.push_back((number, id)) }
   }
 
-  // Memory includes buffers and pages of code, which come and go, so room can open between two
-  // requests. If a plan gets in that way, the server is filled again.
+  // Memory includes the store's buffers, which come and go, so room can open between two requests.
+  // If a plan gets in that way, the server is filled again.
   owners = [guidance, payload]
   for attempt in 1..=max_fills {
     fill(owners, edit in_large)
@@ -116,8 +116,8 @@ fn main() {
   check(power, "POST", "/plans/2/answers", no, "200")
   check(director, "POST", "/plans/2/release", first_revision, "409 not_ready")
 
-  // An idle server gives back the memory that it works in. Small plans' waivers need little of that,
-  // so they can take its place, which leaves the server at its fullest.
+  // An idle server gives back the memory that it works in. Small plans' waivers need little of
+  // that, so they can take its place, which leaves the server at its fullest.
   for _ in 0..3 {
     _ = tasks.sleep(1500ms)
     fill(owners, edit in_small)

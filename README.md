@@ -83,7 +83,7 @@ rest is kept so that a report, a retraction, a no and a waiver's withdrawal are 
 those that can't fit even so is refused whole, with 507 or 503:
 - While it's being made, it has the room that's left below 75%, or about 1.4% of the limit if that's
   more. At 64 MB that's 3 to 8 MB, which may be too little for a report or a retraction that rechecks
-  many plans with 2,000 violations each. Below 48 MB, even a withdrawal from one may not fit.
+  many plans with 2,000 violations each.
 - From 75%, it can only add a few KB, and from about 77% nothing.
 
 A refused one stops no release, so tell the director. Then raise `STET_MEMORY`, and send it again.

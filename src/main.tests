@@ -6,7 +6,7 @@ import tasks
 import server/access_test { Customer }
 import server/request_search
 import server/scenarios {
-  Reply, TestClient, anonymous, as_user, kill, set_disk_fault, start, stored_rows, wait,
+  anonymous, as_user, kill, Reply, set_disk_fault, start, stored_rows, TestClient, wait,
 }
 import server/two_worlds
 import server/verbs { Verbs }
@@ -19,29 +19,19 @@ import ./plan { Plan, Snapshot, with_findings }
 import ./position { Position }
 import ./script { Command, Commands, Script }
 import ./sunnier { Cleared, Reported }
-import ./views { CommandList, PlanView, ReportView, Task, WarningView }
-
-const admin_settings: List<Text> = ["ADMIN_NAME=admin", "ADMIN_PASSWORD=admin password"]
-
-fn with_server(scene: fn()) { scenarios.run(main, settings: admin_settings, scene) }
-
-data Person { id: Text, client: TestClient }
-
-fn enter(path: Str, name: Str) -> Person {
-  reply = anonymous().post(path, "name={name}&password={name}+password", :form)
-  Person { id: reply.text_at("id"), client: as_user(name).with_login(reply) }
+import ./views { CommandList, PlanView, ReportView, Task }
+import ./scenes/calls {
+  acknowledge, answer, assign, bodies, create, enter, join, log_in, open_poll, Person, preview,
+  refusal, release, report, retract, revise, snapshot, waive, waived, warnings,
+}
+import ./scenes/setup {
+  basis, clear_idle, Crew, early_camera, radio_pass, release_idle, seat, seat_crew, weak_battery,
+  with_crew, with_pass,
 }
 
-fn join(name: Str) -> Person { enter("/join", name) }
+pub const admin_settings: List<Text> = ["ADMIN_NAME=admin", "ADMIN_PASSWORD=admin password"]
 
-fn log_in(name: Str) -> TestClient { enter("/login", name).client }
-
-fn assign(by: TestClient, person: Person, position: Str) -> Reply {
-  by.put("/crew/{person.id}", "\{\"position\":\"{position}\"}")
-}
-
-// A refusal's status and code, as in "409 position_taken".
-fn refusal(reply: Reply) -> Text { "{reply.status()} {reply.text_at("error")}" }
+pub fn with_server(scene: fn()) { scenarios.run(main, settings: admin_settings, scene) }
 
 test "an admin assigns positions, and only controllers share one" with scenarios {
   with_server(() => {
@@ -73,47 +63,6 @@ test "the crew is listed for its members and the admin, until a member is reliev
     expect refusal(ann.client.get("/crew")) == "403 no_position"
     expect assign(admin, bo, "thermal").status() == 200
   })
-}
-
-data Crew {
-  admin: TestClient,
-  controller: TestClient,
-  director: TestClient,
-  power: TestClient,
-  thermal: TestClient,
-  guidance: TestClient,
-  payload: TestClient,
-}
-
-fn seat(admin: TestClient, name: Str, position: Str) -> TestClient {
-  person = join(name)
-  expect assign(admin, person, position).status() == 200
-  person.client
-}
-
-fn seat_crew() -> Crew {
-  admin = log_in("admin")
-  Crew {
-    admin,
-    controller: seat(admin, "cora", "controller"),
-    director: seat(admin, "dina", "director"),
-    power: seat(admin, "pia", "power"),
-    thermal: seat(admin, "theo", "thermal"),
-    guidance: seat(admin, "gus", "guidance"),
-    payload: seat(admin, "paul", "payload"),
-  }
-}
-
-fn with_crew(scene: fn(Crew)) { with_server(() => scene(seat_crew())) }
-
-// The camera comes on 600 seconds before it's warm, and the heater is left on.
-const early_camera = `
-  [{"at":0,"action":"heater_on"},{"at":1,"action":"point_target"},
-   {"at":400,"action":"camera_on"},{"at":1100,"action":"camera_off"}]
-  `
-
-fn create(by: TestClient, commands: Str, duration: Int = 1_200) -> Reply {
-  by.post("/plans", "\{\"title\":\"Survey\",\"duration\":{duration},\"commands\":{commands}}")
 }
 
 test "a plan is checked from where the preceding one ends" with scenarios {
@@ -164,19 +113,6 @@ test "commands have to be known, in order and inside the plan" with scenarios {
 
 // The same as `early_camera`, but it waits for the heater.
 fn warm_camera() -> Text { early_camera.replace("400", "1000") }
-
-fn revise(
-  by: TestClient,
-  number: Int,
-  revision: Int,
-  commands: Str,
-  duration: Int = 1_200,
-) -> Reply {
-  by.put(
-    "/plans/{number}",
-    "\{\"revision\":{revision},\"duration\":{duration},\"commands\":{commands}}",
-  )
-}
 
 test "a rule's owner may correct a plan, and other specialists may not" with scenarios {
   with_crew(crew => {
@@ -261,22 +197,6 @@ test "plans are listed in pages, and each can be stepped through" with scenarios
   })
 }
 
-fn waive(
-  by: TestClient,
-  number: Int,
-  revision: Int,
-  violation: Int,
-  reason: Str = "Within margins.",
-) -> Reply {
-  body = json.object().put("revision", revision).put("violation", violation).put("reason", reason)
-  by.post("/plans/{number}/waivers", body.finish())
-}
-
-fn waived(by: TestClient) -> List<Int> {
-  plans = by.get("/plans")
-  List.filled_by(plans.int_at("plans.size"), i => plans.int_at("plans.{i}.waived")).reversed()
-}
-
 test "only a rule's owner waives its violation, or withdraws the waiver" with scenarios {
   with_crew(crew => {
     _ = create(crew.controller, early_camera)
@@ -329,17 +249,6 @@ test "a discarded plan's reasons don't stay in the store" with scenarios {
     expect crew.controller.delete("/plans/1?revision=1").status() == 204
     expect stored_rows("reasons").size == 0
   })
-}
-
-fn open_poll(by: TestClient, number: Int, revision: Int) -> Reply {
-  by.post("/plans/{number}/poll", json.object().put("revision", revision).finish())
-}
-
-fn answer(by: TestClient, number: Int, revision: Int, vote: Str = "yes") -> Reply {
-  by.post(
-    "/plans/{number}/answers",
-    json.object().put("revision", revision).put("vote", vote).finish(),
-  )
 }
 
 test "the director polls the affected positions once every violation is waived" with scenarios {
@@ -406,16 +315,6 @@ test "an answer lapses when its giver leaves the position, and a waiver doesn't"
     expect not crew.power.get("/plans/1").contains(`"vote"`) and waived(crew.power) == [1]
     expect answer(theo.client, 1, 1).status() == 403
   })
-}
-
-fn release(by: TestClient, number: Int, revision: Int) -> Reply {
-  by.post("/plans/{number}/release", json.object().put("revision", revision).finish())
-}
-
-// Gets a plan that affects only power to where the director could release it.
-fn clear_idle(crew: Crew, number: Int, revision: Int = 1) {
-  expect open_poll(crew.director, number, revision).status() == 200
-  expect answer(crew.power, number, revision).status() == 200
 }
 
 test "release needs a yes from every affected position, and silence is a no" with scenarios {
@@ -544,7 +443,7 @@ fn create_unflagged(caller: http.SignedIn<Text>, request: http.Request) -> http.
   })
 }
 
-fn either_build() -> u8 {
+pub fn either_build() -> u8 {
   if Env.get("BUILD") == "old" {
     older_main() catch _ { return 1 }
     0
@@ -784,10 +683,6 @@ fn Draft.script(self) -> Script {
 }
 
 type Seated = Position where it is not :comms
-
-fn Crew.holder(self, position: Position) -> TestClient {
-  [@controller, @director, @power, @thermal, @guidance, @payload][Int(position)]
-}
 
 // Sends one request to both the server and the model, which have to agree on whether it's allowed.
 fn act_on_both(crew: Crew, edit model: Model, at: Int, revision: Int, by: Position, act: Act) {
@@ -1128,45 +1023,6 @@ fn expect_agreement(crew: Crew, drafts: [Draft], moves: [Move]) {
   }
 }
 
-fn snapshot(mission_time: Int, craft: Craft = Craft {}) -> Text {
-  json.encode(Snapshot { mission_time, craft })
-}
-
-fn report(by: TestClient, mission_time: Int, craft: Craft = Craft {}) -> Reply {
-  by.post("/telemetry", snapshot(mission_time, craft))
-}
-
-fn preview(by: TestClient, mission_time: Int, craft: Craft = Craft {}) -> Reply {
-  by.post("/telemetry/preview", snapshot(mission_time, craft))
-}
-
-// Each warning's report, rule, owner, plan, mission time and seconds.
-fn warnings(reply: Reply) -> List<Text> {
-  json.decode<List<WarningView>>(reply.json_at("warnings")).map(it => {
-    "{it.report} {it.rule} {it.owner} {it.plan} {it.mission_time} {it.seconds}"
-  })
-}
-
-const radio_pass = `
-  [{"at":0,"action":"point_earth"},{"at":120,"action":"radio_on"},
-   {"at":3000,"action":"radio_off"},{"at":3001,"action":"point_sun"}]
-  `
-
-// A radio pass has been released, and two idle plans after it have every yes. Comms is cleo.
-fn with_pass(scene: fn(Crew)) {
-  with_crew(crew => {
-    comms = seat(crew.admin, "cleo", "comms")
-    _ = create(crew.controller, radio_pass, 6_000)
-    for _ in 0..2 { _ = create(crew.controller, "[]", 600) }
-    for number in 1..=3 { clear_idle(crew, number) }
-    for specialist in [crew.guidance, comms] { _ = answer(specialist, 1, 1) }
-    expect release(crew.director, 1, 1).status() == 200
-    scene(crew)
-  })
-}
-
-const weak_battery = Craft { battery_joules: 450_000, pointing: :earth, radio_on: true }
-
 test "a report that's as predicted changes no plan" with scenarios {
   with_pass(crew => {
     craft = Craft { ..weak_battery, battery_joules: 607_200 }
@@ -1179,8 +1035,6 @@ test "a report that's as predicted changes no plan" with scenarios {
     expect release(crew.director, 2, 1).status() == 200
   })
 }
-
-fn bodies(by: TestClient, paths: [Str]) -> List<Text> { paths.map(path => by.get(path).body) }
 
 test "a weak battery is warned of, and rechecks just the plan whose start it changes"
     with scenarios {
@@ -1325,18 +1179,6 @@ test "reports are listed in pages, newest first" with scenarios {
       expect refusal(crew.power.get("/telemetry/{number}")) == "404 not_found"
     }
   })
-}
-
-fn acknowledge(
-  by: TestClient,
-  number: Int,
-  rule: Str,
-  note: Str = "We can live with it.",
-) -> Reply {
-  by.post(
-    "/telemetry/{number}/acknowledgements",
-    json.object().put("rule", rule).put("note", note).finish(),
-  )
 }
 
 test "a warning is in its owner's inbox, and blocks a release, until they acknowledge it"
@@ -1503,16 +1345,6 @@ test "someone who has left can't see a report again by repeating a request" with
   })
 }
 
-fn retract(by: TestClient, number: Int, reason: Str = "Mistyped.") -> Reply {
-  by.post("/telemetry/{number}/retraction", json.object().put("reason", reason).finish())
-}
-
-// A plan's revision, its cause, and the charge that it starts with.
-fn basis(crew: Crew, number: Int) -> (Int, Text, Int) {
-  plan = crew.power.get("/plans/{number}")
-  (plan.int_at("revision"), plan.text_at("cause"), plan.int_at("start.craft.battery_joules"))
-}
-
 test "any controller may retract a report with the wrong time, so that the true one is taken"
     with scenarios {
   with_pass(crew => {
@@ -1633,15 +1465,6 @@ test "a retraction has to be a controller's, of the latest report, with a reason
     expect refusal(retract(crew.director, 2)) == "403 wrong_position"
     expect crew.power.get("/telemetry/2").text_at("retraction.reason") == "Sent twice."
   })
-}
-
-// Releases a plan that affects only power, which waives whatever it breaks.
-fn release_idle(crew: Crew, number: Int) {
-  plan = crew.power.get("/plans/{number}")
-  revision = plan.int_at("revision")
-  for id in 0..plan.int_at("violations.size") { _ = waive(crew.power, number, revision, id) }
-  clear_idle(crew, number, revision)
-  expect release(crew.director, number, revision).status() == 200
 }
 
 test "a report isn't retracted if a released plan would carry its mistake into the next"

@@ -1,0 +1,88 @@
+// What scenes start from: a seated crew, sample plans, and shortcuts through clearance.
+import server/scenarios { TestClient }
+import ../craft { Craft }
+import ../main { with_server }
+import ../position { Position }
+import ./calls { answer, assign, create, join, log_in, open_poll, release, waive }
+
+pub data Crew {
+  admin: TestClient,
+  controller: TestClient,
+  director: TestClient,
+  power: TestClient,
+  thermal: TestClient,
+  guidance: TestClient,
+  payload: TestClient,
+}
+
+pub fn Crew.holder(self, position: Position) -> TestClient {
+  [@controller, @director, @power, @thermal, @guidance, @payload][Int(position)]
+}
+
+pub fn seat(admin: TestClient, name: Str, position: Str) -> TestClient {
+  person = join(name)
+  expect assign(admin, person, position).status() == 200
+  person.client
+}
+
+pub fn seat_crew() -> Crew {
+  admin = log_in("admin")
+  Crew {
+    admin,
+    controller: seat(admin, "cora", "controller"),
+    director: seat(admin, "dina", "director"),
+    power: seat(admin, "pia", "power"),
+    thermal: seat(admin, "theo", "thermal"),
+    guidance: seat(admin, "gus", "guidance"),
+    payload: seat(admin, "paul", "payload"),
+  }
+}
+
+pub fn with_crew(scene: fn(Crew)) { with_server(() => scene(seat_crew())) }
+
+// The camera comes on 600 seconds before it's warm, and the heater is left on.
+pub const early_camera = `
+  [{"at":0,"action":"heater_on"},{"at":1,"action":"point_target"},
+   {"at":400,"action":"camera_on"},{"at":1100,"action":"camera_off"}]
+  `
+
+pub const radio_pass = `
+  [{"at":0,"action":"point_earth"},{"at":120,"action":"radio_on"},
+   {"at":3000,"action":"radio_off"},{"at":3001,"action":"point_sun"}]
+  `
+
+pub const weak_battery = Craft { battery_joules: 450_000, pointing: :earth, radio_on: true }
+
+// Gets a plan that affects only power to where the director could release it.
+pub fn clear_idle(crew: Crew, number: Int, revision: Int = 1) {
+  expect open_poll(crew.director, number, revision).status() == 200
+  expect answer(crew.power, number, revision).status() == 200
+}
+
+// Releases a plan that affects only power, which waives whatever it breaks.
+pub fn release_idle(crew: Crew, number: Int) {
+  plan = crew.power.get("/plans/{number}")
+  revision = plan.int_at("revision")
+  for id in 0..plan.int_at("violations.size") { _ = waive(crew.power, number, revision, id) }
+  clear_idle(crew, number, revision)
+  expect release(crew.director, number, revision).status() == 200
+}
+
+// A radio pass has been released, and two idle plans after it have every yes. Comms is cleo.
+pub fn with_pass(scene: fn(Crew)) {
+  with_crew(crew => {
+    comms = seat(crew.admin, "cleo", "comms")
+    _ = create(crew.controller, radio_pass, 6_000)
+    for _ in 0..2 { _ = create(crew.controller, "[]", 600) }
+    for number in 1..=3 { clear_idle(crew, number) }
+    for specialist in [crew.guidance, comms] { _ = answer(specialist, 1, 1) }
+    expect release(crew.director, 1, 1).status() == 200
+    scene(crew)
+  })
+}
+
+// A plan's revision, its cause, and the charge that it starts with.
+pub fn basis(crew: Crew, number: Int) -> (Int, Text, Int) {
+  plan = crew.power.get("/plans/{number}")
+  (plan.int_at("revision"), plan.text_at("cause"), plan.int_at("start.craft.battery_joules"))
+}

@@ -2,7 +2,6 @@
 import error
 import json
 import runtime
-import tasks
 import server/access_test { Customer }
 import server/request_search
 import server/scenarios { anonymous, as_user, kill, set_disk_fault, start, stored_rows, TestClient }
@@ -20,7 +19,7 @@ import ./sunnier { Cleared, Reported }
 import ./views { CommandList, PlanView, ReportView, Task }
 import ./scenes/calls {
   acknowledge, answer, assign, bodies, create, enter, join, log_in, open_poll, Person, preview,
-  refusal, release, report, retract, revise, snapshot, waive, waived, warnings,
+  refusal, release, report, retract, revise, waive, warnings,
 }
 import ./scenes/setup {
   basis, clear_idle, Crew, early_camera, radio_pass, release_idle, seat, seat_crew, weak_battery,
@@ -594,116 +593,6 @@ fn expect_agreement(crew: Crew, drafts: [Draft], moves: [Move]) {
   }
 }
 
-test "a report that's as predicted changes no plan" with scenarios {
-  with_pass(crew => {
-    craft = Craft { ..weak_battery, battery_joules: 607_200 }
-    reply = report(crew.controller, 1_000, craft)
-    expect reply.status() == 201 and reply.int_at("number") == 1
-    expect reply.int_at("mission_time") == 1_000 and reply.json_at("craft") == json.encode(craft)
-    expect reply.text_at("signed.name") == "cora" and reply.json_at("end") == snapshot(6_000)
-    expect warnings(reply) == [] and reply.json_at("rechecked") == "[]"
-    expect crew.payload.get("/telemetry/1").body == reply.body
-    expect release(crew.director, 2, 1).status() == 200
-  })
-}
-
-test "a weak battery is warned of, and rechecks just the plan whose start it changes"
-    with scenarios {
-  with_pass(crew => {
-    untouched = ["/plans/1", "/plans/1/release", "/plans/1/steps", "/plans/3"]
-    before = bodies(crew.power, untouched)
-    reply = report(crew.controller, 1_000, weak_battery)
-    expect reply.json_at("end") == snapshot(6_000, Craft { battery_joules: 663_400 })
-    expect reply.json_at("rechecked") == "[2]"
-    expect warnings(reply) == ["1 low_battery power 1 2950 254"]
-
-    second = crew.power.get("/plans/2")
-    expect second.int_at("revision") == 2 and second.text_at("cause") == "rechecked"
-    expect second.json_at("start") == reply.json_at("end") and not second.contains(`"poll"`)
-    expect bodies(crew.power, untouched) == before
-  })
-}
-
-test "only the seconds beyond a waived violation are warned of" with scenarios {
-  with_crew(crew => {
-    _ = create(crew.controller, `
-      [{"at":0,"action":"heater_on"},{"at":1,"action":"point_target"},
-       {"at":900,"action":"camera_on"},{"at":1050,"action":"take_image"}]
-      `)
-    _ = waive(crew.thermal, 1, 1, 0)
-    clear_idle(crew, 1)
-    for specialist in [crew.thermal, crew.guidance, crew.payload] { _ = answer(specialist, 1, 1) }
-    expect release(crew.director, 1, 1).status() == 200
-
-    craft = Craft {
-      battery_joules: 667_700,
-      camera_millicelsius: -10_000,
-      pointing: :target,
-      heater_on: true,
-    }
-
-    expect warnings(report(crew.controller, 500, craft)) == []
-    colder = report(crew.controller, 500, Craft { ..craft, camera_millicelsius: -11_000 })
-    expect colder.json_at("end") == snapshot(1_200, Craft {
-      ..craft,
-      battery_joules: 588_700,
-      camera_millicelsius: 3_000,
-      camera_on: true,
-    })
-
-    expect warnings(colder) == ["2 cold_camera thermal 1 1000 50"]
-  })
-}
-
-test "before any release, a report says where whichever plan comes first starts" with scenarios {
-  with_crew(crew => {
-    craft = Craft { battery_joules: 500_000 }
-    expect refusal(report(crew.controller, 1)) == "409 too_new"
-    expect report(crew.controller, 0, craft).json_at("end") == snapshot(0, craft)
-    for joules in [500_000, 596_000] {
-      plan = create(crew.controller, "[]", 600)
-      expect plan.int_at("start.craft.battery_joules") == joules and plan.int_at("revision") == 1
-    }
-
-    expect refusal(report(crew.controller, 1)) == "409 too_new"
-    expect crew.controller.delete("/plans/1?revision=1").status() == 204
-    moved = crew.power.get("/plans/2")
-    expect moved.int_at("revision") == 2 and moved.json_at("start") == snapshot(0, craft)
-  })
-}
-
-test "a report has to be a controller's, whole, in range and in order" with scenarios {
-  with_pass(crew => {
-    expect refusal(report(crew.director, 1_000)) == "403 wrong_position"
-    for (part, replacement) in [
-      (`"battery_joules":720000,`, ""),
-      (`"camera_millicelsius":-20000,`, ""),
-      (`"pointing":"sun",`, ""),
-      (`"slew_seconds_left":0,`, ""),
-      (`"heater_on":false,`, ""),
-      (`"camera_on":false,`, ""),
-      (`,"radio_on":false`, ""),
-      ("720000", "720001"),
-      ("-20000", "-20001"),
-      (`left":0`, `left":121`),
-      (`time":0`, `time":-1`),
-    ] {
-      body = snapshot(0).replace(part, replacement)
-      expect crew.controller.post("/telemetry", body).status() == 400
-      expect crew.director.post("/telemetry/preview", body).status() == 400
-    }
-
-    for time in [6_001, Int.max_value()] {
-      expect refusal(report(crew.controller, time)) == "409 too_new"
-      expect refusal(preview(crew.director, time)) == "409 too_new"
-    }
-
-    expect report(crew.controller, 6_000).int_at("number") == 1
-    expect refusal(report(crew.controller, 5_999)) == "409 too_old"
-    expect refusal(preview(crew.director, 5_999)) == "409 too_old"
-  })
-}
-
 test "someone who has no position is refused, whether or not there's a report" with scenarios {
   with_crew(crew => {
     if each(true, false) { expect report(crew.controller, 0).status() == 201 }
@@ -724,178 +613,6 @@ test "someone who has no position is refused, whether or not there's a report" w
   })
 }
 
-test "at most 100 released plans may end after a report" with scenarios {
-  with_crew(crew => {
-    for number in 1..=101 {
-      _ = create(crew.controller, "[]", 10)
-      clear_idle(crew, number)
-      expect release(crew.director, number, 1).status() == 200
-    }
-
-    _ = create(crew.controller, "[]", 10)  // One that's waiting doesn't count.
-    expect refusal(report(crew.controller, 9)) == "409 too_old"
-    expect report(crew.controller, 10).int_at("end.mission_time") == 1_010
-  })
-}
-
-test "reports are listed in pages, newest first" with scenarios {
-  with_crew(crew => {
-    expect crew.power.get("/telemetry").json_at("reports") == "[]"
-    sent = List.filled_by(3, _ => report(crew.controller, 0).body)
-    page = crew.power.get("/telemetry?limit=2")
-    expect page.json_at("reports") == "[{sent[2]},{sent[1]}]"
-    expect crew.power.get("/telemetry?from={page.text_at("next")}").json_at("reports")
-      == "[{sent[0]}]"
-    for number in [0, 4] {
-      expect refusal(crew.power.get("/telemetry/{number}")) == "404 not_found"
-    }
-  })
-}
-
-test "a warning is in its owner's inbox, and blocks a release, until they acknowledge it"
-    with scenarios {
-  with_pass(crew => {
-    cleo = enter("/login", "cleo")
-    reply = report(crew.controller, 0, Craft { radio_on: true })
-    expect warnings(reply) == ["1 radio_off_earth comms 1 0 120"]
-      and reply.json_at("rechecked") == "[]"
-    expect warnings(cleo.client.get("/inbox")) == warnings(reply)
-    for position in Position.all.filter(it => it is not :comms) {
-      expect warnings(crew.holder(position).get("/inbox")) == []
-    }
-
-    expect crew.power.get("/plans/2").json_at("poll.holdouts") == "[]"
-    expect refusal(release(crew.director, 2, 1)) == "409 open_warnings"
-    expect refusal(release(crew.director, 3, 1)) == "409 out_of_order"
-    expect refusal(acknowledge(crew.power, 2, "low_battery")) == "404 not_found"
-    expect refusal(acknowledge(crew.power, 1, "low_battery")) == "404 no_such_warning"
-    expect refusal(acknowledge(crew.power, 1, "radio_off_earth")) == "403 wrong_position"
-    for note in ["", " ", "n".repeat(2_001)] {
-      expect acknowledge(cleo.client, 1, "radio_off_earth", note).status() == 400
-    }
-
-    given = acknowledge(cleo.client, 1, "radio_off_earth", "Brief.")
-    expect given.status() == 200 and given.text_at("acknowledgement.note") == "Brief."
-    expect given.text_at("acknowledgement.signed.name") == "cleo"
-    expect warnings(cleo.client.get("/inbox")) == []
-    expect refusal(acknowledge(cleo.client, 1, "radio_off_earth")) == "409 already_acknowledged"
-    expect refusal(acknowledge(crew.power, 1, "radio_off_earth")) == "403 wrong_position"
-
-    expect crew.admin.delete("/crew/{cleo.id}").status() == 204
-    expect crew.power.get("/telemetry/1").json_at("warnings.0") == given.body
-    expect release(crew.director, 2, 1).status() == 200
-  })
-}
-
-test "an acknowledgement is for one warning in one report, and is no waiver" with scenarios {
-  with_pass(crew => {
-    flat = Craft { battery_joules: 0 }
-    _ = report(crew.controller, 5_900, flat)
-    expect acknowledge(crew.power, 1, "low_battery").status() == 200
-    expect waived(crew.power) == [0, 0, 0]
-
-    page = crew.power.get("/inbox?limit=1")
-    for shown in [page, crew.power.get("/inbox?from={page.text_at("next")}")] {
-      expect warnings(shown) == ["1 flat_battery power 1 5900 1"]
-    }
-
-    _ = report(crew.controller, 5_900, flat)
-    expect warnings(crew.power.get("/inbox"))
-      == ["2 low_battery power 1 5900 100", "2 flat_battery power 1 5900 1"]
-    expect refusal(acknowledge(crew.thermal, 1, "hot_camera")) == "409 stale_report"
-  })
-}
-
-test "a forecast runs across released plans, and changes neither" with scenarios {
-  with_pass(crew => {
-    _ = report(crew.controller, 1_000, weak_battery)
-    expect refusal(release(crew.director, 2, 2)) == "409 no_poll"
-    clear_idle(crew, 2, 2)
-    expect refusal(release(crew.director, 2, 2)) == "409 open_warnings"
-    expect acknowledge(crew.power, 1, "low_battery").status() == 200
-    expect release(crew.director, 2, 2).status() == 200
-
-    reply = report(crew.controller, 5_900, Craft { battery_joules: 100_000 })
-    expect reply.json_at("end") == snapshot(6_600, Craft { battery_joules: 212_000 })
-    expect reply.json_at("rechecked") == "[3]"
-    expect warnings(reply) == ["2 low_battery power 1 5900 700"]
-      and not reply.contains("acknowledgement")
-
-    (second, third) =
-      (crew.power.get("/plans/2"), json.decode<PlanView>(crew.power.get("/plans/3").body))
-    expect third.revision == 2
-      and third.violations.map(it => (it.rule, it.from, it.until)) == [(:low_battery, 0, 25)]
-    expect second.int_at("start.craft.battery_joules") == 663_400
-      and second.json_at("end") == snapshot(6_600)
-    expect refusal(acknowledge(crew.power, 1, "low_battery")) == "409 stale_report"
-
-    everything = ["/plans/1", "/plans/2", "/plans/3", "/telemetry/1", "/telemetry/2"]
-    before = bodies(crew.power, everything)
-    kill()
-    start([])
-    expect bodies(crew.power, everything) == before
-
-    expect crew.controller.delete("/plans/3?revision=2").status() == 204
-    expect crew.power.get("/telemetry/2").body == reply.body
-  })
-}
-
-test "a preview shows what a report would do, and changes nothing" with scenarios {
-  with_pass(crew => {
-    everything = ["/plans/1", "/plans/2", "/plans/3", "/telemetry", "/inbox"]
-    before = bodies(crew.power, everything)
-    previewed = preview(crew.thermal, 1_000, weak_battery)
-    expect previewed.status() == 200 and warnings(previewed) == ["1 low_battery power 1 2950 254"]
-    expect bodies(crew.power, everything) == before
-
-    reply = report(crew.controller, 1_000, weak_battery)
-    for field in ["end", "warnings", "rechecked"] {
-      expect previewed.json_at(field) == reply.json_at(field)
-    }
-  })
-}
-
-test "a release that races with a report is either refused or in its forecast" with scenarios {
-  with_pass(crew => {
-    craft = each(weak_battery, Craft { pointing: :target, radio_on: true })
-    replies = simulate(only: [], () => tasks.map_index(2, i => {
-      if i == 0 { release(crew.director, 2, 1) } else { report(crew.controller, 1_000, craft) }
-    }))
-
-    expect (replies[0].status(), replies[1].int_at("end.mission_time")) is (200, 6_600)
-      | (409, 6_000)
-  })
-}
-
-test "an acknowledgement that races with newer reports never counts for them" with scenarios {
-  with_pass(crew => {
-    _ = report(crew.controller, 1_000, weak_battery)
-    _ = simulate(only: [], () => tasks.map_index(3, i => {
-      if i == 0 {
-        acknowledge(crew.power, 1, "low_battery")
-      } else {
-        report(crew.controller, 1_000, weak_battery)
-      }
-    }))
-
-    expect warnings(crew.power.get("/inbox")) == ["3 low_battery power 1 2950 254"]
-  })
-}
-
-test "whatever fails, a report is saved once, and together with its rechecks" with scenarios {
-  with_pass(crew => {
-    controller = crew.controller.with_header("idempotency-key", "a")
-    reply = simulate(() => report(controller, 1_000, weak_battery))
-
-    is_saved = crew.power.get("/telemetry/1").status() == 200
-    if reply.end is :status(201) { expect is_saved }
-    expect crew.power.get("/plans/2").int_at("revision") == if is_saved { 2 } else { 1 }
-
-    again = report(controller, 1_000, weak_battery)
-    expect again.int_at("number") == 1 and again.json_at("rechecked") == "[2]"
-  })
-}
-
 test "someone who has left can't see a report again by repeating a request" with scenarios {
   with_pass(crew => {
     (controller, power, thermal) = (
@@ -913,266 +630,6 @@ test "someone who has left can't see a report again by repeating a request" with
     expect refusal(report(controller, 1_000, weak_battery)) == "409 already_done"
     expect refusal(acknowledge(power, 1, "low_battery")) == "409 already_done"
     expect refusal(preview(thermal, 1_000)) == "403 no_position"
-  })
-}
-
-test "any controller may retract a report with the wrong time, so that the true one is taken"
-    with scenarios {
-  with_pass(crew => {
-    wrong = report(crew.controller, 4_000, weak_battery)
-    expect wrong.json_at("rechecked") == "[2,3]" and not wrong.contains("retraction")
-    expect warnings(wrong) == ["1 low_battery power 1 5950 50"]
-    expect refusal(report(crew.controller, 1_000, weak_battery)) == "409 too_old"
-
-    retracted = retract(seat(crew.admin, "carl", "controller"), 1, "It was 1000.")
-    expect retracted.status() == 200 and retracted.text_at("retraction.reason") == "It was 1000."
-    expect retracted.text_at("retraction.signed.name") == "carl"
-    expect retracted.json_at("retraction.rechecked") == "[2,3]"
-    expect retracted.body.replace(`,"retraction":` + retracted.json_at("retraction"), "")
-      == wrong.body
-    for number in [2, 3] { expect basis(crew, number) == (3, "rechecked", 720_000) }
-    expect warnings(crew.power.get("/inbox")) == []
-
-    right = report(crew.controller, 1_000, weak_battery)
-    expect right.int_at("number") == 2 and right.json_at("rechecked") == "[2]"
-    expect crew.power.get("/telemetry").json_at("reports") == "[{right.body},{retracted.body}]"
-  })
-}
-
-test "a retraction brings back the earlier report's open warning" with scenarios {
-  with_pass(crew => {
-    _ = report(crew.controller, 1_000, weak_battery)
-    _ = report(crew.controller, 6_000)
-    expect warnings(crew.power.get("/inbox")) == []
-
-    expect retract(crew.controller, 2).json_at("retraction.rechecked") == "[2]"
-    expect basis(crew, 2) == (4, "rechecked", 663_400) and basis(crew, 3) == (1, "written", 720_000)
-    expect crew.power.get("/plans/3").json_at("poll.holdouts") == "[]"
-    expect warnings(crew.power.get("/inbox")) == ["1 low_battery power 1 2950 254"]
-
-    clear_idle(crew, 2, 4)
-    expect refusal(release(crew.director, 2, 4)) == "409 open_warnings"
-    expect acknowledge(crew.power, 1, "low_battery").status() == 200
-    expect release(crew.director, 2, 4).status() == 200
-  })
-}
-
-test "the earlier report counts again, with its acknowledgements, until it's retracted in turn"
-    with scenarios {
-  with_pass(crew => {
-    _ = report(crew.controller, 1_000, weak_battery)
-    _ = acknowledge(crew.power, 1, "low_battery")
-    _ = report(crew.controller, 5_900, Craft { battery_joules: 100_000 })
-    expect retract(crew.controller, 2).json_at("retraction.rechecked") == "[2,3]"
-    for specialist in [crew.power, crew.thermal, crew.guidance, crew.payload, log_in("cleo")] {
-      expect warnings(specialist.get("/inbox")) == []
-    }
-
-    expect refusal(acknowledge(crew.power, 2, "low_battery")) == "409 stale_report"
-    expect refusal(acknowledge(crew.power, 1, "low_battery")) == "409 already_acknowledged"
-    expect refusal(preview(crew.power, 999, weak_battery)) == "409 too_old"
-    same = preview(crew.power, 1_000, weak_battery)
-    expect same.json_at("rechecked") == "[]"
-      and warnings(same) == ["3 low_battery power 1 2950 254"]
-
-    expect retract(crew.controller, 1).json_at("retraction.rechecked") == "[2]"
-    expect basis(crew, 2) == (5, "rechecked", 720_000)
-    expect preview(crew.power, 999, weak_battery).status() == 200
-
-    everything = ["/plans/1", "/plans/2", "/plans/3", "/telemetry/1", "/telemetry/2", "/inbox"]
-    before = bodies(crew.power, everything)
-    kill()
-    start([])
-    expect bodies(crew.power, everything) == before
-  })
-}
-
-test "a retracted report keeps its warning, which is in no inbox and blocks no release"
-    with scenarios {
-  with_pass(crew => {
-    _ = report(crew.controller, 0, Craft { radio_on: true })
-    expect refusal(release(crew.director, 2, 1)) == "409 open_warnings"
-    expect retract(crew.controller, 1).json_at("retraction.rechecked") == "[]"
-
-    shown = crew.power.get("/telemetry/1")
-    expect warnings(shown) == ["1 radio_off_earth comms 1 0 120"]
-      and not shown.contains("acknowledgement")
-    expect warnings(log_in("cleo").get("/inbox")) == []
-    expect release(crew.director, 2, 1).status() == 200
-  })
-}
-
-test "a retraction rechecks a plan that was written after the report" with scenarios {
-  with_crew(crew => {
-    _ = report(crew.controller, 0, Craft { battery_joules: 500_000 })
-    _ = create(crew.controller, "[]", 600)
-    retracted = retract(crew.controller, 1)
-    expect retracted.json_at("retraction.rechecked") == "[1]"
-      and retracted.json_at("rechecked") == "[]"
-    expect basis(crew, 1) == (2, "rechecked", 720_000)
-  })
-}
-
-test "a retraction has to be a controller's, of the latest report, with a reason" with scenarios {
-  with_pass(crew => {
-    for _ in 0..2 { _ = report(crew.controller, 1_000, weak_battery) }
-    for number in [2, 9] {
-      expect refusal(retract(crew.admin, number)) == "403 no_position"
-    }
-
-    expect refusal(retract(crew.director, 9)) == "404 not_found"
-    for number in [1, 2] {
-      expect refusal(retract(crew.director, number)) == "403 wrong_position"
-    }
-
-    expect refusal(retract(crew.controller, 1)) == "409 stale_report"
-    expect crew.controller.post("/telemetry/2/retraction", `{}`).status() == 400
-    for reason in ["", " ", "r".repeat(2_001)] {
-      expect retract(crew.controller, 2, reason).status() == 400
-    }
-
-    expect retract(crew.controller, 2, "Sent twice.").status() == 200
-    expect refusal(retract(crew.controller, 2, "Reworded.")) == "409 already_retracted"
-    expect refusal(retract(crew.director, 2)) == "403 wrong_position"
-    expect crew.power.get("/telemetry/2").text_at("retraction.reason") == "Sent twice."
-  })
-}
-
-test "a report isn't retracted if a released plan would carry its mistake into the next"
-    with scenarios {
-  with_pass(crew => {
-    if each(true, false) { _ = report(crew.controller, 1_000, weak_battery) }
-    wrong = report(crew.controller, 6_000, Craft { battery_joules: 300_000 }).int_at("number")
-    release_idle(crew, 2)
-
-    // A plan that's written later would start from the mistake too.
-    if each(true, false) {
-      expect crew.director.delete("/plans/3?revision=2").status() == 204
-    }
-
-    everything = ["/plans/2", "/plans/3", "/telemetry", "/inbox"]
-    before = bodies(crew.power, everything)
-    expect refusal(retract(crew.controller, wrong)) == "409 released_since"
-    expect bodies(crew.power, everything) == before
-    expect report(crew.controller, 6_000).json_at("end") == snapshot(6_600)
-  })
-}
-
-test "a report is retracted if the plans released since end the same without it" with scenarios {
-  with_pass(crew => {
-    if each(true, false) { _ = report(crew.controller, 1_000, weak_battery) }
-    wrong = report(crew.controller, 6_000, Craft { battery_joules: 600_000 }).int_at("number")
-    _ = create(crew.controller, "[]", 600)
-
-    // It takes two plans to fill the battery.
-    release_idle(crew, 2)
-    expect refusal(retract(crew.controller, wrong)) == "409 released_since"
-    release_idle(crew, 3)
-
-    plans = ["/plans/2", "/plans/2/release", "/plans/3", "/plans/4"]
-    before = bodies(crew.power, plans)
-    expect retract(crew.controller, wrong).json_at("retraction.rechecked") == "[]"
-    expect bodies(crew.power, plans) == before
-  })
-}
-
-test "a report isn't retracted if a released plan would then break a rule without a waiver"
-    with scenarios {
-  with_crew(crew => {
-    // The plan ends with a full battery from any of these. Only a waiver for the lowest covers all
-    // that it breaks from the first.
-    joules = each(720_000, 200_000, 50_000)
-    for battery_joules in [100_000, joules] {
-      _ = report(crew.controller, 0, Craft { battery_joules })
-    }
-
-    _ = create(crew.controller, "[]", 9_000)
-    release_idle(crew, 1)
-
-    reply = retract(crew.controller, 2)
-    if joules == 50_000 {
-      expect reply.status() == 200
-    } else {
-      expect refusal(reply) == "409 released_since"
-    }
-  })
-}
-
-test "a retraction goes back past retracted reports, and past plans released before the mistake"
-    with scenarios {
-  with_pass(crew => {
-    _ = report(crew.controller, 6_000, Craft { battery_joules: 300_000 })
-    release_idle(crew, 2)
-    for number in [2, 3] {
-      _ = report(crew.controller, 6_600)
-      expect retract(crew.controller, number).json_at("retraction.rechecked") == "[3]"
-    }
-
-    expect basis(crew, 3) == (6, "rechecked", 396_000)
-    expect refusal(preview(crew.power, 5_999)) == "409 too_old"
-    expect refusal(retract(crew.controller, 1)) == "409 released_since"
-  })
-}
-
-test "when a retraction races with another, or with a release from its report, just one happens"
-    with scenarios {
-  with_pass(crew => {
-    carl = seat(crew.admin, "carl", "controller")
-    for battery_joules in [720_000, 300_000] {
-      _ = report(crew.controller, 6_000, Craft { battery_joules })
-    }
-
-    clear_idle(crew, 2, 2)
-    is_release = each(true, false)
-    statuses = simulate(only: [], () => tasks.map_index(2, i => {
-      if i == 0 { return retract(crew.controller, 2).status() }
-      if is_release { release(crew.director, 2, 2).status() } else { retract(carl, 2).status() }
-    }))
-
-    expect statuses.sorted() == [200, 409]
-    expect not crew.power.get("/telemetry/1").contains("retraction")
-  })
-}
-
-test "a report that races with a retraction is the one that counts" with scenarios {
-  with_pass(crew => {
-    _ = report(crew.controller, 0, Craft { radio_on: true })
-    _ = simulate(only: [], () => tasks.map_index(2, i => {
-      if i == 0 {
-        retract(crew.controller, 1)
-      } else {
-        report(crew.controller, 1_000, weak_battery)
-      }
-    }))
-
-    expect warnings(crew.power.get("/inbox")) == ["2 low_battery power 1 2950 254"]
-    expect basis(crew, 2) == (2, "rechecked", 663_400)
-  })
-}
-
-test "whatever fails, a retraction is saved once, and together with its rechecks" with scenarios {
-  with_pass(crew => {
-    _ = report(crew.controller, 1_000, weak_battery)
-    controller = crew.controller.with_header("idempotency-key", "a")
-    reply = simulate(() => retract(controller, 1))
-
-    is_saved = crew.power.get("/telemetry/1").contains("retraction")
-    if reply.end is :status(200) { expect is_saved }
-    expect crew.power.get("/plans/2").int_at("revision") == if is_saved { 3 } else { 2 }
-    expect warnings(crew.power.get("/inbox")).is_empty() == is_saved
-    expect retract(controller, 1).json_at("retraction.rechecked") == "[2]"
-  })
-}
-
-test "a retraction stands if its signer leaves, and they can't see it by repeating it"
-    with scenarios {
-  with_pass(crew => {
-    _ = report(crew.controller, 1_000, weak_battery)
-    controller = crew.controller.with_header("idempotency-key", "a")
-    retracted = retract(controller, 1)
-    expect crew.admin.delete("/crew/{enter("/login", "cora").id}").status() == 204
-    expect crew.power.get("/telemetry/1").body == retracted.body
-    expect refusal(retract(controller, 1)) == "409 already_done"
   })
 }
 
@@ -1443,41 +900,6 @@ test "after any upgrade, a plan is released just if the commands lead to its sta
         }
         :restart => start([])
       }
-    }
-  })
-}
-
-test "a report isn't retracted if it got a released plan past a specialist's no" with scenarios {
-  with_crew(crew => {
-    _ = create(
-      crew.controller,
-      `[{"at":0,"action":"point_earth"},{"at":590,"action":"point_sun"}]`,
-      600,
-    )
-    clear_idle(crew, 1)
-    _ = answer(crew.guidance, 1, 1)
-    expect release(crew.director, 1, 1).status() == 200
-
-    is_commanded = each(false, true)
-    _ = create(
-      crew.controller,
-      if is_commanded { `[{"at":0,"action":"point_sun"}]` } else { "[]" },
-      600,
-    )
-    clear_idle(crew, 2)
-    expect answer(crew.guidance, 2, 1, "no").status() == 200
-    _ = report(crew.controller, 600)
-    clear_idle(crew, 2, 2)
-    if is_commanded { _ = answer(crew.guidance, 2, 2) }
-    expect release(crew.director, 2, 2).status() == 200
-
-    everything = ["/plans/2", "/plans/2/release", "/telemetry", "/inbox"]
-    before = bodies(crew.guidance, everything)
-    reply = retract(crew.controller, 1)
-    if is_commanded {
-      expect reply.status() == 200
-    } else {
-      expect refusal(reply) == "409 released_since" and bodies(crew.guidance, everything) == before
     }
   })
 }

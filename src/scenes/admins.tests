@@ -1,12 +1,12 @@
 // Who is an admin after each start.
 import server/scenarios { anonymous, as_user, start, TestClient }
-import ../main { admin_settings, either_build, with_server }
+import ../main { Build, with_builds, with_server }
 import ./calls { assign, create, enter, join, log_in, refusal }
 import ./setup { seat_crew, with_crew }
 
 // Restarts the server with this ADMIN_NAME, and the password that `enter` uses for it.
-fn start_naming(name: Str, build: Str = "new") {
-  start(["BUILD={build}", "ADMIN_NAME={name}", "ADMIN_PASSWORD={name} password"])
+fn start_naming(name: Str, build: Build = :current) {
+  start([build.setting(), "ADMIN_NAME={name}", "ADMIN_PASSWORD={name} password"])
 }
 
 // Only an admin gets as far as being told that there's no such member.
@@ -17,14 +17,14 @@ fn is_admin(client: TestClient) -> Bool {
 }
 
 test "a replaced admin keeps their position, and can't seat or relieve anyone" with scenarios {
-  scenarios.run(either_build, settings: admin_settings, () => {
+  with_builds(first: :current, () => {
     crew = seat_crew()
     (first, pia) = (enter("/login", "admin"), enter("/login", "pia"))
     expect assign(crew.admin, first, "controller").status() == 200
     written = create(crew.admin, "[]")
 
     // An earlier build would have saved them both as admins.
-    if each(false, true) { start_naming("second", "old") }
+    if each(false, true) { start_naming("second", :several_admins) }
     start_naming("second")
     for replaced in [crew.admin, log_in("admin")] {
       expect refusal(assign(replaced, pia, "comms")) == "403 forbidden"
@@ -64,20 +64,21 @@ table AdminName | text: Str {
   invalid       | "a/b"
 }
 
-data Restart { name: AdminName, has_good_password: Bool, is_old_build: Bool }
+type AdminBuild = Build where it is :current | :several_admins
+data Restart { name: AdminName, has_good_password: Bool, build: AdminBuild }
 type Restarts = List<Restart> where it.size <= 6
 
 test "after any starts, the admins are just those whom the starts have left" (restarts: Restarts)
     with scenarios {
   set_time_limit(2m)
-  scenarios.run(either_build, settings: admin_settings, () => {
+  with_builds(first: :current, () => {
     var sessions = Map<Text, TestClient>(), admins: List<Text> = ["admin"]
     sessions["admin"] = log_in("admin")
     sessions["ann"] = join("ann").client
-    for Restart { name, has_good_password, is_old_build } in restarts {
+    for Restart { name, has_good_password, build } in restarts {
       account = name.text.lower_ascii()
       start([
-        "BUILD={if is_old_build { "old" } else { "new" }}",
+        build.setting(),
         "ADMIN_NAME={name.text}",
         "ADMIN_PASSWORD={if has_good_password { "{account} password" } else { "short" }}",
       ])
@@ -87,7 +88,7 @@ test "after any starts, the admins are just those whom the starts have left" (re
         admins.push(account)
       }
 
-      if admins.has(account) and not is_old_build { admins = [account] }
+      if admins.has(account) and build is :current { admins = [account] }
       expect sessions.any((_, session) => is_admin(session))
       for member, session in sessions { expect is_admin(session) == admins.has(member) }
     }

@@ -4,7 +4,7 @@ import server/scenarios { kill, start }
 import ../craft { Craft }
 import ../findings { Violation }
 import ../forecast { model_forecast }
-import ../main { admin_settings, either_build }
+import ../main { Build, with_builds }
 import ../plan { Snapshot }
 import ../position { Position }
 import ../script { Commands, Script }
@@ -18,7 +18,7 @@ import ./setup { basis, clear_idle, Crew, radio_pass, release_idle, seat_crew }
 
 test "a plan that was cleared before a rule was added isn't released in breach of it"
     with scenarios {
-  scenarios.run(either_build, settings: admin_settings + ["BUILD=old"], () => {
+  with_builds(first: :no_cold_rule, () => {
     crew = seat_crew()
     expect crew.controller.post("/early-camera", "").status() == 201
     expect open_poll(crew.director, 1, 1).status() == 200
@@ -27,7 +27,7 @@ test "a plan that was cleared before a rule was added isn't released in breach o
     }
 
     kill()
-    start(["BUILD=new"])
+    start([Build.current.setting()])
     reply = release(crew.director, 1, 1)
     expect reply.status() == 409 and reply.text_at("error") == "stale_revision"
     expect crew.thermal.get("/inbox").text_at("plans.0.violations.0.rule") == "cold_camera"
@@ -36,7 +36,7 @@ test "a plan that was cleared before a rule was added isn't released in breach o
 
 // Plays the scene on this build, after the one in sunnier.tests has saved these plans.
 fn after_upgrade(plans: [Cleared], scene: fn(Crew)) {
-  scenarios.run(either_build, settings: admin_settings + ["BUILD=sunnier"], () => {
+  with_builds(first: :sunnier, () => {
     for at, name in ["cora", "dina", "pia", "theo", "gus", "paul", "cleo"] {
       _ = join(name).client.post("/seat", json.object().put("position", Position.all[at]).finish())
     }
@@ -46,7 +46,7 @@ fn after_upgrade(plans: [Cleared], scene: fn(Crew)) {
       expect sender.post("/cleared", json.encode(plan)).status() == 201
     }
 
-    start(["BUILD=new"])
+    start([Build.current.setting()])
     scene(Crew {
       admin: log_in("admin"),
       controller: log_in("cora"),

@@ -29,8 +29,6 @@ fn Draft.script(self) -> Script {
   Script { duration: if self is :short { 60 } else { 9_000 }, commands }
 }
 
-type Seated = Position where it is not :comms
-
 type Few = Int where 0 <= it <= 3
 type Attempt = revise(Draft) | discard | waive(Few) | withdraw(Few) | poll | answer(Bool) | release
 
@@ -62,11 +60,11 @@ table Reading | craft: Craft {
 // each report from the oldest, and so retracts one at most.
 type Move =
   | create(Draft)
-  | attempt(Few, Attempt, Seated)
+  | attempt(Few, Attempt, Position)
   | attempt_stale(Few, Attempt)
   | clear(Few)
   | release_next
-  | hand_over(Seated)
+  | hand_over(Position)
   | report(Few, Reading)
   | acknowledge(Few)
   | retract
@@ -161,7 +159,6 @@ fn retract_in_both(crew: Crew, edit model: Model, number: Int, by: Position) {
 }
 
 fn make_move(crew: Crew, edit model: Model, move: Move) {
-  seated = Position.all.filter(position => position is not :comms)
   match move {
     :create(draft) => create_in_both(crew, edit model, draft)
     :attempt(pick, attempt, first) => attempt_in_turn(
@@ -170,9 +167,10 @@ fn make_move(crew: Crew, edit model: Model, move: Move) {
       pick,
       0,
       attempt,
-      seated[Int(first)..] + seated[..Int(first)],
+      Position.all[Int(first)..] + Position.all[..Int(first)],
     )
-    :attempt_stale(pick, attempt) => attempt_in_turn(crew, edit model, pick, 1, attempt, seated)
+    :attempt_stale(pick, attempt) =>
+      attempt_in_turn(crew, edit model, pick, 1, attempt, Position.all)
     :clear(pick) => if not model.plans.is_empty() {
       clear(crew, edit model, pick % model.plans.size)
     }
@@ -196,14 +194,14 @@ fn make_move(crew: Crew, edit model: Model, move: Move) {
     :acknowledge(skipped) => for at, warning in model.latest().forecast.warnings {
       if at < skipped { continue }
       for number in Set.of([model.latest().number, model.reports.size - 1, model.reports.size]) {
-        for by in seated {
+        for by in Position.all {
           expect acknowledge(crew.holder(by), number, warning.rule.name).status() / 100
             == if model.acknowledge(number, warning.rule, by) { 2 } else { 4 }
         }
       }
     }
     :retract => for number in 0..=model.reports.size + 1 {
-      for by in seated.reversed() { retract_in_both(crew, edit model, number, by) }
+      for by in Position.all.reversed() { retract_in_both(crew, edit model, number, by) }
     }
     :crash => {
       kill()
@@ -270,7 +268,7 @@ fn expect_agreement(crew: Crew, drafts: [Draft], moves: [Move]) {
     expect crew.power.get("/plans").int_at("plans.size") == model.plans.size
     for plan in model.plans { expect_same_plan(crew, plan) }
     expect stored_rows("reasons").size == model.plans.sum(plan => plan.waived.size)
-    for position in [Position.power, :thermal, :guidance, :payload] {
+    for position in [Position.power, :thermal, :guidance, :payload, :comms] {
       expect_same_inbox(crew, model, position)
     }
   }

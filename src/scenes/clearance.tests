@@ -1,8 +1,8 @@
 // Waivers, polls, inboxes and releases.
 import tasks
 import server/scenarios { stored_rows, wait }
-import ./calls { answer, create, enter, open_poll, refusal, release, revise, waive, waived }
-import ./setup { clear_idle, early_camera, seat, with_crew }
+import ./calls { answer, create, open_poll, refusal, release, revise, waive, waived }
+import ./setup { clear_idle, early_camera, with_crew }
 
 test "only a rule's owner waives its violation, or withdraws the waiver" with scenarios {
   with_crew(crew => {
@@ -68,7 +68,7 @@ test "the director polls the affected positions once every violation is waived" 
     expect open_poll(crew.director, 1, 1).int_at("positions.size") == 4
     expect refusal(open_poll(crew.director, 1, 1)) == "409 poll_open"
 
-    for other in [crew.director, crew.controller, seat(crew.admin, "cleo", "comms")] {
+    for other in [crew.director, crew.controller, crew.comms] {
       expect refusal(answer(other, 1, 1)) == "403 not_polled"
     }
 
@@ -176,7 +176,7 @@ test "plans are released in order, as command lists that never change" with scen
       }
     }
 
-    expect crew.admin.delete("/crew/{enter("/login", "pia").id}").status() == 204
+    crew.relieve(:power)
     expect crew.payload.get("/plans/2/release").body == list.body
     expect crew.payload.get("/plans/2").body == plan.body
   })

@@ -49,6 +49,7 @@ test "an answer lapses when its giver leaves the position, and a waiver doesn't"
     expect crew.power.get("/plans/1").contains(`"vote"`)
 
     _ = if each(true, false) {
+      crew.relieve(:comms)
       assign(crew.admin, theo, "comms")
     } else {
       crew.admin.delete("/crew/{theo.id}")

@@ -4,9 +4,10 @@ import server/request_search
 import server/scenarios { anonymous, kill, start, TestClient }
 import server/two_worlds
 import ../craft { Craft }
+import ../position { Position }
 import ./calls {
-  acknowledge, answer, assign, create, enter, join, log_in, open_poll, preview, refusal, release,
-  report, retract, revise, waive,
+  acknowledge, answer, assign, create, join, log_in, open_poll, preview, refusal, release, report,
+  retract, revise, waive,
 }
 import ./setup { early_camera, seat, weak_battery, with_crew, with_pass }
 
@@ -50,9 +51,7 @@ test "someone who has left can't see a plan again by repeating a write" with sce
       expect first.status() / 100 == 2 and call.send().body == first.body
     }
 
-    for name in ["cora", "theo", "dina", "pia"] {
-      expect crew.admin.delete("/crew/{enter("/login", name).id}").status() == 204
-    }
+    for position in [Position.controller, :thermal, :director, :power] { crew.relieve(position) }
 
     kill()
     start([])
@@ -73,9 +72,7 @@ test "someone who has left can't see a report again by repeating a request" with
     expect report(controller, 1_000, weak_battery).status() == 201
     expect acknowledge(power, 1, "low_battery").status() == 200
     expect preview(thermal, 1_000).status() == 200
-    for name in ["cora", "pia", "theo"] {
-      _ = crew.admin.delete("/crew/{enter("/login", name).id}")
-    }
+    for position in [Position.controller, :power, :thermal] { crew.relieve(position) }
 
     expect refusal(report(controller, 1_000, weak_battery)) == "409 already_done"
     expect refusal(acknowledge(power, 1, "low_battery")) == "409 already_done"
@@ -120,12 +117,12 @@ fn set_up_customer(name: Str) -> Customer {
   }
 }
 
-fn with_seated_crew(scene: fn()) { with_crew(_ => scene()) }
-
 // With a position free, the access test would assign it, and then couldn't repeat that request.
-fn with_every_seat_taken(scene: fn()) {
+fn with_every_seat_taken(scene: fn()) { with_crew(_ => scene()) }
+
+fn with_comms_seat_free(scene: fn()) {
   with_crew(crew => {
-    _ = seat(crew.admin, "cleo", "comms")
+    crew.relieve(:comms)
     scene()
   })
 }
@@ -139,7 +136,7 @@ test "every route refuses someone who has no position" with scenarios {
 // a panic or gets a 500.
 test "no sequence of requests breaks a rule" (seed: request_search.Seed) with scenarios {
   set_time_limit(5m)
-  request_search.run(with_seated_crew, seed, set_up_customer)
+  request_search.run(with_comms_seat_free, seed, set_up_customer)
 }
 
 // This plays the scene with and without them, and compares all that the outsiders are sent. It
@@ -147,7 +144,7 @@ test "no sequence of requests breaks a rule" (seed: request_search.Seed) with sc
 test "someone who has no position can't tell that there's a plan or a report" with scenarios {
   set_time_limit(5m)
   two_worlds.run(
-    with_seated_crew,
+    with_comms_seat_free,
     worlds => {
       (admin, controller, stranger, leaver) =
         (log_in("admin"), log_in("cora"), join("sam"), join("lee"))

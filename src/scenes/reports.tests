@@ -6,8 +6,8 @@ import ../craft { Craft }
 import ../position { Position }
 import ../views { PlanView }
 import ./calls {
-  acknowledge, answer, bodies, create, enter, preview, refusal, release, report, snapshot, waive,
-  waived, warnings,
+  acknowledge, answer, bodies, create, preview, refusal, release, report, snapshot, waive, waived,
+  warnings,
 }
 import ./setup { clear_idle, weak_battery, with_crew, with_pass }
 
@@ -201,11 +201,10 @@ test "a preview shows what a report would do, and changes nothing" with scenario
 test "a warning is in its owner's inbox, and blocks a release, until they acknowledge it"
     with scenarios {
   with_pass(crew => {
-    cleo = enter("/login", "cleo")
     reply = report(crew.controller, 0, Craft { radio_on: true })
     expect warnings(reply) == ["1 radio_off_earth comms 1 0 120"]
       and reply.json_at("rechecked") == "[]"
-    expect warnings(cleo.client.get("/inbox")) == warnings(reply)
+    expect warnings(crew.comms.get("/inbox")) == warnings(reply)
     for position in Position.all.filter(it => it is not :comms) {
       expect warnings(crew.holder(position).get("/inbox")) == []
     }
@@ -217,17 +216,17 @@ test "a warning is in its owner's inbox, and blocks a release, until they acknow
     expect refusal(acknowledge(crew.power, 1, "low_battery")) == "404 no_such_warning"
     expect refusal(acknowledge(crew.power, 1, "radio_off_earth")) == "403 wrong_position"
     for note in ["", " ", "n".repeat(2_001)] {
-      expect acknowledge(cleo.client, 1, "radio_off_earth", note).status() == 400
+      expect acknowledge(crew.comms, 1, "radio_off_earth", note).status() == 400
     }
 
-    given = acknowledge(cleo.client, 1, "radio_off_earth", "Brief.")
+    given = acknowledge(crew.comms, 1, "radio_off_earth", "Brief.")
     expect given.status() == 200 and given.text_at("acknowledgement.note") == "Brief."
     expect given.text_at("acknowledgement.signed.name") == "cleo"
-    expect warnings(cleo.client.get("/inbox")) == []
-    expect refusal(acknowledge(cleo.client, 1, "radio_off_earth")) == "409 already_acknowledged"
+    expect warnings(crew.comms.get("/inbox")) == []
+    expect refusal(acknowledge(crew.comms, 1, "radio_off_earth")) == "409 already_acknowledged"
     expect refusal(acknowledge(crew.power, 1, "radio_off_earth")) == "403 wrong_position"
 
-    expect crew.admin.delete("/crew/{cleo.id}").status() == 204
+    crew.relieve(:comms)
     expect crew.power.get("/telemetry/1").json_at("warnings.0") == given.body
     expect release(crew.director, 2, 1).status() == 200
   })

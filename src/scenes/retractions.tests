@@ -3,8 +3,8 @@ import tasks
 import server/scenarios { kill, start }
 import ../craft { Craft }
 import ./calls {
-  acknowledge, answer, bodies, create, enter, log_in, preview, refusal, release, report, retract,
-  snapshot, warnings,
+  acknowledge, answer, bodies, create, preview, refusal, release, report, retract, snapshot,
+  warnings,
 }
 import ./setup { basis, clear_idle, release_idle, seat, weak_battery, with_crew, with_pass }
 
@@ -81,7 +81,7 @@ test "the earlier report counts again, with its acknowledgements, until it's ret
     _ = acknowledge(crew.power, 1, "low_battery")
     _ = report(crew.controller, 5_900, Craft { battery_joules: 100_000 })
     expect retract(crew.controller, 2).json_at("retraction.rechecked") == "[2,3]"
-    for specialist in [crew.power, crew.thermal, crew.guidance, crew.payload, log_in("cleo")] {
+    for specialist in [crew.power, crew.thermal, crew.guidance, crew.payload, crew.comms] {
       expect warnings(specialist.get("/inbox")) == []
     }
 
@@ -114,7 +114,7 @@ test "a retracted report keeps its warning, which is in no inbox and blocks no r
     shown = crew.power.get("/telemetry/1")
     expect warnings(shown) == ["1 radio_off_earth comms 1 0 120"]
       and not shown.contains("acknowledgement")
-    expect warnings(log_in("cleo").get("/inbox")) == []
+    expect warnings(crew.comms.get("/inbox")) == []
     expect release(crew.director, 2, 1).status() == 200
   })
 }
@@ -136,7 +136,7 @@ test "a retraction stands if its signer leaves, and they can't see it by repeati
     _ = report(crew.controller, 1_000, weak_battery)
     controller = crew.controller.with_header("idempotency-key", "a")
     retracted = retract(controller, 1)
-    expect crew.admin.delete("/crew/{enter("/login", "cora").id}").status() == 204
+    crew.relieve(:controller)
     expect crew.power.get("/telemetry/1").body == retracted.body
     expect refusal(retract(controller, 1)) == "409 already_done"
   })

@@ -3,7 +3,18 @@ import server/scenarios { TestClient }
 import ../craft { Craft }
 import ../main { with_server }
 import ../position { Position }
-import ./calls { answer, assign, create, join, log_in, open_poll, release, waive }
+import ./calls { answer, assign, create, enter, join, log_in, open_poll, release, waive }
+
+// The account that holds each position in a `Crew`.
+pub table name_of(position: Position) -> Str {
+  :controller => "cora"
+  :director   => "dina"
+  :power      => "pia"
+  :thermal    => "theo"
+  :guidance   => "gus"
+  :payload    => "paul"
+  :comms      => "cleo"
+}
 
 pub data Crew {
   admin: TestClient,
@@ -13,10 +24,24 @@ pub data Crew {
   thermal: TestClient,
   guidance: TestClient,
   payload: TestClient,
+  comms: TestClient,
+}
+
+pub fn Crew.new(admin: TestClient, holder: fn(Position) -> TestClient) -> Crew {
+  Crew {
+    admin,
+    controller: holder(:controller),
+    director: holder(:director),
+    power: holder(:power),
+    thermal: holder(:thermal),
+    guidance: holder(:guidance),
+    payload: holder(:payload),
+    comms: holder(:comms),
+  }
 }
 
 pub fn Crew.holder(self, position: Position) -> TestClient {
-  [@controller, @director, @power, @thermal, @guidance, @payload][Int(position)]
+  [@controller, @director, @power, @thermal, @guidance, @payload, @comms][Int(position)]
 }
 
 pub fn seat(admin: TestClient, name: Str, position: Str) -> TestClient {
@@ -27,15 +52,12 @@ pub fn seat(admin: TestClient, name: Str, position: Str) -> TestClient {
 
 pub fn seat_crew() -> Crew {
   admin = log_in("admin")
-  Crew {
-    admin,
-    controller: seat(admin, "cora", "controller"),
-    director: seat(admin, "dina", "director"),
-    power: seat(admin, "pia", "power"),
-    thermal: seat(admin, "theo", "thermal"),
-    guidance: seat(admin, "gus", "guidance"),
-    payload: seat(admin, "paul", "payload"),
-  }
+  Crew(admin, position => seat(admin, name_of(position), position.name))
+}
+
+// Takes the position from the account that `name_of` gives.
+pub fn Crew.relieve(self, position: Position) {
+  expect @admin.delete("/crew/{enter("/login", name_of(position)).id}").status() == 204
 }
 
 pub fn with_crew(scene: fn(Crew)) { with_server(() => scene(seat_crew())) }
@@ -68,14 +90,13 @@ pub fn release_idle(crew: Crew, number: Int) {
   expect release(crew.director, number, revision).status() == 200
 }
 
-// A radio pass has been released, and two idle plans after it have every yes. Comms is cleo.
+// A radio pass has been released, and two idle plans after it have every yes.
 pub fn with_pass(scene: fn(Crew)) {
   with_crew(crew => {
-    comms = seat(crew.admin, "cleo", "comms")
     _ = create(crew.controller, radio_pass, 6_000)
     for _ in 0..2 { _ = create(crew.controller, "[]", 600) }
     for number in 1..=3 { clear_idle(crew, number) }
-    for specialist in [crew.guidance, comms] { _ = answer(specialist, 1, 1) }
+    for specialist in [crew.guidance, crew.comms] { _ = answer(specialist, 1, 1) }
     expect release(crew.director, 1, 1).status() == 200
     scene(crew)
   })

@@ -14,7 +14,7 @@ import ./calls {
   acknowledge, answer, create, join, log_in, open_poll, refusal, release, report, retract, revise,
   waive, warnings,
 }
-import ./setup { basis, clear_idle, Crew, radio_pass, release_idle, seat_crew }
+import ./setup { basis, clear_idle, Crew, name_of, radio_pass, release_idle, seat_crew }
 
 test "a plan that was cleared before a rule was added isn't released in breach of it"
     with scenarios {
@@ -37,8 +37,9 @@ test "a plan that was cleared before a rule was added isn't released in breach o
 // Plays the scene on this build, after the one in sunnier.tests has saved these plans.
 fn after_upgrade(plans: [Cleared], scene: fn(Crew)) {
   with_builds(first: :sunnier, () => {
-    for at, name in ["cora", "dina", "pia", "theo", "gus", "paul", "cleo"] {
-      _ = join(name).client.post("/seat", json.object().put("position", Position.all[at]).finish())
+    for position in Position.all {
+      holder = join(name_of(position)).client
+      _ = holder.post("/seat", json.object().put("position", position).finish())
     }
 
     sender = join("sam").client
@@ -47,15 +48,7 @@ fn after_upgrade(plans: [Cleared], scene: fn(Crew)) {
     }
 
     start([Build.current.setting()])
-    scene(Crew {
-      admin: log_in("admin"),
-      controller: log_in("cora"),
-      director: log_in("dina"),
-      power: log_in("pia"),
-      thermal: log_in("theo"),
-      guidance: log_in("gus"),
-      payload: log_in("paul"),
-    })
+    scene(Crew(log_in("admin"), position => log_in(name_of(position))))
   })
 }
 

@@ -1,5 +1,6 @@
-// A plain model of clearance, written from NOTES.md and README.md, for main.tests to compare the
-// server with. It shares only the checker, which findings.tests compares with a model of its own.
+// A plain model of clearance, written from NOTES.md and README.md, which scenes/agreement.tests
+// compares the server with. It shares only the checker, which findings.tests compares with a model
+// of its own.
 import ./craft { Craft }
 import ./findings { examine, Findings }
 import ./flight_rules { Rule }

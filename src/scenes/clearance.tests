@@ -2,7 +2,7 @@
 import tasks
 import server/scenarios { stored_rows, wait }
 import ./calls { answer, create, open_poll, refusal, release, revise, waive, waived }
-import ./setup { clear_idle, early_camera, with_crew }
+import ./setup { early_camera, poll_for_yes, with_crew }
 
 test "only a rule's owner waives its violation, or withdraws the waiver" with scenarios {
   with_crew(crew => {
@@ -157,8 +157,8 @@ test "plans are released in order, as command lists that never change" with scen
   with_crew(crew => {
     _ = create(crew.controller, "[]", 500)
     _ = create(crew.controller, `[{"at":7,"action":"point_earth"}]`)
-    for number in 1..=2 { clear_idle(crew, number) }
-    _ = answer(crew.guidance, 2, 1)
+    poll_for_yes(crew, 1)
+    poll_for_yes(crew, 2, from: [:power, :guidance])
     expect refusal(release(crew.director, 2, 1)) == "409 out_of_order"
     for number in 1..=2 { expect release(crew.director, number, 1).status() == 200 }
 
@@ -186,7 +186,7 @@ test "plans are released in order, as command lists that never change" with scen
 test "when a release races with a no or a revision, exactly one of them happens" with scenarios {
   with_crew(crew => {
     _ = create(crew.controller, "[]")
-    clear_idle(crew, 1)
+    poll_for_yes(crew, 1)
     is_vote = each(true, false)
     statuses = simulate(only: [], () => tasks.map_index(2, i => {
       if i == 0 { return release(crew.director, 1, 1).status() }
@@ -216,7 +216,7 @@ test "whatever fails, a release is kept, and a revision is saved together with i
     with scenarios {
   with_crew(crew => {
     for _ in 0..3 { _ = create(crew.controller, "[]") }
-    for number in 1..=3 { clear_idle(crew, number) }
+    for number in 1..=3 { poll_for_yes(crew, number) }
     send = [
       crew.director.with_header("idempotency-key", "a"),
       crew.controller.with_header("idempotency-key", "b"),

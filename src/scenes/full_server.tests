@@ -2,7 +2,7 @@
 import runtime
 import server/scenarios { kill, set_disk_fault, start }
 import ./calls { bodies, create, refusal, release, report, waive }
-import ./setup { clear_idle, early_camera, weak_battery, with_crew, with_pass }
+import ./setup { early_camera, poll_for_yes, weak_battery, with_crew, with_pass }
 
 test "a full server refuses a plan, but still answers a repeat, and gives other refusals first"
     with scenarios {
@@ -41,7 +41,7 @@ test "a cleared plan needs no room to be released" with scenarios {
 test "a start with nothing to recheck keeps a plan cleared, even on a full disk" with scenarios {
   with_crew(crew => {
     _ = create(crew.controller, "[]")
-    clear_idle(crew, 1)
+    poll_for_yes(crew, 1)
     cleared = crew.power.get("/plans/1").body
 
     kill()

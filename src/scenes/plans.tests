@@ -3,7 +3,7 @@ import json
 import tasks
 import server/scenarios { Reply, TestClient }
 import ./calls { create, join, refusal, release, revise }
-import ./setup { clear_idle, early_camera, with_crew }
+import ./setup { early_camera, poll_for_yes, with_crew }
 
 test "a plan is checked from where the preceding one ends" with scenarios {
   with_crew(crew => {
@@ -72,7 +72,7 @@ test "at most 100 plans wait for release" with scenarios {
   with_crew(crew => {
     for _ in 0..100 { expect create(crew.controller, "[]").status() == 201 }
     expect refusal(create(crew.controller, "[]")) == "409 too_many_plans"
-    clear_idle(crew, 1)
+    poll_for_yes(crew, 1)
     _ = release(crew.director, 1, 1)
     expect create(crew.controller, "[]").status() == 201
   })

@@ -6,10 +6,9 @@ import ../craft { Craft }
 import ../position { Position }
 import ../views { PlanView }
 import ./calls {
-  acknowledge, answer, bodies, create, preview, refusal, release, report, snapshot, waive, waived,
-  warnings,
+  acknowledge, bodies, create, preview, refusal, release, report, snapshot, waive, waived, warnings,
 }
-import ./setup { clear_idle, weak_battery, with_crew, with_pass }
+import ./setup { poll_for_yes, weak_battery, with_crew, with_pass }
 
 test "a report that's as predicted changes no plan" with scenarios {
   with_pass(crew => {
@@ -48,8 +47,7 @@ test "only the seconds beyond a waived violation are warned of" with scenarios {
        {"at":900,"action":"camera_on"},{"at":1050,"action":"take_image"}]
       `)
     _ = waive(crew.thermal, 1, 1, 0)
-    clear_idle(crew, 1)
-    for specialist in [crew.thermal, crew.guidance, crew.payload] { _ = answer(specialist, 1, 1) }
+    poll_for_yes(crew, 1, from: [:power, :thermal, :guidance, :payload])
     expect release(crew.director, 1, 1).status() == 200
 
     craft = Craft {
@@ -93,7 +91,7 @@ test "a forecast runs across released plans, and changes neither" with scenarios
   with_pass(crew => {
     _ = report(crew.controller, 1_000, weak_battery)
     expect refusal(release(crew.director, 2, 2)) == "409 no_poll"
-    clear_idle(crew, 2, 2)
+    poll_for_yes(crew, 2, 2)
     expect refusal(release(crew.director, 2, 2)) == "409 open_warnings"
     expect acknowledge(crew.power, 1, "low_battery").status() == 200
     expect release(crew.director, 2, 2).status() == 200
@@ -159,7 +157,7 @@ test "at most 100 released plans may end after a report" with scenarios {
   with_crew(crew => {
     for number in 1..=101 {
       _ = create(crew.controller, "[]", 10)
-      clear_idle(crew, number)
+      poll_for_yes(crew, number)
       expect release(crew.director, number, 1).status() == 200
     }
 

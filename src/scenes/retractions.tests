@@ -6,7 +6,7 @@ import ./calls {
   acknowledge, answer, bodies, create, preview, refusal, release, report, retract, snapshot,
   warnings,
 }
-import ./setup { basis, clear_idle, release_idle, seat, weak_battery, with_crew, with_pass }
+import ./setup { basis, poll_for_yes, release_idle, seat, weak_battery, with_crew, with_pass }
 
 test "any controller may retract a report with the wrong time, so that the true one is taken"
     with scenarios {
@@ -67,7 +67,7 @@ test "a retraction brings back the earlier report's open warning" with scenarios
     expect crew.power.get("/plans/3").json_at("poll.holdouts") == "[]"
     expect warnings(crew.power.get("/inbox")) == ["1 low_battery power 1 2950 254"]
 
-    clear_idle(crew, 2, 4)
+    poll_for_yes(crew, 2, 4)
     expect refusal(release(crew.director, 2, 4)) == "409 open_warnings"
     expect acknowledge(crew.power, 1, "low_battery").status() == 200
     expect release(crew.director, 2, 4).status() == 200
@@ -209,8 +209,7 @@ test "a report isn't retracted if it got a released plan past a specialist's no"
       `[{"at":0,"action":"point_earth"},{"at":590,"action":"point_sun"}]`,
       600,
     )
-    clear_idle(crew, 1)
-    _ = answer(crew.guidance, 1, 1)
+    poll_for_yes(crew, 1, from: [:power, :guidance])
     expect release(crew.director, 1, 1).status() == 200
 
     is_commanded = each(false, true)
@@ -219,10 +218,10 @@ test "a report isn't retracted if it got a released plan past a specialist's no"
       if is_commanded { `[{"at":0,"action":"point_sun"}]` } else { "[]" },
       600,
     )
-    clear_idle(crew, 2)
+    poll_for_yes(crew, 2)
     expect answer(crew.guidance, 2, 1, "no").status() == 200
     _ = report(crew.controller, 600)
-    clear_idle(crew, 2, 2)
+    poll_for_yes(crew, 2, 2)
     if is_commanded { _ = answer(crew.guidance, 2, 2) }
     expect release(crew.director, 2, 2).status() == 200
 
@@ -261,7 +260,7 @@ test "when a retraction races with another, or with a release from its report, j
       _ = report(crew.controller, 6_000, Craft { battery_joules })
     }
 
-    clear_idle(crew, 2, 2)
+    poll_for_yes(crew, 2, 2)
     is_release = each(true, false)
     statuses = simulate(only: [], () => tasks.map_index(2, i => {
       if i == 0 { return retract(crew.controller, 2).status() }

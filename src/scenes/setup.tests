@@ -75,10 +75,12 @@ pub const radio_pass = `
 
 pub const weak_battery = Craft { battery_joules: 450_000, pointing: :earth, radio_on: true }
 
-// Gets a plan that affects only power to where the director could release it.
-pub fn clear_idle(crew: Crew, number: Int, revision: Int = 1) {
+// Opens a poll, and gets a yes from these positions. Any other that the plan affects stays silent.
+pub fn poll_for_yes(crew: Crew, number: Int, revision: Int = 1, from: [Position] = [:power]) {
   expect open_poll(crew.director, number, revision).status() == 200
-  expect answer(crew.power, number, revision).status() == 200
+  for position in from {
+    expect answer(crew.holder(position), number, revision).status() == 200
+  }
 }
 
 // Releases a plan that affects only power, which waives whatever it breaks.
@@ -86,7 +88,7 @@ pub fn release_idle(crew: Crew, number: Int) {
   plan = crew.power.get("/plans/{number}")
   revision = plan.int_at("revision")
   for id in 0..plan.int_at("violations.size") { _ = waive(crew.power, number, revision, id) }
-  clear_idle(crew, number, revision)
+  poll_for_yes(crew, number, revision)
   expect release(crew.director, number, revision).status() == 200
 }
 
@@ -95,8 +97,8 @@ pub fn with_pass(scene: fn(Crew)) {
   with_crew(crew => {
     _ = create(crew.controller, radio_pass, 6_000)
     for _ in 0..2 { _ = create(crew.controller, "[]", 600) }
-    for number in 1..=3 { clear_idle(crew, number) }
-    for specialist in [crew.guidance, crew.comms] { _ = answer(specialist, 1, 1) }
+    poll_for_yes(crew, 1, from: [:power, :guidance, :comms])
+    for number in 2..=3 { poll_for_yes(crew, number) }
     expect release(crew.director, 1, 1).status() == 200
     scene(crew)
   })

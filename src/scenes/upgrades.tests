@@ -14,17 +14,14 @@ import ./calls {
   acknowledge, answer, create, join, log_in, open_poll, refusal, release, report, retract, revise,
   waive, warnings,
 }
-import ./setup { basis, clear_idle, Crew, name_of, radio_pass, release_idle, seat_crew }
+import ./setup { basis, Crew, name_of, poll_for_yes, radio_pass, release_idle, seat_crew }
 
 test "a plan that was cleared before a rule was added isn't released in breach of it"
     with scenarios {
   with_builds(first: :no_cold_rule, () => {
     crew = seat_crew()
     expect crew.controller.post("/early-camera", "").status() == 201
-    expect open_poll(crew.director, 1, 1).status() == 200
-    for specialist in [crew.power, crew.thermal, crew.guidance, crew.payload] {
-      expect answer(specialist, 1, 1).status() == 200
-    }
+    poll_for_yes(crew, 1, from: [:power, :thermal, :guidance, :payload])
 
     kill()
     start([Build.current.setting()])
@@ -75,7 +72,7 @@ test "a plan isn't released from an earlier build's prediction, until there's a 
     expect reply.json_at("rechecked") == "[2]"
       and warnings(reply) == ["1 low_battery power 1 6714 606"]
     expect retract(crew.controller, 1).status() == 200
-    clear_idle(crew, 2, 3)
+    poll_for_yes(crew, 2, 3)
     expect refusal(release(crew.director, 2, 3)) == "409 not_ready"
     _ = answer(crew.guidance, 2, 3)
     expect refusal(release(crew.director, 2, 3)) == "409 report_needed"
@@ -84,8 +81,7 @@ test "a plan isn't released from an earlier build's prediction, until there's a 
     expect acknowledge(crew.power, 2, "low_battery").status() == 200
     expect basis(crew, 2) == (4, "rechecked", 168_880)
     expect waive(crew.power, 2, 4, 0).text_at("rule") == "low_battery"
-    clear_idle(crew, 2, 4)
-    _ = answer(crew.guidance, 2, 4)
+    poll_for_yes(crew, 2, 4, from: [:power, :guidance])
     expect release(crew.director, 2, 4).status() == 200
   })
 }

@@ -3,7 +3,7 @@ import json
 import server/scenarios { anonymous, as_user, Reply, TestClient }
 import ../craft { Craft }
 import ../plan { Snapshot }
-import ../views { WarningView }
+import ../views { PlanView, WarningView }
 
 pub data Person { id: Text, client: TestClient }
 
@@ -93,6 +93,11 @@ pub fn retract(by: TestClient, number: Int, reason: Str = "Mistyped.") -> Reply 
 
 // A refusal's status and code, as in "409 position_taken".
 pub fn refusal(reply: Reply) -> Text { "{reply.status()} {reply.text_at("error")}" }
+
+// Each violation's rule, from and until.
+pub fn violations(reply: Reply) -> List<Text> {
+  json.decode<PlanView>(reply.body).violations.map(it => "{it.rule} {it.from} {it.until}")
+}
 
 // Each warning's report, rule, owner, plan, mission time and seconds.
 pub fn warnings(reply: Reply) -> List<Text> {

@@ -1,8 +1,8 @@
 // Waivers, polls, inboxes and releases.
 import tasks
 import server/scenarios { stored_rows, wait }
-import ./calls { answer, create, open_poll, refusal, release, revise, waive, waived }
-import ./setup { early_camera, poll_for_yes, with_crew }
+import ./calls { answer, create, open_poll, refusal, release, revise, violations, waive, waived }
+import ./setup { create_radio_plan, early_camera, poll_for_yes, with_crew }
 
 test "only a rule's owner waives its violation, or withdraws the waiver" with scenarios {
   with_crew(crew => {
@@ -45,6 +45,19 @@ test "a waiver covers one violation in one exact plan" with scenarios {
     _ = revise(crew.controller, 1, 1, `[{"at":0,"action":"point_earth"}]`)
     expect waived(crew.power) == [0, 0, 0]
     expect refusal(waive(crew.guidance, 2, 3, 0)) == "409 stale_revision"
+  })
+}
+
+test "a condition that lasts into the next plan needs a waiver there too" with scenarios {
+  with_crew(crew => {
+    create_radio_plan(crew)
+    second = create(crew.controller, `[{"at":5,"action":"radio_off"}]`, 600)
+    expect violations(second) == ["radio_off_earth 0 5"]
+
+    expect waive(crew.comms, 1, 1, 0).status() == 200
+    poll_for_yes(crew, 1, from: [:power, :comms])
+    expect release(crew.director, 1, 1).status() == 200
+    expect refusal(open_poll(crew.director, 2, 1)) == "409 open_violations"
   })
 }
 

@@ -1,8 +1,16 @@
 // A server whose memory or disk is full. test/full_memory.stet fills a real one's memory.
 import runtime
-import server/scenarios { kill, set_disk_fault, start }
-import ./calls { bodies, create, refusal, release, report, waive }
+import server/scenarios { checkpoint, kill, Reply, set_disk_fault, start }
+import ./calls { bodies, create, refusal, release, report, revise, waive }
 import ./setup { early_camera, poll_for_yes, weak_battery, with_crew, with_pass }
+
+// In a simulated shortage the store would give the same reply, so only the log shows that it was
+// reserve.stet that refused.
+fn expect_kept_out_of_reserve(send: fn() -> Reply) {
+  since = checkpoint()
+  expect refusal(send()) == "507 memory"
+  expect since.was_logged("the rest of memory is kept")
+}
 
 test "a full server refuses a plan, but still answers a repeat, and gives other refusals first"
     with scenarios {
@@ -18,6 +26,27 @@ test "a full server refuses a plan, but still answers a repeat, and gives other 
     expect create(controller, early_camera).body == created.body
     expect refusal(create(crew.admin, "[]")) == "403 no_position"
     expect refusal(waive(crew.power, 1, 1, 0)) == "403 wrong_position"
+  })
+}
+
+test "a full server refuses a revision that adds a command, and a yes with a note" with scenarios {
+  with_crew(crew => {
+    _ = create(crew.controller, "[]", 600)
+    poll_for_yes(crew, 1)
+    before = crew.power.get("/plans/1").body
+
+    runtime.simulate_memory_shortage(true)
+    expect_kept_out_of_reserve(() => create(crew.controller, "[]", 600))
+    expect_kept_out_of_reserve(() => {
+      revise(crew.controller, 1, 1, `[{"at":0,"action":"heater_off"}]`, 600)
+    })
+
+    expect_kept_out_of_reserve(() => {
+      crew.power.post("/plans/1/answers", `{"revision":1,"vote":"yes","note":"Fine."}`)
+    })
+
+    expect crew.power.get("/plans/1").body == before
+    expect release(crew.director, 1, 1).status() == 200
   })
 }
 

@@ -2,8 +2,8 @@
 import json
 import tasks
 import server/scenarios { Reply, TestClient }
-import ./calls { create, join, refusal, release, revise }
-import ./setup { early_camera, poll_for_yes, with_crew }
+import ./calls { create, join, refusal, release, revise, violations }
+import ./setup { create_radio_plan, early_camera, poll_for_yes, with_crew }
 
 test "a plan is checked from where the preceding one ends" with scenarios {
   with_crew(crew => {
@@ -68,6 +68,19 @@ test "a new title can't be blank, or have a control character" with scenarios {
   })
 }
 
+test "a title's limit is in bytes, DEL is a control character, and Unicode spaces are blank"
+    with scenarios {
+  with_crew(crew => {
+    longest = "é".repeat(100)
+    expect create_titled(crew.controller, longest).status() == 201
+    expect crew.power.get("/plans/1").text_at("title") == longest
+    for title in [longest + "x", "a\u{7f}", "\u{a0}\u{200b}"] {
+      reply = create_titled(crew.controller, title)
+      expect reply.status() == 400 and reply.text_at("field") == "title"
+    }
+  })
+}
+
 test "at most 100 plans wait for release" with scenarios {
   with_crew(crew => {
     for _ in 0..100 { expect create(crew.controller, "[]").status() == 201 }
@@ -109,6 +122,18 @@ test "a rule's owner may correct a plan, and other specialists may not" with sce
     expect refusal(revise(crew.controller, 1, 1, "[]")) == "409 stale_revision"
     expect revise(crew.controller, 1, 2, warm_camera()).body == corrected.body
     expect revise(crew.controller, 2, 1, "[]").status() == 404
+  })
+}
+
+test "a specialist's correction may change anything, and then the plan is no longer theirs to revise"
+    with scenarios {
+  with_crew(crew => {
+    create_radio_plan(crew)
+    corrected = revise(crew.comms, 1, 1, `[{"at":0,"action":"heater_on"}]`, 900)
+    expect corrected.status() == 200 and corrected.int_at("revision") == 2
+    expect corrected.int_at("duration") == 900 and violations(corrected) == []
+    expect corrected.json_at("affected") == `["power","thermal"]`
+    expect refusal(revise(crew.comms, 1, 2, "[]", 900)) == "403 wrong_position"
   })
 }
 

@@ -3,7 +3,9 @@ import server/scenarios { TestClient }
 import ../craft { Craft }
 import ../main { with_server }
 import ../position { Position }
-import ./calls { answer, assign, create, enter, join, log_in, open_poll, release, waive }
+import ./calls {
+  answer, assign, create, enter, join, log_in, open_poll, release, violations, waive,
+}
 
 // The account that holds each position in a `Crew`.
 pub table name_of(position: Position) -> Str {
@@ -67,6 +69,13 @@ pub const early_camera = `
   [{"at":0,"action":"heater_on"},{"at":1,"action":"point_target"},
    {"at":400,"action":"camera_on"},{"at":1100,"action":"camera_off"}]
   `
+
+// Its one violation is `radio_off_earth`, from 590 until 600, and it affects power and comms.
+pub fn create_radio_plan(crew: Crew) {
+  created = create(crew.controller, `[{"at":590,"action":"radio_on"}]`, 600)
+  expect violations(created) == ["radio_off_earth 590 600"]
+  expect created.json_at("affected") == `["power","comms"]`
+}
 
 pub const radio_pass = `
   [{"at":0,"action":"point_earth"},{"at":120,"action":"radio_on"},

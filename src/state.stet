@@ -1,5 +1,5 @@
 // The stored data, and the rules that every change to it has to pass.
-part chain, prediction, telemetry
+part chain, history, prediction, retraction, telemetry
 
 import server/saved_state { Tx }
 import server/store
@@ -31,6 +31,8 @@ pub PlanIndexes is store.Indexes<Int, Plan> {
     if not plan.is_released() { @unreleased.add(number) }
   }
 }
+
+type Plans = store.Table<Int, Plan, store.InMemory, PlanIndexes>
 
 // What a retraction went back to.
 pub data Fallback {
@@ -66,6 +68,16 @@ pub fn State.unreleased(self) -> List<Int> {
   }
 
   @plans.all_by(it => it.unreleased).keys()
+}
+
+// Every plan with a lower number has been released.
+fn State.next_to_release(self) -> Int {
+  claim @plans.row(result)?.is_released() == false or result == @last_number + 1
+  claim every number: Int {
+    number >= result or @plans.row(number)?.is_released() != false
+  }
+
+  @unreleased().min() else (@last_number + 1)
 }
 
 fn State.has_waiver(self, number: Int, revision: Int, id: Int) -> Bool {

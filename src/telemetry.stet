@@ -1,4 +1,4 @@
-// How a report, or its retraction, corrects the plans that haven't been released.
+// Making a report, which corrects the plans that haven't been released.
 part of state
 
 // How many released plans may end after a report. One change has to fly all of them.
@@ -21,16 +21,6 @@ pub fn State.open_warnings(self) -> List<Warning> {
   }
 
   (@latest_report() else return []).warnings.filter(warning => warning.acknowledgement is none)
-}
-
-// Every plan with a lower number has been released.
-fn State.next_to_release(self) -> Int {
-  claim @plans.row(result)?.is_released() == false or result == @last_number + 1
-  claim every number: Int {
-    number >= result or @plans.row(number)?.is_released() != false
-  }
-
-  @unreleased().min() else (@last_number + 1)
 }
 
 proof fn ends_are_in_order(state: State, earlier: Int, number: Int, mission_time: Int) {
@@ -171,337 +161,4 @@ pub fn State.add_report(edit self, reported: Snapshot, by: Signature) -> Report 
   report.rechecked = @recheck_after(next_plan - 1)
   @reports.put(@last_report, report)
   report
-}
-
-// The number of the newest report before this one that isn't retracted, or 0 if there's none.
-fn State.standing_before(self, number: Int) -> Int {
-  claim result == 0
-    or (result < number and @reports.row(result) is some(report) and report.retraction is none)
-  claim every other in result + 1..number {
-    if @reports.row(other) is some(report) { report.retraction is not none }
-  }
-
-  for row in @reports.all().before(number).reversed() {
-    invariant every other: Int {
-      if other < number and @reports.row(other) is some(report) {
-        report.retraction is not none or _rest.rows_left().has(other)
-      }
-    }
-
-    prove identical(@reports.row(row.key()), some(row.value()))
-    if row.value().retraction is none { return row.key() }
-  }
-
-  0
-}
-
-// The first plan from `next_plan` on starts with `craft`.
-data Origin { next_plan: Int, craft: Craft }
-
-// Where this report's forecast ends, or where the mission begins if there's no such report.
-fn State.origin_of(self, number: Int) -> Origin {
-  claim result.next_plan == (@reports.row(number)?.next_plan else 1)
-  claim result.craft == (@reports.row(number)?.end.craft else Craft {})
-
-  report = @reports.get(number) else return Origin { next_plan: 1, craft: Craft {} }
-  Origin { next_plan: report.next_plan, craft: report.end.craft }
-}
-
-type Plans = store.Table<Int, Plan, store.InMemory, PlanIndexes>
-
-// Where the plans from here up to `number` lead. One that was cleared from the right start keeps
-// its saved end, even after an upgrade.
-spec fn Origin.leads_to(self, plans: Plans, number: Int) -> Craft {
-  decreases number - @next_plan
-
-  if number <= @next_plan { return @craft }
-  craft = @leads_to(plans, number - 1)
-  plan = plans.row(number - 1) else return craft
-  if plan.start.craft == craft {
-    plan.findings.end
-  } else {
-    plan.script.craft_at(craft, plan.script.duration)
-  }
-}
-
-proof fn leads_past_a_gap(origin: Origin, plans: Plans, from: Int, until: Int) {
-  require origin.next_plan <= from and every number in from..until { plans.row(number) is none }
-  claim until < from or origin.leads_to(plans, until) == origin.leads_to(plans, from)
-  decreases until - from
-
-  if from < until { leads_past_a_gap(origin, plans, from, until - 1) }
-}
-
-proof fn leads_alike(origin: Origin, was: Plans, plans: Plans, until: Int) {
-  require every number: Int {
-    number >= until or identical(plans.row(number), was.row(number))
-  }
-
-  claim origin.leads_to(plans, until) == origin.leads_to(was, until)
-  decreases until - origin.next_plan
-
-  if origin.next_plan < until { leads_alike(origin, was, plans, until - 1) }
-}
-
-// No retracted report has left its mark on the state that later plans start from.
-spec fn State.has_sound_history(self) -> Bool {
-  @is_craft_for(@history_end(), @origin_of(@latest_number()).leads_to(@plans, @history_end()))
-}
-
-spec fn State.has_reports_of(self, was: State) -> Bool {
-  identical(@reports, was.reports) and @last_report == was.last_report and @fallback == was.fallback
-}
-
-proof fn history_stays_sound(was: State, state: State) {
-  require state.has_reports_of(was)
-
-  spec is_kept = every number: Int {
-    if was.is_history(number) { identical(state.plans.row(number), was.plans.row(number)) }
-  }
-
-  claim if was.has_sound_history() and is_kept { state.has_sound_history() }
-
-  if is_kept {
-    leads_alike(was.origin_of(was.latest_number()), was.plans, state.plans, was.history_end())
-  }
-}
-
-spec fn State.is_waived_from(self, origin: Origin, next_plan: Int) -> Bool {
-  every number in origin.next_plan..next_plan {
-    if @plans.row(number) is some(plan) {
-      forecast.is_waived_from(plan, origin.leads_to(@plans, number))
-        or plan.start.craft == origin.leads_to(@plans, number)
-    }
-  }
-}
-
-// How the released plans from the origin up to `next_plan` leave the craft, or none if they'd break
-// a rule without a waiver. Only those that were cleared from another start are flown again.
-fn State.safe_end_from(self, origin: Origin, next_plan: Int) -> Craft? {
-  claim (result is not none) == @is_waived_from(origin, next_plan)
-  claim if result is some(end) { end == origin.leads_to(@plans, next_plan) }
-
-  var craft = origin.craft
-  spec var reached = origin.next_plan
-  for row in @plans.all().from(origin.next_plan).before(next_plan) {
-    invariant origin.next_plan <= reached <= max(origin.next_plan, next_plan)
-    invariant craft == origin.leads_to(@plans, reached) and @is_waived_from(origin, reached)
-    invariant every number: Int {
-      _rest.rows_left().has(number)
-        == (reached <= number < next_plan and @plans.row(number) is not none)
-    }
-
-    proof leads_past_a_gap(origin, @plans, reached, row.key())
-    spec reached = row.key() + 1
-    plan = row.value()
-    craft = if plan.start.craft == craft {
-      plan.findings.end
-    } else {
-      try forecast.safe_end(row.key(), plan, craft)
-    }
-  }
-
-  proof leads_past_a_gap(origin, @plans, reached, next_plan)
-  craft
-}
-
-// A plan that was released from a mistaken forecast can't be checked again, and the next one has to
-// start where it ends. So that has to be where the origin leads too, with no rule broken unawares.
-fn State.can_fall_back_to(self, origin: Origin, next_plan: Int) -> Bool {
-  claim result
-    == (@has_none_between(origin.next_plan - 1, next_plan)
-      or (@is_waived_from(origin, next_plan)
-        and @is_predicted_for(next_plan, origin.leads_to(@plans, next_plan))))
-
-  since = @plans.all().from(origin.next_plan).before(next_plan).keys()
-  prove if since.first() is some(first) {
-    origin.next_plan <= first < next_plan and @plans.row(first) is not none
-  }
-
-  since.is_empty() or @safe_end_from(origin, next_plan) == @end_before(next_plan).craft
-}
-
-// Flown from this report, the plans from `first` up to `next_plan` affect only those who said yes.
-fn State.has_every_yes_from(self, report: Int, first: Int, next_plan: Int) -> Bool {
-  claim if @has_right_flights() {
-    result == every number in first..next_plan {
-      if @plans.row(number) is some(plan) {
-        plan.is_agreed_from(predicted(@plans, @reported_in(report), number))
-      }
-    }
-  }
-
-  if first >= next_plan { return true }
-  reported = @reported_in(report)
-  var craft = @predict(report, first)
-  spec var reached = first
-  for row in @plans.all().from(first).before(next_plan) {
-    invariant first <= reached
-    invariant if @has_right_flights() {
-      craft == predicted(@plans, reported, reached) and every number in first..reached {
-        if @plans.row(number) is some(plan) {
-          plan.is_agreed_from(predicted(@plans, reported, number))
-        }
-      }
-    }
-
-    invariant every number: Int {
-      _rest.rows_left().has(number)
-        == (reached <= number < next_plan and @plans.row(number) is not none)
-    }
-
-    proof predicted_past_a_gap(@plans, reported, reached, row.key())
-    spec reached = row.key() + 1
-    if not row.value().has_every_yes_from(craft) { return false }
-    craft = @fly_plan(row.key(), row.value(), reported, craft)
-  }
-
-  true
-}
-
-// Retracts the latest report, rechecks the plans whose start that changes, and returns the report.
-pub fn State.retract_report(edit self, number: Int, reason: Reason, by: Signature) -> Report {
-  claim if fails { identical(self, old self) }
-  claim succeeds
-    == (by.position is :controller
-      and number == (old self).latest_number()
-      and (old @reports).row(number)?.retraction is none
-      and (old self).can_fall_back_to(
-        (old self).origin_of((old self).standing_before(number)),
-        (old self).next_to_release(),
-      )
-      and (old self).has_every_yes_from(
-        (old self).standing_before(number),
-        (old self).origin_of(number).next_plan,
-        (old self).next_to_release(),
-      ))
-
-  // Nobody is left with a plan that affects them, which the mistake kept them from being asked
-  // about.
-  claim if succeeds and (old self).has_right_flights() {
-    every since in result.next_plan..(old self).next_to_release() {
-      if (old @plans).row(since) is some(plan) {
-        plan.is_agreed_from(predicted(old @plans, @reported_in(@latest_number()), since))
-      }
-    }
-  }
-
-  claim if succeeds {
-    @reports.row(number) == result
-      and (old @reports).row(number) == Report { ..result, retraction: none }
-      and @reports.differs_only_at(old @reports, number)
-  }
-
-  claim every plan: Int {
-    is_kept_or_rechecked((old @plans).row(plan), @plans.row(plan))
-  }
-
-  claim if succeeds {
-    result.retraction is some(given)
-      and given.reason == reason
-      and given.signed == by
-      and every plan: Int {
-        given.rechecked.has(plan)
-          == (@plans.row(plan)?.revision != (old @plans).row(plan)?.revision)
-      }
-  }
-
-  claim if (old self).is_valid() { @is_valid() }
-
-  var report = @reports.get(number) else panic("the caller has found the report")
-  if by.position is not :controller { fail Refusal.wrong_position }
-  if report.retraction is not none { fail Refusal.already_retracted }
-  if number != @latest_number() { fail Refusal.stale_report }
-
-  (earlier, next_plan) = (@standing_before(number), @next_to_release())
-  if not @can_fall_back_to(@origin_of(earlier), next_plan) { fail Refusal.released_since }
-  if not @has_every_yes_from(earlier, report.next_plan, next_plan) { fail Refusal.released_since }
-
-  @fallback = Fallback { report: earlier, next_plan }
-  report.retraction = Retraction { reason, signed: by, rechecked: @recheck_after(next_plan - 1) }
-  @reports.put(number, report)
-  proof leads_alike(@origin_of(earlier), old @plans, @plans, next_plan)
-  prove if @has_none_between(@origin_of(earlier).next_plan - 1, next_plan) {
-    @origin_of(earlier).leads_to(@plans, next_plan) == @origin_of(earlier).craft
-  } by {
-    leads_past_a_gap(@origin_of(earlier), @plans, @origin_of(earlier).next_plan, next_plan)
-  }
-
-  report
-}
-
-// Lives through every second of the plans from the origin up to `number`.
-spec fn State.craft_since(self, origin: Origin, number: Int) -> Craft {
-  decreases number - origin.next_plan
-
-  if number <= origin.next_plan { return origin.craft }
-  craft = @craft_since(origin, number - 1)
-  plan = @plans.row(number - 1) else return craft
-  plan.script.craft_at(craft, plan.script.duration)
-}
-
-// The harm that reports are there to stop, stated without any plan's saved start or end: nothing is
-// cleared against a state other than the one that the forecast and the later commands lead to. With
-// no report that counts, they lead from the mission's start.
-pub proof fn plans_follow_from_the_latest_report(state: State, number: Int) {
-  require state.is_valid()
-
-  // A plan that has been released since keeps its end, even if an upgrade changes the spacecraft.
-  require every since: Int {
-    since < state.origin_of(state.latest_number()).next_plan
-      or state.plans.row(since)?.is_checked() != false
-  }
-
-  spec origin = state.origin_of(state.latest_number())
-  claim if state.plans.row(number) is some(plan) and not plan.is_released() {
-    plan.findings == findings.examine(plan.script, state.craft_since(origin, number))
-  }
-
-  if state.plans.row(number) is some(plan) and not plan.is_released() {
-    start_follows_from(state, number, plan.start)
-    saved_ends_are_flown(state, origin, number)
-  }
-}
-
-proof fn start_follows_from(state: State, number: Int, start: Snapshot) {
-  require state.is_valid() and not state.is_history(number) and state.is_start_for(number, start)
-  claim start.craft == state.origin_of(state.latest_number()).leads_to(state.plans, number)
-  decreases number - state.history_end()
-
-  if number > state.history_end() {
-    prove state.starts_right(number - 1)
-
-    start_follows_from(state, number - 1, state.plans.row(number - 1)?.start else start)
-  } else {
-    one_prediction(
-      state,
-      number,
-      start.craft,
-      state.origin_of(state.latest_number()).leads_to(state.plans, number),
-    )
-  }
-}
-
-proof fn one_prediction(state: State, number: Int, craft: Craft, other: Craft) {
-  require every earlier: Int { earlier >= 1 or state.plans.row(earlier) is none }
-  claim if state.is_predicted_for(number, craft) and state.is_predicted_for(number, other) {
-    craft == other
-  }
-
-  decreases number
-
-  if number > 1 and state.plans.row(number - 1) is none {
-    one_prediction(state, number - 1, craft, other)
-  }
-}
-
-proof fn saved_ends_are_flown(state: State, origin: Origin, number: Int) {
-  require every since: Int {
-    since < origin.next_plan or state.plans.row(since)?.is_checked() != false
-  }
-
-  claim origin.leads_to(state.plans, number) == state.craft_since(origin, number)
-  decreases number - origin.next_plan
-
-  if number > origin.next_plan { saved_ends_are_flown(state, origin, number - 1) }
 }

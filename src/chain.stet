@@ -1,6 +1,6 @@
 // Plans are flown back to back. These are the ways to add, change and remove one, and each leaves
 // every plan starting where the preceding one ends, or where the latest report forecasts that it
-// will.
+// will. They trust the ends and forecasts that were saved, which prediction.stet doesn't.
 part of state
 
 spec fn State.has_none_between(self, low: Int, high: Int) -> Bool {
@@ -23,8 +23,8 @@ spec fn State.is_time_for(self, number: Int, mission_time: Int) -> Bool {
     }
 }
 
-// This is how the last plan before `number` leaves the craft, or how the mission begins.
-spec fn State.is_predicted_for(self, number: Int, craft: Craft) -> Bool {
+// This is the end that the last plan before `number` was saved with, or how the mission begins.
+spec fn State.is_saved_end_before(self, number: Int, craft: Craft) -> Bool {
   (every earlier: Int {
     if earlier < number
         and @plans.row(earlier) is some(plan)
@@ -43,7 +43,7 @@ spec fn State.is_craft_for(self, number: Int, craft: Craft) -> Bool {
       and @has_none_between(report.next_plan - 1, number) {
     craft == report.end.craft
   } else {
-    @is_predicted_for(number, craft)
+    @is_saved_end_before(number, craft)
   }
 }
 
@@ -114,29 +114,29 @@ pub fn State.start_of(self, number: Int) -> Snapshot {
     plan.start == result
   }
 
-  predicted = @end_before(number)
-  report = @latest_report() else return predicted
-  if number < report.next_plan { return predicted }
+  saved_end = @saved_end_before(number)
+  report = @latest_report() else return saved_end
+  if number < report.next_plan { return saved_end }
   for row in @plans.all().from(report.next_plan).before(number) {
     prove report.next_plan <= row.key() < number and @plans.row(row.key()) is not none
-    return predicted
+    return saved_end
   }
 
   prove @has_none_between(report.next_plan - 1, number)
-  Snapshot { ..predicted, craft: report.end.craft }
+  Snapshot { ..saved_end, craft: report.end.craft }
 }
 
-// Where the preceding plan ends, or where the mission begins if there's none.
-fn State.end_before(self, number: Int) -> Snapshot {
-  claim @is_time_for(number, result.mission_time) and @is_predicted_for(number, result.craft)
+// The end that the preceding plan was saved with, or where the mission begins if there's none.
+fn State.saved_end_before(self, number: Int) -> Snapshot {
+  claim @is_time_for(number, result.mission_time) and @is_saved_end_before(number, result.craft)
   claim if @plans.row(number) is some(plan) {
     (if @is_time_for(number, plan.start.mission_time) {
       plan.start.mission_time == result.mission_time
-    }) and if @is_predicted_for(number, plan.start.craft) { plan.start.craft == result.craft }
+    }) and if @is_saved_end_before(number, plan.start.craft) { plan.start.craft == result.craft }
   }
 
   claim every craft: Craft {
-    if @is_predicted_for(number, craft) { craft == result.craft }
+    if @is_saved_end_before(number, craft) { craft == result.craft }
   }
 
   for row in @plans.all().before(number).reversed() {

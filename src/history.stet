@@ -114,7 +114,7 @@ proof fn start_follows_from(state: State, number: Int, start: Snapshot) {
 
     start_follows_from(state, number - 1, state.plans.row(number - 1)?.start else start)
   } else {
-    one_prediction(
+    one_saved_end(
       state,
       number,
       start.craft,
@@ -123,16 +123,16 @@ proof fn start_follows_from(state: State, number: Int, start: Snapshot) {
   }
 }
 
-proof fn one_prediction(state: State, number: Int, craft: Craft, other: Craft) {
+proof fn one_saved_end(state: State, number: Int, craft: Craft, other: Craft) {
   require every earlier: Int { earlier >= 1 or state.plans.row(earlier) is none }
-  claim if state.is_predicted_for(number, craft) and state.is_predicted_for(number, other) {
+  claim if state.is_saved_end_before(number, craft) and state.is_saved_end_before(number, other) {
     craft == other
   }
 
   decreases number
 
   if number > 1 and state.plans.row(number - 1) is none {
-    one_prediction(state, number - 1, craft, other)
+    one_saved_end(state, number - 1, craft, other)
   }
 }
 

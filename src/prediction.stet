@@ -2,8 +2,8 @@
 // build with another spacecraft, so nothing here reads them.
 part of state
 
-// Flown from `reported`, the plans before `next_plan` leave the craft like this.
-data Prediction { reported: Snapshot, next_plan: Int, craft: Craft }
+// How far this build has flown the plans from `reported`.
+data Prediction { reported: Snapshot, reached: Origin }
 
 // Lives through every second from the report up to this plan.
 spec fn predicted(plans: Plans, reported: Snapshot, number: Int) -> Craft {
@@ -40,9 +40,11 @@ spec fn State.has_flights_of(self, plans: Plans, last_number: Int) -> Bool {
     })
     and every report: Int {
       if @predictions.row(report) is some(known) {
-        known.next_plan <= last_number + 1
-          and known.craft == predicted(plans, known.reported, known.next_plan)
-          and every number in 1..known.next_plan { plans.row(number)?.is_released() != false }
+        known.reached.next_plan <= last_number + 1
+          and known.reached.craft == predicted(plans, known.reported, known.reached.next_plan)
+          and every number in 1..known.reached.next_plan {
+            plans.row(number)?.is_released() != false
+          }
       }
     }
 }
@@ -90,26 +92,29 @@ fn State.fly_plan(self, number: Int, plan: Plan, reported: Snapshot, craft: Craf
 
 // How far towards this plan the flight from a report is known already.
 fn State.known_prediction(self, report: Int, number: Int) -> Prediction {
-  claim result.reported == @reported_in(report) and result.next_plan <= max(number, 1)
+  claim result.reported == @reported_in(report) and result.reached.next_plan <= max(number, 1)
   claim if @has_right_flights() {
-    result.craft == predicted(@plans, result.reported, result.next_plan)
+    result.reached.craft == predicted(@plans, result.reported, result.reached.next_plan)
   }
 
   reported = @reported_in(report)
   if @predictions.get(report) is some(known)
       and known.reported == reported
-      and known.next_plan <= number {
+      and known.reached.next_plan <= number {
     return known
   }
 
   for row in @plans.all().before(number).reversed() {
     prove identical(@plans.row(row.key()), some(row.value()))
     if row.value().end().mission_time <= reported.mission_time {
-      return Prediction { reported, next_plan: row.key() + 1, craft: reported.craft }
+      return Prediction {
+        reported,
+        reached: Origin { next_plan: row.key() + 1, craft: reported.craft },
+      }
     }
   }
 
-  Prediction { reported, next_plan: 1, craft: reported.craft }
+  Prediction { reported, reached: Origin { next_plan: 1, craft: reported.craft } }
 }
 
 // The state that this build reaches by flying from this report, or from the mission's start if it's
@@ -118,9 +123,9 @@ fn State.predict(self, report: Int, number: Int) -> Craft {
   claim if @has_right_flights() { result == predicted(@plans, @reported_in(report), number) }
 
   known = @known_prediction(report, number)
-  var craft = known.craft
-  spec var reached = known.next_plan
-  for row in @plans.all().from(known.next_plan).before(number) {
+  var craft = known.reached.craft
+  spec var reached = known.reached.next_plan
+  for row in @plans.all().from(known.reached.next_plan).before(number) {
     invariant reached <= max(number, 1)
     invariant if @has_right_flights() { craft == predicted(@plans, known.reported, reached) }
     invariant every other: Int {
@@ -160,6 +165,6 @@ pub fn State.remember_flights(edit self) {
   }
 
   latest = @latest_number()
-  craft = @predict(latest, next_plan)
-  @predictions.put(latest, Prediction { reported: @reported_in(latest), next_plan, craft })
+  reached = Origin { next_plan, craft: @predict(latest, next_plan) }
+  @predictions.put(latest, Prediction { reported: @reported_in(latest), reached })
 }

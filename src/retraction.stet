@@ -23,7 +23,7 @@ fn State.standing_before(self, number: Int) -> Int {
   0
 }
 
-spec fn State.is_waived_from(self, origin: Origin, next_plan: Int) -> Bool {
+spec fn State.is_waived_by_saved_ends(self, origin: Origin, next_plan: Int) -> Bool {
   every number in origin.next_plan..next_plan {
     if @plans.row(number) is some(plan) {
       forecast.is_waived_from(plan, origin.leads_to(@plans, number))
@@ -34,15 +34,16 @@ spec fn State.is_waived_from(self, origin: Origin, next_plan: Int) -> Bool {
 
 // How the released plans from the origin up to `next_plan` leave the craft, or none if they'd break
 // a rule without a waiver. Only those that were cleared from another start are flown again.
-fn State.safe_end_from(self, origin: Origin, next_plan: Int) -> Craft? {
-  claim (result is not none) == @is_waived_from(origin, next_plan)
+fn State.safe_end_by_saved_ends(self, origin: Origin, next_plan: Int) -> Craft? {
+  claim (result is not none) == @is_waived_by_saved_ends(origin, next_plan)
   claim if result is some(end) { end == origin.leads_to(@plans, next_plan) }
 
   var craft = origin.craft
   spec var reached = origin.next_plan
   for row in @plans.all().from(origin.next_plan).before(next_plan) {
     invariant origin.next_plan <= reached <= max(origin.next_plan, next_plan)
-    invariant craft == origin.leads_to(@plans, reached) and @is_waived_from(origin, reached)
+    invariant craft == origin.leads_to(@plans, reached)
+      and @is_waived_by_saved_ends(origin, reached)
     invariant every number: Int {
       _rest.rows_left().has(number)
         == (reached <= number < next_plan and @plans.row(number) is not none)
@@ -67,19 +68,20 @@ fn State.safe_end_from(self, origin: Origin, next_plan: Int) -> Craft? {
 fn State.can_fall_back_to(self, origin: Origin, next_plan: Int) -> Bool {
   claim result
     == (@has_none_between(origin.next_plan - 1, next_plan)
-      or (@is_waived_from(origin, next_plan)
-        and @is_predicted_for(next_plan, origin.leads_to(@plans, next_plan))))
+      or (@is_waived_by_saved_ends(origin, next_plan)
+        and @is_saved_end_before(next_plan, origin.leads_to(@plans, next_plan))))
 
   since = @plans.all().from(origin.next_plan).before(next_plan).keys()
   prove if since.first() is some(first) {
     origin.next_plan <= first < next_plan and @plans.row(first) is not none
   }
 
-  since.is_empty() or @safe_end_from(origin, next_plan) == @end_before(next_plan).craft
+  since.is_empty()
+    or @safe_end_by_saved_ends(origin, next_plan) == @saved_end_before(next_plan).craft
 }
 
 // Flown from this report, the plans from `first` up to `next_plan` affect only those who said yes.
-fn State.has_every_yes_from(self, report: Int, first: Int, next_plan: Int) -> Bool {
+fn State.has_every_yes_by_prediction(self, report: Int, first: Int, next_plan: Int) -> Bool {
   claim if @has_right_flights() {
     result == every number in first..next_plan {
       if @plans.row(number) is some(plan) {
@@ -127,7 +129,7 @@ pub fn State.retract_report(edit self, number: Int, reason: Reason, by: Signatur
         (old self).origin_of((old self).standing_before(number)),
         (old self).next_to_release(),
       )
-      and (old self).has_every_yes_from(
+      and (old self).has_every_yes_by_prediction(
         (old self).standing_before(number),
         (old self).origin_of(number).next_plan,
         (old self).next_to_release(),
@@ -172,7 +174,9 @@ pub fn State.retract_report(edit self, number: Int, reason: Reason, by: Signatur
 
   (earlier, next_plan) = (@standing_before(number), @next_to_release())
   if not @can_fall_back_to(@origin_of(earlier), next_plan) { fail Refusal.released_since }
-  if not @has_every_yes_from(earlier, report.next_plan, next_plan) { fail Refusal.released_since }
+  if not @has_every_yes_by_prediction(earlier, report.next_plan, next_plan) {
+    fail Refusal.released_since
+  }
 
   @fallback = Fallback { report: earlier, next_plan }
   report.retraction = Retraction { reason, signed: by, rechecked: @recheck_after(next_plan - 1) }

@@ -2,9 +2,6 @@
 // plans follow on from there, whatever has been reported and retracted.
 part of state
 
-// The first plan from `next_plan` on starts with `craft`.
-data Origin { next_plan: Int, craft: Craft }
-
 // Where this report's forecast ends, or where the mission begins if there's no such report.
 fn State.origin_of(self, number: Int) -> Origin {
   claim result.next_plan == (@reports.row(number)?.next_plan else 1)
@@ -27,14 +24,6 @@ spec fn Origin.leads_to(self, plans: Plans, number: Int) -> Craft {
   } else {
     plan.script.craft_at(craft, plan.script.duration)
   }
-}
-
-proof fn leads_past_a_gap(origin: Origin, plans: Plans, from: Int, until: Int) {
-  require origin.next_plan <= from and every number in from..until { plans.row(number) is none }
-  claim until < from or origin.leads_to(plans, until) == origin.leads_to(plans, from)
-  decreases until - from
-
-  if from < until { leads_past_a_gap(origin, plans, from, until - 1) }
 }
 
 proof fn leads_alike(origin: Origin, was: Plans, plans: Plans, until: Int) {

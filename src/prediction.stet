@@ -19,14 +19,6 @@ spec fn after_plan(plan: Plan, reported: Snapshot, craft: Craft) -> Craft {
   plan.script.craft_between(craft, flown, plan.script.duration)
 }
 
-proof fn predicted_past_a_gap(plans: Plans, reported: Snapshot, from: Int, until: Int) {
-  require every number in from..until { plans.row(number) is none }
-  claim until < from or predicted(plans, reported, until) == predicted(plans, reported, from)
-  decreases until - from
-
-  if from < until { predicted_past_a_gap(plans, reported, from, until - 1) }
-}
-
 // The unsaved tables are right about these plans, and only cover those that can't change.
 spec fn State.has_flights_of(self, plans: Plans, last_number: Int) -> Bool {
   last_number >= 0
@@ -122,23 +114,10 @@ fn State.known_prediction(self, report: Int, number: Int) -> Prediction {
 fn State.predict(self, report: Int, number: Int) -> Craft {
   claim if @has_right_flights() { result == predicted(@plans, @reported_in(report), number) }
 
-  known = @known_prediction(report, number)
-  var craft = known.reached.craft
-  spec var reached = known.reached.next_plan
-  for row in @plans.all().from(known.reached.next_plan).before(number) {
-    invariant reached <= max(number, 1)
-    invariant if @has_right_flights() { craft == predicted(@plans, known.reported, reached) }
-    invariant every other: Int {
-      _rest.rows_left().has(other) == (reached <= other < number and @plans.row(other) is not none)
-    }
-
-    proof predicted_past_a_gap(@plans, known.reported, reached, row.key())
-    spec reached = row.key() + 1
-    craft = @fly_plan(row.key(), row.value(), known.reported, craft)
-  }
-
-  proof predicted_past_a_gap(@plans, known.reported, reached, number)
-  craft
+  Prediction { reported, reached } = @known_prediction(report, number)
+  walk(@plans, reached, number, proof_only(Course.prediction(reported)), (earlier, plan, start) => {
+    @fly_plan(earlier, plan, reported, start)
+  }) else panic("nothing stops this walk")
 }
 
 // The only state that the next plan may be released from.

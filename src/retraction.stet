@@ -38,29 +38,10 @@ fn State.safe_end_by_saved_ends(self, origin: Origin, next_plan: Int) -> Craft? 
   claim (result is not none) == @is_waived_by_saved_ends(origin, next_plan)
   claim if result is some(end) { end == origin.leads_to(@plans, next_plan) }
 
-  var craft = origin.craft
-  spec var reached = origin.next_plan
-  for row in @plans.all().from(origin.next_plan).before(next_plan) {
-    invariant origin.next_plan <= reached <= max(origin.next_plan, next_plan)
-    invariant craft == origin.leads_to(@plans, reached)
-      and @is_waived_by_saved_ends(origin, reached)
-    invariant every number: Int {
-      _rest.rows_left().has(number)
-        == (reached <= number < next_plan and @plans.row(number) is not none)
-    }
-
-    proof leads_past_a_gap(origin, @plans, reached, row.key())
-    spec reached = row.key() + 1
-    plan = row.value()
-    craft = if plan.start.craft == craft {
-      plan.findings.end
-    } else {
-      try forecast.safe_end(row.key(), plan, craft)
-    }
-  }
-
-  proof leads_past_a_gap(origin, @plans, reached, next_plan)
-  craft
+  walk(@plans, origin, next_plan, proof_only(Course.saved_ends(origin)), (number, plan, start) => {
+    if plan.start.craft == start { return plan.findings.end }
+    forecast.safe_end(number, plan, start)
+  })
 }
 
 // A plan that was released from a mistaken forecast can't be checked again, and the next one has to
@@ -92,30 +73,19 @@ fn State.has_every_yes_by_prediction(self, report: Int, first: Int, next_plan: I
 
   if first >= next_plan { return true }
   reported = @reported_in(report)
-  var craft = @predict(report, first)
-  spec var reached = first
-  for row in @plans.all().from(first).before(next_plan) {
-    invariant first <= reached
-    invariant if @has_right_flights() {
-      craft == predicted(@plans, reported, reached) and every number in first..reached {
-        if @plans.row(number) is some(plan) {
-          plan.is_agreed_from(predicted(@plans, reported, number))
-        }
-      }
-    }
+  origin = Origin { next_plan: first, craft: @predict(report, first) }
+  end = walk(
+    @plans,
+    origin,
+    next_plan,
+    proof_only(Course.prediction(reported)),
+    (number, plan, start) => {
+      if not plan.has_every_yes_from(start) { return none }
+      @fly_plan(number, plan, reported, start)
+    },
+  )
 
-    invariant every number: Int {
-      _rest.rows_left().has(number)
-        == (reached <= number < next_plan and @plans.row(number) is not none)
-    }
-
-    proof predicted_past_a_gap(@plans, reported, reached, row.key())
-    spec reached = row.key() + 1
-    if not row.value().has_every_yes_from(craft) { return false }
-    craft = @fly_plan(row.key(), row.value(), reported, craft)
-  }
-
-  true
+  end is not none
 }
 
 // Retracts the latest report, rechecks the plans whose start that changes, and returns the report.
@@ -173,7 +143,8 @@ pub fn State.retract_report(edit self, number: Int, reason: Reason, by: Signatur
   if number != @latest_number() { fail Refusal.stale_report }
 
   (earlier, next_plan) = (@standing_before(number), @next_to_release())
-  if not @can_fall_back_to(@origin_of(earlier), next_plan) { fail Refusal.released_since }
+  origin = @origin_of(earlier)
+  if not @can_fall_back_to(origin, next_plan) { fail Refusal.released_since }
   if not @has_every_yes_by_prediction(earlier, report.next_plan, next_plan) {
     fail Refusal.released_since
   }
@@ -181,11 +152,11 @@ pub fn State.retract_report(edit self, number: Int, reason: Reason, by: Signatur
   @fallback = Fallback { report: earlier, next_plan }
   report.retraction = Retraction { reason, signed: by, rechecked: @recheck_after(next_plan - 1) }
   @reports.put(number, report)
-  proof leads_alike(@origin_of(earlier), old @plans, @plans, next_plan)
-  prove if @has_none_between(@origin_of(earlier).next_plan - 1, next_plan) {
-    @origin_of(earlier).leads_to(@plans, next_plan) == @origin_of(earlier).craft
+  proof leads_alike(origin, old @plans, @plans, next_plan)
+  prove if @has_none_between(origin.next_plan - 1, next_plan) {
+    origin.leads_to(@plans, next_plan) == origin.craft
   } by {
-    leads_past_a_gap(@origin_of(earlier), @plans, @origin_of(earlier).next_plan, next_plan)
+    gaps_change_nothing(:saved_ends(origin), @plans, origin.next_plan, next_plan)
   }
 
   report

@@ -1,5 +1,5 @@
 // The stored data, and the rules that every change to it has to pass.
-part chain, history, prediction, retraction, telemetry
+part chain, course, history, prediction, retraction, telemetry
 
 import server/saved_state { Tx }
 import server/store

@@ -1,5 +1,5 @@
-// The stored data, and the rules that every change to it has to pass.
-part chain, course, history, prediction, retraction, telemetry
+// The stored data, and what's proved of it as a whole.
+part chain, course, history, prediction, retraction, state_rules, telemetry
 
 import server/saved_state { Tx }
 import server/store
@@ -42,8 +42,10 @@ pub data Fallback {
 
 pub type State {
   pub crew: store.Table<Text, Seat, store.InMemory, SeatIndexes> = store.Table(),  // by member id
-  // by number, which is the order they're flown in
+
+  // By number, which is the order they're flown in.
   pub plans: store.Table<Int, Plan, store.InMemory, PlanIndexes> = store.Table(),
+
   // Why each waiver was given, by plan, revision and violation. A plan's row is written whole at
   // every change, so these long texts are kept out of it. Only the plan says what's waived.
   pub reasons: store.Table<(Int, Int, Int), Reason> = store.Table(),
@@ -51,10 +53,14 @@ pub type State {
   pub reports: store.Table<Int, Report> = store.Table(),  // by number, from 1
   pub last_report: Int = 0,  // A retracted report's number isn't used again.
   pub fallback: Fallback? = none,  // from the last retraction, until there's a new report
-  // These two only make `predict` quick. They aren't saved, so they're always this build's.
-  // by plan, from its saved start
+
+  // Where each released plan ends when it's flown from its saved start, by its number. This only
+  // makes `predict` quick. It isn't saved, so it's always this build's.
   flown_ends: store.Table<Int, Craft, store.Unsaved> = store.Table(),
-  predictions: store.Table<Int, Prediction, store.Unsaved> = store.Table(),  // by report, or 0
+
+  // How far the plans have been flown from each report, by its number, or by 0 for the mission's
+  // start. This is unsaved too, and has the same purpose.
+  predictions: store.Table<Int, Prediction, store.Unsaved> = store.Table(),
 }
 
 pub State is store.Tables
@@ -78,14 +84,6 @@ fn State.next_to_release(self) -> Int {
   }
 
   @unreleased().min() else (@last_number + 1)
-}
-
-fn State.has_waiver(self, number: Int, revision: Int, id: Int) -> Bool {
-  @plans.read(number, plan => plan.revision == revision and plan.waivers.has(id)) == true
-}
-
-fn State.may_sign(self, member_id: Str, signed: Signature) -> Bool {
-  signed.member_id == member_id and @crew.get(member_id)?.position == signed.position
 }
 
 // What's proved of the stored data as a whole. It's true of a new store, and every change keeps it
@@ -221,163 +219,113 @@ pub State is saved_state.Stored {
   }
 
   // This runs after every change, whichever route made it. If a rule is broken, nothing is saved.
+  // state_rules.stet has the function that tests each.
+  // - `keeps_rule`, with its `proved require`, also has the rule proved for every route, whatever
+  //   was stored before.
+  // - `guard_rule` only tests it. Those about starts and releases depend on what was stored before,
+  //   so they're proved at the end, from facts about the whole store. The two about reasons aren't
+  //   proved.
   fn rules(before: State, after: State, edit tx: Tx) {
     // A new table won't compile until it's listed here.
     State {
-      crew,
-      plans,
-      reasons,
-      last_number,
-      reports,
-      last_report,
+      crew: _,
+      plans: _,
+      reasons: _,
+      last_number: _,
+      reports: _,
+      last_report: _,
       fallback: _,
       flown_ends: _,
       predictions: _,
     } = after
 
-    by_admin = crew.all_changes(before.crew, (_, _, _) => tx.role >= admin_role)
-    kept_by_admin = tx.keeps_rule("only an admin assigns positions", by_admin)
-    proved require kept_by_admin
-
-    // A change to one plan can break this for that plan, or for the one that follows it.
-    is_chained = plans.all_changes(before.plans, (number, _, _) => {
-      plans.all().from(number).limit(2).all(row => row.value().start == after.start_of(row.key()))
-    })
-
-    tx.guard_rule("a plan starts where the preceding one ends", is_chained)
-
-    is_corrected = after.latest_number() == before.latest_number()
-      or after.unreleased().all(number => {
-        plans.read(number, plan => plan.start) == after.start_of(number)
-      })
-
-    tx.guard_rule("the waiting plans follow on from the latest report", is_corrected)
-
-    is_next_report = last_report == before.last_report
-      or (last_report == before.last_report + 1 and reports.has(last_report))
-    is_report_kept = is_next_report
-      and reports.all_changes(before.reports, (number, old_report, new_report) => {
-        was = old_report else return before.last_report < number <= last_report
-        (new_report else return false).may_replace(was)
-      })
-
-    kept_is_report_kept =
-      tx.keeps_rule("reports are numbered in order, and kept as they were made", is_report_kept)
-    proved require kept_is_report_kept
-
-    is_own_in_plans = plans.all_changes(before.plans, (_, old_plan, new_plan) => {
-      plan = new_plan else return true
-      all_new_signatures(old_plan, plan, signed => after.may_sign(tx.user_id, signed))
-    })
-
-    is_own_in_reports = reports.all_changes(before.reports, (_, old_report, new_report) => {
-      report = new_report else return true
-      all_new_report_signatures(old_report, report, signed => after.may_sign(tx.user_id, signed))
-    })
-
-    kept_is_own_signature = tx.keeps_rule(
-      "people sign only for themselves, in a position that they hold",
-      is_own_in_plans and is_own_in_reports,
+    // Where plans start.
+    tx.guard_rule(
+      "a plan starts where the preceding one ends",
+      changed_plans_are_chained(before, after),
     )
-    proved require kept_is_own_signature
+    tx.guard_rule(
+      "the waiting plans follow on from the latest report",
+      waiting_plans_follow_report(before, after),
+    )
 
-    is_own_reason = reasons.all_changes(before.reasons, ((number, revision, id), _, reason) => {
-      is_waived = after.has_waiver(number, revision, id)
-      is_waived != before.has_waiver(number, revision, id) and is_waived == (reason is not none)
-    })
+    // Reports.
+    reports_rule = tx.keeps_rule(
+      "reports are numbered in order, and kept as they were made",
+      reports_are_only_added_to(before, after),
+    )
+    proved require reports_rule
 
-    tx.guard_rule("a reason comes and goes only with its waiver", is_own_reason)
+    // Positions and signatures.
+    admin_rule =
+      tx.keeps_rule("only an admin assigns positions", may_change_crew(before, after, tx.role))
+    proved require admin_rule
 
-    // Without its reason, a waiver would stop its plan from being shown.
-    has_reason = plans.all_changes(before.plans, (number, old_plan, new_plan) => {
-      (was, plan) = (old_plan else return true, new_plan else return true)
-      if plan.revision != was.revision { return true }
-      plan.waivers.all((id, _) => was.waivers.has(id) or reasons.has((number, plan.revision, id)))
-        and was.waivers.all(
-          (id, _) => plan.waivers.has(id) or not reasons.has((number, plan.revision, id))
-        )
-    })
+    signature_rule = tx.keeps_rule(
+      "people sign only for themselves, in a position that they hold",
+      new_signatures_are_by(before, after, tx.user_id),
+    )
+    proved require signature_rule
 
-    tx.guard_rule("a waiver comes and goes only with its reason", has_reason)
+    // Waivers' reasons.
+    tx.guard_rule(
+      "a reason comes and goes only with its waiver",
+      reasons_follow_waivers(before, after),
+    )
+    tx.guard_rule(
+      "a waiver comes and goes only with its reason",
+      waivers_follow_reasons(before, after),
+    )
 
-    is_fixed = plans.all_old_rows(before.plans, plan => not plan.is_released())
-    kept_is_fixed = tx.keeps_rule("a released plan never changes", is_fixed)
-    proved require kept_is_fixed
+    // Releases.
+    finality_rule =
+      tx.keeps_rule("a released plan never changes", released_plans_are_untouched(before, after))
+    proved require finality_rule
 
-    is_in_order = plans.all_changes(before.plans, (number, _, plan) => {
-      plan?.released is none or after.unreleased().all(other => other > number)
-    })
+    tx.guard_rule("plans are released in order", releases_are_in_order(before, after))
 
-    tx.guard_rule("plans are released in order", is_in_order)
+    is_checked = releases_are_checked(before, after)
+    tx.guard_rule("a release rests on today's operating rules", is_checked)
 
-    is_checked_at_release = plans.all_changes(before.plans, (_, _, new_plan) => {
-      plan = new_plan else return true
-      not plan.is_released() or plan.is_checked()
-    })
-
-    tx.guard_rule("a release rests on today's operating rules", is_checked_at_release)
-
-    is_predicted = plans.all_changes(before.plans, (number, _, new_plan) => {
-      plan = new_plan else return true
-      not plan.is_released() or plan.start.craft == after.predict(after.latest_number(), number)
-    })
-
+    is_predicted = releases_are_predicted(before, after)
     tx.guard_rule("a release starts where this build predicts", is_predicted)
 
-    is_crew_agreed = plans.all_changes(before.plans, (_, _, new_plan) => {
-      plan = new_plan else return true
-      not plan.is_released() or plan.findings.affected.all(position => {
-        plan.answer_of(position) is some(answer)
-          and answer.vote is :yes
-          and crew.get(answer.signed.member_id)?.position == position
-      })
-    })
+    is_agreed = releases_are_agreed(before, after)
+    tx.guard_rule("a release has a yes from whoever now holds each affected position", is_agreed)
 
-    tx.guard_rule(
-      "a release has a yes from whoever now holds each affected position",
-      is_crew_agreed,
+    warning_rule = tx.keeps_rule(
+      "nothing is released while a warning is open",
+      releases_wait_for_warnings(before, after),
     )
+    proved require warning_rule
 
-    has_open_warning = after.latest_report() is some(latest)
-      and latest.warnings.any(warning => warning.acknowledgement?.signed.position != warning.owner)
-    is_acknowledged = not has_open_warning
-      or plans.all_changes(before.plans, (_, _, plan) => plan?.released is none)
+    // Numbers and revisions, which together never stand for two different plans.
+    number_rule =
+      tx.keeps_rule("a plan's number is never used again", new_numbers_are_unused(before, after))
+    proved require number_rule
 
-    kept_is_acknowledged =
-      tx.keeps_rule("nothing is released while a warning is open", is_acknowledged)
-    proved require kept_is_acknowledged
+    revision_rule =
+      tx.keeps_rule("a revision stands for one exact plan", revisions_are_exact(before, after))
+    proved require revision_rule
 
-    // By these two rules, a number and a revision never stand for two different plans.
-    is_new_number = last_number >= before.last_number
-      and plans.all_changes(before.plans, (number, old_plan, _) => {
-        old_plan is not none or before.last_number < number <= last_number
-      })
-
-    kept_is_new_number = tx.keeps_rule("a plan's number is never used again", is_new_number)
-    proved require kept_is_new_number
-
-    is_exact = plans.all_changes(before.plans, (_, old_plan, new_plan) => {
-      may_replace(old_plan else return true, new_plan else return true)
-    })
-
-    kept_is_exact = tx.keeps_rule("a revision stands for one exact plan", is_exact)
-    proved require kept_is_exact
-
-    // This leaves out only the tests that break a rule on purpose.
+    // Every change keeps these facts about the whole store true. The `if` leaves out only the tests
+    // that break a rule on purpose. These lines use the results from above, since a call here would
+    // also have to be proved to return.
     if not tx.skips_proof {
       proved require if before.is_valid() { after.is_valid() }
-      proved require if before.is_valid() { is_checked_at_release }
-      proved require if before.has_no_lapsed_answer() { after.has_no_lapsed_answer() }
-      proved require if before.has_no_lapsed_answer() { is_crew_agreed }
+      proved require if before.is_valid() { is_checked }
       proved require if before.is_valid() and before.is_released_in_order() {
         after.is_released_in_order()
       }
+
+      proved require if before.has_no_lapsed_answer() { after.has_no_lapsed_answer() }
+      proved require if before.has_no_lapsed_answer() { is_agreed }
 
       proof flights_stay_right(before, after)
       proved require if before.has_right_flights() { after.has_right_flights() }
       proved require if before.has_right_flights() {
         every number: Int {
-          if plans.row(number) is some(plan)
+          if after.plans.row(number) is some(plan)
               and plan.is_released()
               and before.plans.row(number)?.is_released() != true {
             plan.start.craft
@@ -387,57 +335,4 @@ pub State is saved_state.Stored {
       }
     }
   }
-}
-
-// A plan gets a new revision just when its script, its start or its findings change, and nothing
-// that was agreed about the old one carries over.
-fn may_replace(old_plan: Plan, plan: Plan) -> Bool {
-  if plan.title != old_plan.title { return false }
-  if plan.script == old_plan.script and plan.start == old_plan.start {
-    if plan.findings == old_plan.findings { return plan.revision == old_plan.revision }
-    if not plan.is_checked() { return false }
-  }
-
-  plan.revision > old_plan.revision and plan.waivers.is_empty() and plan.poll is none
-}
-
-// Tests each signature that a change has added to a plan, or moved to another script or revision.
-fn all_new_signatures(old_plan: Plan?, plan: Plan, passes: fn(Signature) -> Bool) -> Bool {
-  same_revision = if old_plan?.revision == plan.revision { old_plan } else { none }
-  is_same_script = old_plan?.script == plan.script and old_plan?.written == plan.written
-  if not is_same_script and not passes(plan.written) { return false }
-  if plan.released is some(signed) and old_plan?.released != signed and not passes(signed) {
-    return false
-  }
-
-  for id, signed in plan.waivers {
-    if same_revision?.waivers.get(id) != signed and not passes(signed) { return false }
-  }
-
-  poll = plan.poll else return true
-  if same_revision?.poll?.opened != poll.opened and not passes(poll.opened) { return false }
-  Position.all.all(position => {
-    answer = plan.answer_of(position) else return true
-    same_revision?.answer_of(position) == answer or passes(answer.signed)
-  })
-}
-
-fn all_new_report_signatures(
-  old_report: Report?,
-  report: Report,
-  passes: fn(Signature) -> Bool,
-) -> Bool {
-  if old_report is none and not passes(report.signed) { return false }
-  if report.retraction is some(retraction)
-      and old_report?.retraction != retraction
-      and not passes(retraction.signed) {
-    return false
-  }
-
-  for at, warning in report.warnings {
-    given = warning.acknowledgement else continue
-    if old_report?.warnings.get(at) != warning and not passes(given.signed) { return false }
-  }
-
-  true
 }

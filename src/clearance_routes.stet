@@ -41,16 +41,22 @@ fn inbox(caller: SignedIn<Text>, request: Request, wanted: Wanted) -> Inbox {
 data NewWaiver is Json { revision: Int, violation: Int, reason: Reason }
 
 fn waive(caller: SignedIn<Text>, request: Request, number: Int, body: NewWaiver) -> Response {
-  is_full = reserve.is_reached()
-  database.write(request, caller, (state, tx) => {
-    waived = change_plan(edit state, tx, number, (plan, by) => {
-      plan.waive(body.revision, body.violation, by)
-    })
+  reserve.write_if_room(
+    request,
+    caller,
+    needs_room: _ => true,
+    change: (state, tx) => {
+      waived = change_plan(edit state, tx, number, (plan, by) => {
+        plan.waive(body.revision, body.violation, by)
+      })
 
-    if is_full { fail reserve.no_room() }
-    state.reasons.insert((number, body.revision, body.violation), body.reason)
-    http.json_of(200, views.of_violation(state, number, waived, body.violation))
-  })
+      state.reasons.insert((number, body.revision, body.violation), body.reason)
+      waived
+    },
+    respond: (state, waived) => {
+      http.json_of(200, views.of_violation(state, number, waived, body.violation))
+    },
+  )
 }
 
 fn withdraw_waiver(
@@ -83,25 +89,31 @@ fn open_poll(caller: SignedIn<Text>, request: Request, number: Int, body: Named)
 data NewAnswer is Json { revision: Int, vote: Vote, note: Reason? }
 
 fn answer(caller: SignedIn<Text>, request: Request, number: Int, body: NewAnswer) -> Response {
-  is_full = reserve.is_reached()
-  database.write(request, caller, (state, tx) => {
-    if body.vote is :no { tx.allow_when_full() }
-    polled = change_plan(edit state, tx, number, (plan, by) => {
-      plan.answer(body.revision, body.vote, body.note, by)
-    })
-
-    if is_full and body.vote is :yes and body.note is not none { fail reserve.no_room() }
-    http.json_of(200, views.of_poll(polled) else panic("the poll was just answered"))
-  })
+  reserve.write_if_room(
+    request,
+    caller,
+    needs_room: _ => body.vote is :yes and body.note is not none,
+    change: (state, tx) => {
+      if body.vote is :no { tx.allow_when_full() }
+      change_plan(edit state, tx, number, (plan, by) => {
+        plan.answer(body.revision, body.vote, body.note, by)
+      })
+    },
+    respond: (_, polled) => {
+      http.json_of(200, views.of_poll(polled) else panic("the poll was just answered"))
+    },
+  )
 }
 
 fn release(caller: SignedIn<Text>, request: Request, number: Int, body: Named) -> Response {
-  is_full = reserve.is_reached()
+  // Remembered flights only make later releases quick, but the store counts them as new data. On a
+  // full server they'd get this release a 507, though it needs no room itself.
+  has_room_for_flights = not reserve.is_reached()
   database.write(request, caller, (state, tx) => {
     spec had_no_lapsed_answer = state.has_no_lapsed_answer()
     is_preceding_released = state.unreleased().all(other => other >= number)
     has_open_warnings = not state.open_warnings().is_empty()
-    if not is_full { state.remember_flights() }
+    if has_room_for_flights { state.remember_flights() }
     predicted = state.predict_next()
     released = change_plan(edit state, tx, number, (plan, by) => {
       plan.release(body.revision, is_preceding_released, has_open_warnings, predicted, by)

@@ -65,37 +65,42 @@ data NewPlan is Json { title: NewTitle, duration: Length, commands: Commands }
 
 fn create(caller: SignedIn<Text>, request: Request, body: NewPlan) -> Response {
   script = script_of(body.duration, body.commands)
-  is_full = reserve.is_reached()
-  database.write(request, caller, (state, tx) => {
-    by = access.signature(state, tx)
-    if state.unreleased().size >= max_unreleased {
-      fail error.conflict(
-        "{max_unreleased} plans are already waiting for release.",
-        code: "too_many_plans",
-      )
-    }
+  reserve.write_if_room(
+    request,
+    caller,
+    needs_room: _ => true,
+    change: (state, tx) => {
+      by = access.signature(state, tx)
+      if state.unreleased().size >= max_unreleased {
+        fail error.conflict(
+          "{max_unreleased} plans are already waiting for release.",
+          code: "too_many_plans",
+        )
+      }
 
-    start = state.start_of(state.last_number + 1)
-    plan = Plan(body.title, script, start, by) catch e { fail refusals.to_error(e) }
-    if is_full { fail reserve.no_room() }
-    number = state.add_plan(plan)
-    http.json_of(201, views.of_plan(state, number, plan))
-  })
+      start = state.start_of(state.last_number + 1)
+      plan = Plan(body.title, script, start, by) catch e { fail refusals.to_error(e) }
+      (state.add_plan(plan), plan)
+    },
+    respond: (state, (number, plan)) => http.json_of(201, views.of_plan(state, number, plan)),
+  )
 }
 
 data Revised is Json { revision: Int, duration: Length, commands: Commands }
 
 fn revise(caller: SignedIn<Text>, request: Request, number: Int, body: Revised) -> Response {
   script = script_of(body.duration, body.commands)
-  is_full = reserve.is_reached()
-  database.write(request, caller, (state, tx) => {
-    adds_commands =
+  reserve.write_if_room(
+    request,
+    caller,
+    needs_room: state => {
       state.plans.read(number, plan => plan.script.commands.size < script.commands.size) == true
-    revised =
+    },
+    change: (state, tx) => {
       change_plan(edit state, tx, number, (plan, by) => plan.revise(body.revision, script, by))
-    if is_full and adds_commands { fail reserve.no_room() }
-    http.json_of(200, views.of_plan(state, number, revised))
-  })
+    },
+    respond: (state, revised) => http.json_of(200, views.of_plan(state, number, revised)),
+  )
 }
 
 fn discard(caller: SignedIn<Text>, request: Request, number: Int, seen: Seen) -> Response {

@@ -27,7 +27,11 @@ pub fn start(more_settings: List<exec.EnvVar> = []) -> exec.Child {
   server
 }
 
-pub fn enter(path: Url, name: Str) -> (Text, web.Client) {
+pub fn stop(take server: exec.Child) {
+  if exec.stop(server, :term, 10s) is not :exited(0) { panic("the server didn't stop cleanly") }
+}
+
+fn enter(path: Url, name: Str) -> (Text, web.Client) {
   url = settings.url("URL") else panic("URL isn't set")
   var client = web.Client { site: web.site(url) }
   session = client.post_json<Session>(path, json.encode(Login { name, password }))
@@ -43,8 +47,62 @@ pub fn send(client: web.Client, method: Literal, path: Url, body: Str) {
   })
 }
 
-pub fn seat(admin: web.Client, position: Str) -> web.Client {
+fn seat(admin: web.Client, position: Str) -> web.Client {
   (id, client) = enter("/join", position)
   send(admin, "PUT", "/crew/{id}", json.object().put("position", position).finish())
   client
+}
+
+// No script has a plan that affects thermal.
+pub data Crew {
+  controller: web.Client,
+  director: web.Client,
+  power: web.Client,
+  guidance: web.Client,
+  payload: web.Client,
+  comms: web.Client,
+}
+
+pub fn seat_crew() -> Crew {
+  (_, admin) = enter("/login", "admin")
+  Crew {
+    controller: seat(admin, "controller"),
+    director: seat(admin, "director"),
+    power: seat(admin, "power"),
+    guidance: seat(admin, "guidance"),
+    payload: seat(admin, "payload"),
+    comms: seat(admin, "comms"),
+  }
+}
+
+// With the camera off and facing the Sun, an image breaks a rule of guidance's, and then one of
+// payload's.
+pub const violations_per_image = 2
+
+// Who owns this violation of a plan that only takes such images.
+pub fn Crew.owner_of(self, violation: Int) -> read web.Client {
+  if violation % violations_per_image == 0 { @guidance } else { @payload }
+}
+
+pub const max_commands = 1_000
+
+pub fn longest_reason() -> Text { "r".repeat(2_000) }
+
+pub fn longest_waiver(revision: Int, violation: Int) -> Text {
+  json.object()
+    .put("revision", revision)
+    .put("violation", violation)
+    .put("reason", longest_reason())
+    .finish()
+}
+
+pub fn Crew.poll_for_yes(self, number: Int, revision: Int, from: [web.Client]) {
+  send(@director, "POST", "/plans/{number}/poll", json.object().put("revision", revision).finish())
+  yes = json.object().put("revision", revision).put("vote", "yes").finish()
+  for specialist in from { send(specialist, "POST", "/plans/{number}/answers", yes) }
+}
+
+pub fn Crew.release(self, number: Int, revision: Int) {
+  body = json.object().put("revision", revision).finish()
+  send(@director, "POST", "/plans/{number}/release", body)
 }

@@ -1,4 +1,4 @@
-// A server whose memory or disk is full. test/full_memory.stet fills a real one's memory.
+// A server whose memory or disk is full. slow/full_memory.stet fills a real one's memory.
 import runtime
 import server/scenarios { checkpoint, kill, Reply, set_disk_fault, start }
 import ./calls { bodies, create, refusal, release, report, revise, waive }

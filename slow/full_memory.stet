@@ -4,7 +4,7 @@ import exec
 import json
 import tasks
 import web
-import ./driver {
+import ../test/driver {
   Command, Crew, longest_reason, longest_waiver, max_commands, send, violations_per_image,
 }
 

@@ -2,9 +2,9 @@
 import error
 import server/saved_state { Tx }
 import ./access
-import ./plan { Plan, Refusal }
+import ./plan { Plan }
 import ./position { Signature }
-import ./refusals
+import ./refusals { Refusal }
 import ./state { State }
 
 // Makes the change in the caller's name, rechecks the plans that follow, and returns the plan.

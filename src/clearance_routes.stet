@@ -5,8 +5,9 @@ import server/http { Request, Response, SignedIn }
 import server/verbs { Verbs }
 import ./access
 import ./changes { change_plan }
-import ./plan { Reason, Vote }
+import ./plan { Vote }
 import ./queries { Seen, Wanted }
+import ./reason { Reason }
 import ./reserve
 import ./state { database }
 import ./views { CommandList, Task, WarningView }

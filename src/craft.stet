@@ -27,6 +27,10 @@ pub data Craft {
 
 pub Craft is Json
 
+// The spacecraft at one time, in seconds since the mission began.
+pub data Snapshot { mission_time: Int = 0, craft: Craft = Craft {} }
+pub Snapshot is Json
+
 pub type Action =
   | heater_on
   | heater_off

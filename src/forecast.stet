@@ -1,10 +1,11 @@
 // What the released commands will do to the spacecraft, from a state that telemetry has reported.
 import json { Json }
-import ./craft { Craft, Seconds }
+import ./craft { Craft, Seconds, Snapshot }
 import ./findings { covers, Violation }
 import ./flight_rules { Rule }
-import ./plan { Plan, Reason, Snapshot }
+import ./plan { Plan }
 import ./position { Position, Signature }
+import ./reason { Reason }
 import ./script { are_in_order, fills, Script, Step }
 
 pub data Acknowledgement { note: Reason, signed: Signature }

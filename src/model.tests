@@ -1,11 +1,10 @@
 // A plain model of clearance, written from NOTES.md and README.md, which scenes/agreement.tests
 // compares the server with. It shares only the checker, which findings.tests compares with a model
 // of its own.
-import ./craft { Craft }
+import ./craft { Craft, Snapshot }
 import ./findings { examine, Findings }
 import ./flight_rules { Rule }
 import ./forecast { Forecast, model_forecast, Warning }
-import ./plan { Snapshot }
 import ./position { Position }
 import ./script { Script }
 

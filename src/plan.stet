@@ -1,9 +1,11 @@
 // One plan, on its way to release. Only this module can change one.
 import json { Json }
 import server/store
-import ./craft { Craft }
+import ./craft { Craft, Snapshot }
 import ./findings { affects_only, examine, Findings }
 import ./position { Position, Signature }
+import ./reason { Reason }
+import ./refusals { Refusal }
 import ./script { Script }
 
 pub type Title = Text where 1 <= it.size <= 200
@@ -12,37 +14,6 @@ pub type Title = Text where 1 <= it.size <= 200
 pub type NewTitle = Title
   where not it.is_blank() and every byte in it.bytes { byte >= 0x20 and byte != 0x7f },
     "must not be blank, or have a control character"
-
-pub type Reason = Text
-  where it.size <= 2_000 and not it.is_blank(), "must have 1 to 2,000 bytes, and not be blank"
-
-// The spacecraft at one time, in seconds since the mission began.
-pub data Snapshot { mission_time: Int = 0, craft: Craft = Craft {} }
-pub Snapshot is Json
-
-// Why a change to a plan or a report is refused.
-pub type Refusal =
-  | wrong_position
-  | stale_revision
-  | no_such_violation
-  | already_waived
-  | not_waived
-  | open_violations
-  | poll_open
-  | no_poll
-  | not_polled
-  | not_ready
-  | out_of_order
-  | open_warnings
-  | report_needed
-  | released
-  | too_new
-  | too_old
-  | stale_report
-  | no_such_warning
-  | already_acknowledged
-  | already_retracted
-  | released_since
 
 // Why the current revision was made: someone wrote its script, or its start or the checker changed.
 pub type Cause = written | rechecked

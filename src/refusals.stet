@@ -1,6 +1,28 @@
-// What a client is told when a change to a plan or a report is refused.
+// Why a change to a plan or a report is refused, and what the client is then told.
 import error
-import ./plan { Refusal }
+
+pub type Refusal =
+  | wrong_position
+  | stale_revision
+  | no_such_violation
+  | already_waived
+  | not_waived
+  | open_violations
+  | poll_open
+  | no_poll
+  | not_polled
+  | not_ready
+  | out_of_order
+  | open_warnings
+  | report_needed
+  | released
+  | too_new
+  | too_old
+  | stale_report
+  | no_such_warning
+  | already_acknowledged
+  | already_retracted
+  | released_since
 
 pub fn to_error(refusal: Refusal) -> error.Error {
   (status, message) = answer_to(refusal)

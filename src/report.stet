@@ -1,9 +1,11 @@
 // One telemetry report: what the spacecraft really did, and what was made of that at the time.
 import json { Json }
+import ./craft { Snapshot }
 import ./flight_rules { Rule }
 import ./forecast { Acknowledgement, Warning }
-import ./plan { Reason, Refusal, Snapshot }
 import ./position { Signature }
+import ./reason { Reason }
+import ./refusals { Refusal }
 
 pub data Retraction { reason: Reason, signed: Signature, rechecked: List<Int> }
   where signed.position is :controller

@@ -3,11 +3,13 @@ part chain, course, history, prediction, retraction, state_rules, telemetry
 
 import server/saved_state { Tx }
 import server/store
-import ./craft { Craft }
+import ./craft { Craft, Snapshot }
 import ./findings
 import ./forecast { Forecast, Leg, Warning }
-import ./plan { Plan, Reason, Refusal, Snapshot }
+import ./plan { Plan }
 import ./position { Position, Signature }
+import ./reason { Reason }
+import ./refusals { Refusal }
 import ./report { Report, Retraction }
 import ./script
 

@@ -1,10 +1,11 @@
 // These tests break each rule in `State.rules` on purpose. The routes never do, so nothing else
 // would notice if a rule were weakened or removed.
-import ./craft { Craft }
+import ./craft { Craft, Snapshot }
 import ./findings { Findings, Violation }
 import ./fixtures { signed }
 import ./forecast { Acknowledgement }
-import ./plan { Refusal, with_findings }
+import ./plan { with_findings }
+import ./refusals { Refusal }
 import ./script { Command, Script }
 
 // Returns the name of the rule that stops this member from making this edit, if one does.

@@ -8,10 +8,11 @@ import server/saved_state
 import server/scenarios
 import server/store
 import server/verbs { Verbs }
-import ./craft { Craft, Joules }
+import ./craft { Craft, Joules, Snapshot }
 import ./findings { Findings }
-import ./plan { Plan, Reason, Snapshot, Title, with_findings, with_title }
+import ./plan { Plan, Title, with_findings, with_title }
 import ./position { Position, Signature }
+import ./reason { Reason }
 import ./report { Report }
 import ./script { Commands, Length, Script }
 import ./state { Fallback, PlanIndexes, Seat, SeatIndexes }

@@ -5,11 +5,11 @@ import json { Json }
 import server/http { Request, Response, SignedIn }
 import server/verbs { Verbs }
 import ./access
-import ./craft { Craft, Joules, Pointing, SlewSeconds, Temperature }
+import ./craft { Craft, Joules, Pointing, SlewSeconds, Snapshot, Temperature }
 import ./flight_rules { Rule }
-import ./plan { Reason, Snapshot }
 import ./position { Signature }
 import ./queries { Wanted }
+import ./reason { Reason }
 import ./refusals
 import ./state { database }
 import ./views { ReportView, WarningView }

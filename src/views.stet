@@ -1,10 +1,10 @@
 // What clients are shown of a plan or a report.
 import json { Json }
-import ./craft { Action, Craft }
+import ./craft { Action, Craft, Snapshot }
 import ./findings { Violation }
 import ./flight_rules { Rule }
 import ./forecast { Acknowledgement, Warning }
-import ./plan { Answer, Cause, Plan, Snapshot, Status }
+import ./plan { Answer, Cause, Plan, Status }
 import ./position { Position, Signature }
 import ./report { Report, Retraction }
 import ./script { Command }

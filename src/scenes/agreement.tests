@@ -1,10 +1,9 @@
 // Makes the same moves on the server and on the plain model in model.tests, and compares the two.
 import json
 import server/scenarios { kill, start, stored_rows }
-import ../craft { Craft }
+import ../craft { Craft, Snapshot }
 import ../forecast { Warning }
 import ../model { Act, Model, ModelPlan }
-import ../plan { Snapshot }
 import ../position { Position }
 import ../script { Command, Script }
 import ../views { CommandList, PlanView, Task }

@@ -1,8 +1,7 @@
 // The requests that scenes send, in the order of README.md's routes, and then ways to read replies.
 import json
 import server/scenarios { anonymous, as_user, Reply, TestClient }
-import ../craft { Craft }
-import ../plan { Snapshot }
+import ../craft { Craft, Snapshot }
 import ../views { PlanView, WarningView }
 
 pub data Person { id: Text, client: TestClient }

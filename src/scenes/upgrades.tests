@@ -1,11 +1,10 @@
 // This build, started on what an earlier one saved. main.tests has the stand-ins for those.
 import json
 import server/scenarios { kill, start }
-import ../craft { Craft }
+import ../craft { Craft, Snapshot }
 import ../findings { Violation }
 import ../forecast { model_forecast }
 import ../main { Build, with_builds }
-import ../plan { Snapshot }
 import ../position { Position }
 import ../script { Commands, Script }
 import ../sunnier { Cleared, Reported }

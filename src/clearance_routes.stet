@@ -5,7 +5,7 @@ import server/http { Request, Response, SignedIn }
 import server/verbs { Verbs }
 import ./access
 import ./changes { change_plan }
-import ./plan { Vote }
+import ./plan { MissionStatus, Vote }
 import ./queries { Seen, Wanted }
 import ./reason { Reason }
 import ./reserve
@@ -112,13 +112,15 @@ fn release(caller: SignedIn<Text>, request: Request, number: Int, body: Named) -
   has_room_for_flights = not reserve.is_reached()
   database.write(request, caller, (state, tx) => {
     spec had_no_lapsed_answer = state.has_no_lapsed_answer()
-    is_preceding_released = state.unreleased().all(other => other >= number)
-    has_open_warnings = not state.open_warnings().is_empty()
     if has_room_for_flights { state.remember_flights() }
-    predicted = state.predict_next()
-    released = change_plan(edit state, tx, number, (plan, by) => {
-      plan.release(body.revision, is_preceding_released, has_open_warnings, predicted, by)
-    })
+    mission = MissionStatus {
+      is_preceding_released: state.unreleased().all(other => other >= number),
+      has_open_warnings: not state.open_warnings().is_empty(),
+      predicted_start: state.predict_next(),
+    }
+
+    released =
+      change_plan(edit state, tx, number, (plan, by) => plan.release(body.revision, mission, by))
 
     // This helps to prove the rule in state.stet that each yes is from the position's holder.
     prove if had_no_lapsed_answer {

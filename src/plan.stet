@@ -312,21 +312,21 @@ pub fn Plan.has_every_yes_from(self, start: Craft) -> Bool {
     or affects_only(@script, start, Position.all.filter(it => @answer_of(it)?.vote == :yes))
 }
 
-// Until the preceding plan is released, the state that this one starts from could still change.
-pub fn Plan.release(
-  edit self,
-  revision: Int,
+// What a release depends on, outside the plan itself.
+pub data MissionStatus {
+  // Until the preceding plan is released, the state that this one starts from could still change.
   is_preceding_released: Bool,
   has_open_warnings: Bool,
-  predicted: Craft,
-  by: Signature,
-) {
+  predicted_start: Craft,
+}
+
+pub fn Plan.release(edit self, revision: Int, mission: MissionStatus, by: Signature) {
   claim succeeds
     == ((old self).is_open_at(revision)
       and by.position is :director
-      and is_preceding_released
-      and not has_open_warnings
-      and @start.craft == predicted
+      and mission.is_preceding_released
+      and not mission.has_open_warnings
+      and @start.craft == mission.predicted_start
       and @poll is not none
       and every position in @findings.affected { @answer_of(position)?.vote == :yes })
 
@@ -339,9 +339,9 @@ pub fn Plan.release(
   if by.position is not :director { fail Refusal.wrong_position }
   if @poll is none { fail Refusal.no_poll }
   if not @holdouts().is_empty() { fail Refusal.not_ready }
-  if not is_preceding_released { fail Refusal.out_of_order }
-  if has_open_warnings { fail Refusal.open_warnings }
-  if @start.craft != predicted { fail Refusal.report_needed }
+  if not mission.is_preceding_released { fail Refusal.out_of_order }
+  if mission.has_open_warnings { fail Refusal.open_warnings }
+  if @start.craft != mission.predicted_start { fail Refusal.report_needed }
   @released = by
 }
 

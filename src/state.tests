@@ -4,7 +4,7 @@ import ./craft { Craft, Snapshot }
 import ./findings { Findings, Violation }
 import ./fixtures { signed }
 import ./forecast { Acknowledgement }
-import ./plan { with_findings }
+import ./plan { all_clear_for, with_findings }
 import ./refusals { Refusal }
 import ./script { Command, Script }
 
@@ -135,7 +135,7 @@ fn release(edit state: State, number: Int) {
   edit_plan(
     edit state,
     number,
-    plan => plan.release(plan.revision, true, false, plan.start.craft, signed(:director)),
+    plan => plan.release(plan.revision, all_clear_for(plan), signed(:director)),
   )
 }
 
@@ -295,9 +295,7 @@ fn older_mission(drifts: [Drift], released: Int) -> State {
     for id in 0..plan.findings.violations.size { plan.waive(1, id, signed(:power)) }
     plan.open_poll(1, signed(:director))
     for position in copy plan.findings.affected { plan.answer(1, :yes, none, signed(position)) }
-    if at < released {
-      plan.release(1, true, false, plan.start.craft, signed(:director))
-    }
+    if at < released { plan.release(1, all_clear_for(plan), signed(:director)) }
 
     add_plan(edit state, plan)
   }

@@ -10,7 +10,7 @@ import server/store
 import server/verbs { Verbs }
 import ./craft { Craft, Joules, Snapshot }
 import ./findings { Findings }
-import ./plan { Plan, Title, with_findings, with_title }
+import ./plan { all_clear_for, Plan, Title, with_findings, with_title }
 import ./position { Position, Signature }
 import ./reason { Reason }
 import ./report { Report }
@@ -79,7 +79,7 @@ fn add_cleared(caller: http.SignedIn<Text>, request: http.Request, body: Cleared
       plan.open_poll(1, state.signed(:director))
       for position in findings.affected { plan.answer(1, :yes, none, state.signed(position)) }
       if body.is_released {
-        plan.release(1, true, false, start.craft, state.signed(:director))
+        plan.release(1, all_clear_for(plan), state.signed(:director))
       }
 
       state.last_number += 1

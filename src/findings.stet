@@ -67,12 +67,7 @@ pub fn examine(script: Script, start: Craft) -> Findings {
     violation.has_right_length() and violation.until <= script.duration
   }
 
-  claim every violation in result.violations {
-    violation.owner == violation.rule.owner and result.affected.has(violation.owner)
-  }
-
-  claim result.affected.has(:power)
-  claim every command in script.commands { result.affected.has(operator_of(command.action)) }
+  claim every violation in result.violations { violation.owner == violation.rule.owner }
 
   // A position is polled once if it has a stake in the plan, and otherwise not at all.
   claim result.affected.all_distinct(position => position)

@@ -24,7 +24,8 @@ const camera_minimum = 0
 const camera_maximum = 40_000
 
 // Whether the rule is broken at any moment of one second. The second begins with the craft as
-// `before`, and with the action, if there is one.
+// `before`, and with the action, if there is one. It's inline for speed, since a retraction may
+// ask this of every rule in every step of thousands of plans.
 pub inline fn Rule.is_broken(self, before: Craft, action: Action?) -> Bool {
   craft = if action is some(given) { before.obey(given) } else { before }
   match self {

@@ -2,7 +2,7 @@ import ./craft { Action, Craft }
 import ./findings { Gap, model_second, script_of }
 import ./fixtures { signed }
 
-// A slow model, written from the ticket's words. It lives through every second of the released
+// A slow model, written from README.md and NOTES.md. It lives through every second of the released
 // plans from the reported one on, and calls none of the code that it checks.
 pub fn model_forecast(plans: [(Int, Script, List<Violation>)], reported: Snapshot) -> Forecast {
   var craft = reported.craft, time = 0, warnings = List<Warning>()

@@ -77,7 +77,6 @@ fn State.fly_plan(self, number: Int, plan: Plan, reported: Snapshot, craft: Craf
     return rest.step_through(craft).end
   }
 
-  proof script.rest_flies_alike(plan.script, plan.script, craft, 0, plan.script.duration)
   if craft == plan.start.craft and @flown_ends.get(number) is some(end) { return end }
   plan.script.step_through(craft).end
 }

@@ -43,17 +43,7 @@ pub spec fn Script.action_at(self, second: Int) -> Action? {
   @commands.first_where(command => command.at == second)?.action
 }
 
-pub spec fn Script.craft_at(self, start: Craft, second: Int) -> Craft {
-  if second <= 0 { return start }
-  before = @craft_at(start, second - 1)
-  if @action_at(second - 1) is some(action) {
-    before.obey(action).coast(1)
-  } else {
-    before.coast(1)
-  }
-}
-
-// The same for a craft that's like `start` as second `from` begins.
+// The craft as `second` begins, if it was like `start` as second `from` began.
 pub spec fn Script.craft_between(self, start: Craft, from: Int, second: Int) -> Craft {
   decreases second - from
 
@@ -64,6 +54,10 @@ pub spec fn Script.craft_between(self, start: Craft, from: Int, second: Int) -> 
   } else {
     before.coast(1)
   }
+}
+
+pub spec fn Script.craft_at(self, start: Craft, second: Int) -> Craft {
+  @craft_between(start, 0, second)
 }
 
 pub proof fn rest_flies_alike(

@@ -34,8 +34,7 @@
   see no plans without a position, and may take one.
 - `ADMIN_NAME` names an account whatever its case. A replaced admin's account can't be made an admin
   again.
-- One person holds each position, apart from controller, and nobody holds two. To hand a position
-  over, the admin first takes it from its holder.
+- To hand a position over, the admin first takes it from its holder.
 - Someone who leaves a position loses their answers in unreleased plans. Their waivers,
   acknowledgements and retractions stand, and the next holder may withdraw the waivers.
 - Once someone's position is taken away, a repeat of one of their earlier writes gets 409

@@ -39,7 +39,7 @@ spec fn commands_any(script: Script, actions: [Action]) -> Bool {
 }
 
 // The plan commands this position's equipment, or starts with it in use. This is written from
-// NOTES.md, and mustn't call `operator_of` or `is_in_use`, since it's what checks them.
+// README.md, and mustn't call `operator_of` or `is_in_use`, since it's what checks them.
 spec fn has_equipment_in(position: Position, script: Script, start: Craft) -> Bool {
   match position {
     :power => true

@@ -41,7 +41,8 @@ spec fn stops_in(
 }
 
 // Takes the craft through each plan from the origin up to `until`. `fly` is given a plan and its
-// start, and returns its end, or none to stop the walk with none.
+// start, and returns its end, or none to stop the walk with none. `course` is only for the proof,
+// and says which one `fly` is meant to follow.
 fn walk(
   plans: Plans,
   origin: Origin,

@@ -72,13 +72,13 @@ test "only a violation of the same rule makes a second expected, however they we
 type Moves = List<(Action, Gap)> where 1 <= it.size <= 6
 
 test "the forecast agrees with living through every second" (
-  predicted: Craft,
+  planned: Craft,
   drafts: [Moves; 3],
   craft: Craft,
   gaps: [Gap; 2],
 ) {
   reported = Snapshot { mission_time: gaps.sum(gap => gap.seconds) - 2, craft }
-  var start = Snapshot { craft: predicted }, legs = List<Leg>()
+  var start = Snapshot { craft: planned }, legs = List<Leg>()
   var plans = List<(Int, Script, List<Violation>)>()
   for at, moves in drafts {
     var commands = List<(Int, Action)>(), duration = 0

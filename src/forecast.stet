@@ -143,6 +143,8 @@ pub fn fly(legs: [Leg], start: Snapshot) -> Forecast {
   for done, leg in legs {
     invariant now.mission_time == time_after(legs, start.mission_time, done)
     invariant now.craft == craft_after(legs, start.craft, done)
+
+    // A rule keeps one warning across all the legs.
     invariant warnings.all_distinct(warning => warning.rule)
     invariant every warning in warnings {
       warning.owner == warning.rule.owner and warning.acknowledgement is none

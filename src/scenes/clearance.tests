@@ -1,8 +1,11 @@
 // Waivers, polls, inboxes and releases.
 import tasks
 import server/scenarios { stored_rows, wait }
-import ./calls { answer, create, open_poll, refusal, release, revise, violations, waive, waived }
-import ./setup { create_radio_plan, early_camera, poll_for_yes, with_crew }
+import ../main { with_server }
+import ./calls {
+  answer, create, log_in, open_poll, refusal, release, revise, violations, waive, waived,
+}
+import ./setup { create_radio_plan, early_camera, poll_for_yes, seat, with_crew }
 
 test "only a rule's owner waives its violation, or withdraws the waiver" with scenarios {
   with_crew(crew => {
@@ -212,15 +215,18 @@ test "when a release races with a no or a revision, exactly one of them happens"
   })
 }
 
+// This seats only two people, since a shorter scene is tried in more orders.
 test "a waiver that races with a change to the preceding plan never outlasts it" with scenarios {
-  with_crew(crew => {
-    _ = create(crew.controller, "[]")
-    _ = create(crew.controller, early_camera)
+  with_server(() => {
+    admin = log_in("admin")
+    (controller, thermal) = (seat(admin, "cora", "controller"), seat(admin, "theo", "thermal"))
+    _ = create(controller, "[]")
+    _ = create(controller, early_camera)
     _ = simulate(only: [], () => tasks.map_index(2, i => {
-      if i == 0 { waive(crew.thermal, 2, 1, 0) } else { revise(crew.controller, 1, 1, "[]", 9) }
+      if i == 0 { waive(thermal, 2, 1, 0) } else { revise(controller, 1, 1, "[]", 9) }
     }))
 
-    expect crew.power.get("/plans/2").int_at("revision") == 2 and waived(crew.power) == [0, 0]
+    expect thermal.get("/plans/2").int_at("revision") == 2 and waived(thermal) == [0, 0]
   })
 }
 
